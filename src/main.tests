@@ -1,0 +1,40 @@
+// Tests that find every route by themselves. Each module's own scenes are beside it.
+import server/access_test { Customer }
+import server/request_search
+import server/scenarios { anonymous }
+import server/two_worlds
+import ./scenes { add_tank, log_in, sign_up }
+
+pub fn with_server(scene: fn()) { scenarios.run(main, scene) }
+
+// A customer is an owner and their tank. If the tests below can't make a request work, send that
+// route one here.
+fn set_up_customer(name: Str) -> Customer {
+  (owner, spare) = (sign_up(name), log_in(name))
+  _ = add_tank(owner, "{name}'s reef")
+  Customer { people: [owner], leavers: [(spare, spare.new_request("POST", "/logout", ""))] }
+}
+
+test "each route keeps customers apart" with scenarios {
+  set_time_limit(5m)
+  access_test.run(with_server, set_up_customer)
+}
+
+// This sends thousands of generated requests, and fails if one breaks a rule in state.stet, causes
+// a panic or gets a 500.
+test "no sequence of requests breaks a rule" (seed: request_search.Seed) with scenarios {
+  request_search.run(with_server, seed, set_up_customer)
+}
+
+// This runs in two worlds, and Ann adds her tank in only one. Then Bo and a guest try every route,
+// and the test fails if they're sent anything different.
+test "nobody else can tell that Ann has a tank" with scenarios {
+  two_worlds.run(with_server, worlds => {
+    (ann, bo) = (set_up_customer("ann").people[0], set_up_customer("bo").people[0])
+    _ = worlds.secretly(
+      owner: ann,
+      outsiders: [bo, anonymous()],
+      () => ann.post("/tanks", `{"name":"Nursery","time_zone":"UTC"}`),
+    )
+  })
+}
