@@ -1,8 +1,10 @@
 // Who may see and do what. Handlers look inside rows only through a Viewer, and don't test the
 // caller themselves.
+import error
 import server/http
 import server/private_rows { Private, Reader }
-import ./state { State, Tank }
+import server/saved_state { Tx }
+import ./state { contents, State, Tank }
 
 // A signed-in member, at the time of their request.
 pub check Asker { pub readonly id: Text, pub readonly now: Moment }
@@ -13,16 +15,45 @@ pub fn asker(caller: http.SignedIn<Text>) -> Asker {
   Asker { id: caller.id, now: Clock.now() }
 }
 
+// The member whom a change is for, at the time that it takes effect. Use this inside a change, so
+// that a window can't close between the test and the edit.
+pub fn writer(tx: Tx) -> Asker {
+  claim result.id == tx.user_id and result.now == tx.now
+
+  Asker { id: tx.user_id, now: tx.now }
+}
+
 // Someone who has been let in to one tank.
-pub check Viewer { reader: Reader }
+pub check Viewer { reader: Reader, is_owner: Bool }
 
 // Returns none if the tank doesn't exist, or they may not see it now.
 pub fn admit(state: State, asker: Asker, tank_id: Str) -> Viewer? {
-  claim (result is not none) == state.is_owner(asker.id, tank_id)
-  claim if result is some(viewer) { viewer.reader.owner == tank_id }
+  spec owns = state.tanks.row(tank_id) is some(tank) and contents(tank).owner == asker.id
+  spec is_in_window = state.visits.row((tank_id, asker.id)) is some(visit)
+    and contents(visit).starts <= asker.now
+    and asker.now < contents(visit).ends
+  claim (result is not none) == (owns or is_in_window)
+  claim if result is some(viewer) { viewer.reader.owner == tank_id and viewer.is_owner == owns }
 
-  if not state.is_owner(asker.id, tank_id) { return none }
-  Viewer { reader: private_rows.read_as(tank_id) }
+  is_owner = state.is_owner(asker.id, tank_id)
+  if not is_owner and not state.is_sitting(asker.id, tank_id, asker.now) { return none }
+  Viewer { reader: private_rows.read_as(tank_id), is_owner }
+}
+
+// Anyone else gets 404, as if the tank didn't exist.
+pub fn owner_or_sitter(state: State, asker: Asker, tank_id: Str) -> Viewer {
+  error.found(admit(state, asker, tank_id))
+}
+
+pub fn owner(state: State, asker: Asker, tank_id: Str) -> Viewer {
+  claim succeeds == state.is_owner(asker.id, tank_id)
+
+  viewer = owner_or_sitter(state, asker, tank_id)
+  if not viewer.is_owner {
+    fail error.forbidden("Only the tank's owner can do that.", "owner_only")
+  }
+
+  viewer
 }
 
 pub fn Viewer.tank_id(self) -> Str { @reader.owner }

@@ -16,6 +16,7 @@ import ./access
 import ./accounts
 import ./state { database }
 import ./tanks
+import ./visits
 
 // A tank's rows can only be read by someone whom `access.admit` has let in, or by the store's
 // rules. That doesn't hide keys, counts or what's in an index.
@@ -24,6 +25,7 @@ claim never uses private_rows.read_as except [access.admit, state.State.rules]
 fn add_routes(edit router: http.Router<Text>) {
   accounts.add_routes(edit router)
   tanks.add_routes(edit router)
+  visits.add_routes(edit router)
   router.health("/healthz", () => true)
 }
 

@@ -3,21 +3,33 @@ import server/access_test { Customer }
 import server/request_search
 import server/scenarios { anonymous }
 import server/two_worlds
-import ./scenes { add_tank, log_in, sign_up }
+import ./scenes { add_sitter, add_tank, log_in, sign_up }
 
 pub fn with_server(scene: fn()) { scenarios.run(main, scene) }
 
-// A customer is an owner and their tank. If the tests below can't make a request work, send that
-// route one here.
+// A customer is an owner, their tank and its sitters. If the tests below can't make a request work,
+// send that route one here.
 fn set_up_customer(name: Str) -> Customer {
   (owner, spare) = (sign_up(name), log_in(name))
-  _ = add_tank(owner, "{name}'s reef")
-  Customer { people: [owner], leavers: [(spare, spare.new_request("POST", "/logout", ""))] }
+  tank = add_tank(owner, "{name}'s reef")
+  (sitter, dismissed) = (add_sitter(owner, tank, "{name}-a"), add_sitter(owner, tank, "{name}-b"))
+  Customer {
+    people: [owner, sitter],
+    refused: [(sitter, "GET PUT DELETE /tanks/:tank_id/sitters/*")],
+    leavers: [
+      (spare, spare.new_request("POST", "/logout", "")),
+      (dismissed, owner.new_request("DELETE", "{tank}/sitters/{name}-b", "")),
+    ],
+  }
 }
 
 test "each route keeps customers apart" with scenarios {
   set_time_limit(5m)
-  access_test.run(with_server, set_up_customer)
+
+  // An owner may ask any member to sit for them, including another owner's sitter.
+  access_test.run(with_server, set_up_customer, [
+    :shared_input("PUT /tanks/:tank_id/sitters/:name", "name"),
+  ])
 }
 
 // This sends thousands of generated requests, and fails if one breaks a rule in state.stet, causes

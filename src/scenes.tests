@@ -1,7 +1,8 @@
 // Steps that the scenes share. A scene runs the real server on a simulated network, disk and clock,
 // and starts on Monday 2027-03-01 just after 09:00 UTC.
 import json
-import server/scenarios { TestClient, anonymous, as_user }
+import time
+import server/scenarios { Reply, TestClient, anonymous, as_user, wait }
 
 pub fn sign_up(name: Str) -> TestClient {
   as_user(name).with_login(anonymous().post("/join", "name={name}&password={name}+password", :form))
@@ -16,4 +17,22 @@ pub fn log_in(name: Str) -> TestClient {
 pub fn add_tank(owner: TestClient, name: Str = "Reef", time_zone: Str = "UTC") -> Text {
   reply = owner.post("/tanks", json.object().put("name", name).put("time_zone", time_zone).finish())
   "/tanks/{reply.text_at("id")}"
+}
+
+pub fn grant(owner: TestClient, tank: Str, name: Str, starts: Str, ends: Str) -> Reply {
+  owner.put("{tank}/sitters/{name}", json.object().put("starts", starts).put("ends", ends).finish())
+}
+
+// Signs up a sitter, whose window is the first week of March.
+pub fn add_sitter(owner: TestClient, tank: Str, name: Str) -> TestClient {
+  sitter = sign_up(name)
+  expect grant(owner, tank, name, "2027-03-01T00:00:00Z", "2027-03-08T00:00:00Z").status() == 200
+  sitter
+}
+
+pub fn wait_until(timestamp: Str) {
+  target = time.parse(timestamp) else panic("that's not a timestamp")
+
+  // `wait` drops a fraction of a millisecond, which would leave the clock just short of the target.
+  wait(Duration.from_ms(target.ms() - Clock.now().ms()))
 }

@@ -16,10 +16,23 @@ pub TankIndexes is store.Indexes<Text, Private<Tank>> {
   }
 }
 
+// A sitter's window. It's open from `starts`, and closed again at `ends`.
+pub data Visit { sitter_name: Text, starts: Moment, ends: Moment }
+
+pub data VisitIndexes { sitter: store.Index<Text> }
+
+pub VisitIndexes is store.Indexes<(Text, Text), Private<Visit>> {
+  fn add_keys(edit self, key: (Text, Text), _visit: Private<Visit>) { @sitter.add(key.1) }
+}
+
 // Every row is private to its tank: its `Private.owner` is the tank's id, and not a member's. So
 // looking inside one takes a Viewer for that tank, from access.stet.
 pub type State {
   pub tanks: store.Table<Text, Private<Tank>, store.InMemory, TankIndexes> = store.Table(),
+
+  // By tank and sitter.
+  pub visits: store.Table<(Text, Text), Private<Visit>, store.InMemory, VisitIndexes> =
+    store.Table(),
 }
 
 pub State is store.Tables
@@ -31,8 +44,16 @@ fn unlocked<T: Copy + Owned>(stored: Private<T>) -> T {
   stored.read(private_rows.read_as(stored.owner)) else panic("a row can be read for its own tank")
 }
 
+// The same, for claims.
+pub spec fn contents<T: Copy + Owned>(stored: Private<T>) -> T { unlocked(stored) }
+
 pub fn State.is_owner(self, member: Str, tank_id: Str) -> Bool {
   @tanks.get(tank_id) is some(tank) and unlocked(tank).owner == member
+}
+
+pub fn State.is_sitting(self, member: Str, tank_id: Str, now: Moment) -> Bool {
+  visit = unlocked(@visits.get((tank_id, member)) else return false)
+  visit.starts <= now < visit.ends
 }
 
 pub State is saved_state.Stored {
@@ -41,7 +62,7 @@ pub State is saved_state.Stored {
   // This runs after every change, whichever route made it. If a rule is broken, nothing is saved.
   fn rules(before: State, after: State, edit tx: Tx) {
     // A new table won't compile until it's listed here.
-    State { tanks } = after
+    State { tanks, visits } = after
 
     // A new time zone would move midnight, and so could start a day's totals again.
     tank_is_fixed = tx.keeps_rule(
@@ -58,10 +79,35 @@ pub State is saved_state.Stored {
     )
     proved require tank_is_own
 
+    owner_sets_visits = tx.keeps_rule(
+      "only its owner can change a tank's sitters",
+      visits.all_changes(
+        before.visits,
+        ((tank_id, _), _, _) => after.is_owner(tx.user_id, tank_id),
+      ),
+    )
+    proved require owner_sets_visits
+
+    rows_are_private = tx.keeps_rule(
+      "a row is private to the tank that it's filed under",
+      visits.all_changes(before.visits, (key, _, row) => is_private_to(key.0, row)),
+    )
+    proved require rows_are_private
+
+    // A request may go over a quota, so these aren't rules to prove. It gets 409 and the message.
     tx.guard_rule(
       "a member has at most 100 tanks",
       tanks.count_by(it => it.owner, tx.user_id) <= 100,
       message: "You can have at most 100 tanks.",
     )
+    tx.guard_rule(
+      "a tank has at most 100 sitters",
+      visits.all_changes(before.visits, (key, _, _) => visits.count_under(key.0) <= 100),
+      message: "A tank can have at most 100 sitters.",
+    )
   }
+}
+
+fn is_private_to<T: Copy + Owned>(tank_id: Str, row: Private<T>?) -> Bool {
+  if row is some(stored) { stored.owner == tank_id } else { true }
 }

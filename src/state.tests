@@ -7,10 +7,16 @@ fn put_tank(edit state: State, id: Str, owner: Str, time_zone: Str = "UTC") {
   state.tanks.put(id, Private(id, Tank { owner, name: "Reef", time_zone }))
 }
 
-// Ann has a tank, whose id is "reef".
+fn put_visit(edit state: State, sitter: Str, private_to: Str = "reef") {
+  visit = Visit { sitter_name: sitter, starts: noon - 1h, ends: noon + 1h }
+  state.visits.put(("reef", sitter), Private(private_to, visit))
+}
+
+// Ann has a tank, whose id is "reef". Sam sits for it from an hour before noon to an hour after.
 fn sample() -> State {
   var state = State {}
   put_tank(edit state, "reef", "ann")
+  put_visit(edit state, "sam")
   state
 }
 
@@ -40,4 +46,22 @@ test "a member has at most 100 tanks" {
   expect broken_rule("bo", state => for i in 0..100 { put_tank(edit state, "{i}", "bo") }) == ""
   expect broken_rule("bo", state => for i in 0..101 { put_tank(edit state, "{i}", "bo") })
     == "You can have at most 100 tanks."
+}
+
+test "only its owner can change a tank's sitters" {
+  rule = "only its owner can change a tank's sitters"
+  expect broken_rule("ann", state => put_visit(edit state, "tia")) == ""
+  expect broken_rule("sam", state => put_visit(edit state, "tia")) == rule
+  expect broken_rule("bo", state => state.visits.remove(("reef", "sam"))) == rule
+}
+
+test "a row is private to the tank that it's filed under" {
+  expect broken_rule("ann", state => put_visit(edit state, "tia", private_to: "pond"))
+    == "a row is private to the tank that it's filed under"
+}
+
+test "a tank has at most 100 sitters" {
+  expect broken_rule("ann", state => for i in 1..100 { put_visit(edit state, "{i}") }) == ""
+  expect broken_rule("ann", state => for i in 1..101 { put_visit(edit state, "{i}") })
+    == "A tank can have at most 100 sitters."
 }

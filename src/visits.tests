@@ -1,0 +1,72 @@
+import server/scenarios { TestClient }
+import ./main { with_server }
+import ./scenes { add_sitter, add_tank, grant, sign_up, wait_until }
+
+with scenarios
+
+fn open_visits(sitter: TestClient) -> Int { sitter.get("/visits").int_at("visits.size") }
+
+test "a sitter sees a tank only while their window is open" {
+  with_server(() => {
+    (ann, sam) = (sign_up("ann"), sign_up("sam"))
+    tank = add_tank(ann)
+    granted = grant(ann, tank, "sam", "2027-03-01T12:00:00+02:00", "2027-03-01T11:00:00Z")
+    expect granted.text_at("starts") == "2027-03-01T10:00:00.000Z"
+
+    wait_until("2027-03-01T09:59:59Z")
+    expect open_visits(sam) == 0
+    wait_until("2027-03-01T10:00:00Z")
+    expect sam.get("/visits").text_at("visits.0.tank.name") == "Reef"
+    wait_until("2027-03-01T10:59:59Z")
+    expect open_visits(sam) == 1
+    wait_until("2027-03-01T11:00:00Z")
+    expect open_visits(sam) == 0
+    expect ann.get("{tank}/sitters").text_at("sitters.0.name") == "sam"
+  })
+}
+
+test "an owner can move a window, or end it at once" {
+  with_server(() => {
+    ann = sign_up("ann")
+    tank = add_tank(ann)
+    (sam, tia) = (add_sitter(ann, tank, "sam"), add_sitter(ann, tank, "tia"))
+
+    expect ann.delete("{tank}/sitters/SAM").status() == 204
+    expect open_visits(sam) == 0 and open_visits(tia) == 1
+    expect ann.delete("{tank}/sitters/sam").status() == 404
+
+    expect grant(ann, tank, "tia", "2027-04-01T00:00:00Z", "2027-04-02T00:00:00Z").status() == 200
+    expect open_visits(tia) == 0
+    expect ann.get("{tank}/sitters").int_at("sitters.size") == 1
+  })
+}
+
+test "only the owner grants windows, to another member, and each ends after it starts" {
+  with_server(() => {
+    (ann, bo) = (sign_up("ann"), sign_up("bo"))
+    tank = add_tank(ann)
+    sam = add_sitter(ann, tank, "sam")
+    (march, may) = ("2027-03-01T00:00:00Z", "2027-05-01T00:00:00Z")
+
+    expect grant(sam, tank, "sam", march, may).status() == 403
+    expect grant(bo, tank, "bo", march, may).status() == 404
+    expect grant(ann, tank, "nobody", march, may).status() == 404
+    expect grant(ann, tank, "ann", march, may).status() == 400
+    expect grant(ann, tank, "bo", march, march).status() == 400
+    expect grant(ann, tank, "bo", may, march).status() == 400
+  })
+}
+
+test "a sitter's visits come in pages" {
+  with_server(() => {
+    (ann, sam) = (sign_up("ann"), sign_up("sam"))
+    for name in ["Reef", "Pond"] {
+      _ = grant(ann, add_tank(ann, name), "sam", "2027-03-01T00:00:00Z", "9999-12-31T23:59:59Z")
+    }
+
+    first = sam.get("/visits?limit=1")
+    second = sam.get("/visits?limit=1&from={first.text_at("next")}")
+    expect first.text_at("visits.0.tank.name") == "Reef"
+    expect second.text_at("visits.0.tank.name") == "Pond" and second.json_at("next") == "null"
+  })
+}
