@@ -14,6 +14,7 @@ import server/private_rows
 import server/saved_state
 import ./access
 import ./accounts
+import ./additives
 import ./state { database }
 import ./tanks
 import ./visits
@@ -26,6 +27,7 @@ fn add_routes(edit router: http.Router<Text>) {
   accounts.add_routes(edit router)
   tanks.add_routes(edit router)
   visits.add_routes(edit router)
+  additives.add_routes(edit router)
   router.health("/healthz", () => true)
 }
 

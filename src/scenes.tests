@@ -36,3 +36,7 @@ pub fn wait_until(timestamp: Str) {
   // `wait` drops a fraction of a millisecond, which would leave the clock just short of the target.
   wait(Duration.from_ms(target.ms() - Clock.now().ms()))
 }
+
+pub fn put_ceiling(owner: TestClient, tank: Str, additive: Str, ceiling: Str) -> Reply {
+  owner.put("{tank}/additives/{additive}", `{"unit":"ml","daily_ceiling":` + ceiling + "}")
+}

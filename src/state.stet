@@ -2,6 +2,7 @@
 import server/private_rows { Private }
 import server/saved_state { Tx }
 import server/store
+import ./dosing { Additive }
 
 pub type Name = Text where 1 <= it.char_count() <= 80
 
@@ -33,6 +34,9 @@ pub type State {
   // By tank and sitter.
   pub visits: store.Table<(Text, Text), Private<Visit>, store.InMemory, VisitIndexes> =
     store.Table(),
+
+  // By tank and name.
+  pub additives: store.Table<(Text, Text), Private<Additive>> = store.Table(),
 }
 
 pub State is store.Tables
@@ -62,7 +66,7 @@ pub State is saved_state.Stored {
   // This runs after every change, whichever route made it. If a rule is broken, nothing is saved.
   fn rules(before: State, after: State, edit tx: Tx) {
     // A new table won't compile until it's listed here.
-    State { tanks, visits } = after
+    State { tanks, visits, additives } = after
 
     // A new time zone would move midnight, and so could start a day's totals again.
     tank_is_fixed = tx.keeps_rule(
@@ -88,9 +92,26 @@ pub State is saved_state.Stored {
     )
     proved require owner_sets_visits
 
+    owner_sets_ceilings = tx.keeps_rule(
+      "only its owner can change a tank's ceilings",
+      additives.all_changes(before.additives, (key, _, _) => after.is_owner(tx.user_id, key.0)),
+    )
+    proved require owner_sets_ceilings
+
+    // Tasks and totals are in that unit.
+    unit_is_fixed = tx.keeps_rule(
+      "an additive stays, and keeps its unit",
+      additives.all_changes(before.additives, (_, old_row, new_row) => {
+        earlier = unlocked(old_row else return true)
+        new_row is some(later) and unlocked(later).unit == earlier.unit
+      }),
+    )
+    proved require unit_is_fixed
+
     rows_are_private = tx.keeps_rule(
       "a row is private to the tank that it's filed under",
-      visits.all_changes(before.visits, (key, _, row) => is_private_to(key.0, row)),
+      visits.all_changes(before.visits, (key, _, row) => is_private_to(key.0, row))
+        and additives.all_changes(before.additives, (key, _, row) => is_private_to(key.0, row)),
     )
     proved require rows_are_private
 
@@ -104,6 +125,11 @@ pub State is saved_state.Stored {
       "a tank has at most 100 sitters",
       visits.all_changes(before.visits, (key, _, _) => visits.count_under(key.0) <= 100),
       message: "A tank can have at most 100 sitters.",
+    )
+    tx.guard_rule(
+      "a tank has at most 100 additives",
+      additives.all_changes(before.additives, (key, _, _) => additives.count_under(key.0) <= 100),
+      message: "A tank can have at most 100 additives.",
     )
   }
 }

@@ -1,6 +1,8 @@
 // These tests break each rule in `State.rules` on purpose. The routes never do, so nothing else
 // would notice if a rule were weakened or removed.
 
+import ./dosing { Unit }
+
 const noon = Moment.from_seconds(1_803_902_400)  // 2027-03-01, in UTC
 
 fn put_tank(edit state: State, id: Str, owner: Str, time_zone: Str = "UTC") {
@@ -12,11 +14,17 @@ fn put_visit(edit state: State, sitter: Str, private_to: Str = "reef") {
   state.visits.put(("reef", sitter), Private(private_to, visit))
 }
 
+fn put_additive(edit state: State, name: Str, unit: Unit = "ml") {
+  state.additives.put(("reef", name), Private("reef", Additive { unit, daily_ceiling: 5 }))
+}
+
 // Ann has a tank, whose id is "reef". Sam sits for it from an hour before noon to an hour after.
+// It may have 5 ml of iron a day.
 fn sample() -> State {
   var state = State {}
   put_tank(edit state, "reef", "ann")
   put_visit(edit state, "sam")
+  put_additive(edit state, "iron")
   state
 }
 
@@ -64,4 +72,22 @@ test "a tank has at most 100 sitters" {
   expect broken_rule("ann", state => for i in 1..100 { put_visit(edit state, "{i}") }) == ""
   expect broken_rule("ann", state => for i in 1..101 { put_visit(edit state, "{i}") })
     == "A tank can have at most 100 sitters."
+}
+
+test "only its owner can change a tank's ceilings" {
+  expect broken_rule("ann", state => put_additive(edit state, "lime")) == ""
+  expect broken_rule("sam", state => put_additive(edit state, "lime"))
+    == "only its owner can change a tank's ceilings"
+}
+
+test "an additive stays, and keeps its unit" {
+  rule = "an additive stays, and keeps its unit"
+  expect broken_rule("ann", state => put_additive(edit state, "iron", "drops")) == rule
+  expect broken_rule("ann", state => state.additives.remove(("reef", "iron"))) == rule
+}
+
+test "a tank has at most 100 additives" {
+  expect broken_rule("ann", state => for i in 1..100 { put_additive(edit state, "{i}") }) == ""
+  expect broken_rule("ann", state => for i in 1..101 { put_additive(edit state, "{i}") })
+    == "A tank can have at most 100 additives."
 }

@@ -1,0 +1,16 @@
+// Additives, and how much of each a tank may have in a day.
+
+// An additive's name has only one spelling, so "Iron" and "iron" can't get a ceiling each.
+pub type AdditiveName = Text
+  where is_additive_name(it), "must be 1 to 40 lower-case letters, digits or hyphens"
+
+fn is_additive_name(text: Str) -> Bool {
+  1 <= text.size <= 40 and text.bytes.all(byte => byte is 'a'..='z' | '0'..='9' | '-')
+}
+
+// Amounts are exact, and in the additive's own unit.
+pub type Quantity = Decimal(3)
+pub type Amount = Quantity where 0 <= it <= 1_000_000
+pub type Unit = Text where 1 <= it.char_count() <= 20
+
+pub data Additive { unit: Unit, daily_ceiling: Amount }
