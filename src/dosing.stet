@@ -14,3 +14,6 @@ pub type Amount = Quantity where 0 <= it <= 1_000_000
 pub type Unit = Text where 1 <= it.char_count() <= 20
 
 pub data Additive { unit: Unit, daily_ceiling: Amount }
+
+pub type DoseAmount = Quantity where 0 < it <= 1_000_000
+pub data Dose { additive: AdditiveName, amount: DoseAmount }

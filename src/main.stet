@@ -15,6 +15,7 @@ import server/saved_state
 import ./access
 import ./accounts
 import ./additives
+import ./schedule
 import ./state { database }
 import ./tanks
 import ./visits
@@ -28,6 +29,7 @@ fn add_routes(edit router: http.Router<Text>) {
   tanks.add_routes(edit router)
   visits.add_routes(edit router)
   additives.add_routes(edit router)
+  schedule.add_routes(edit router)
   router.health("/healthz", () => true)
 }
 

@@ -40,3 +40,26 @@ pub fn wait_until(timestamp: Str) {
 pub fn put_ceiling(owner: TestClient, tank: Str, additive: Str, ceiling: Str) -> Reply {
   owner.put("{tank}/additives/{additive}", `{"unit":"ml","daily_ceiling":` + ceiling + "}")
 }
+
+pub fn feeding() -> Text { `{"type":"feed","food":"flakes"}` }
+
+pub fn dose(additive: Str, amount: Str) -> Text {
+  `{"type":"dose","additive":` + json.quote(additive) + `,"amount":` + amount + "}"
+}
+
+// Returns the body for a daily task. `more` is any further members, each after a comma.
+pub fn task_json(work: Str, at: Str, first_day: Str = "2027-03-01", more: Str = "") -> Text {
+  "\{\"work\":{work},\"at\":\"{at}\",\"first_day\":\"{first_day}\"{more}}"
+}
+
+// Returns the new task's id.
+pub fn add_task(
+  owner: TestClient,
+  tank: Str,
+  work: Str,
+  at: Str,
+  first_day: Str = "2027-03-01",
+  more: Str = "",
+) -> Text {
+  owner.post("{tank}/tasks", task_json(work, at, first_day, more)).text_at("id")
+}

@@ -1,13 +1,21 @@
 // The stored data, and the rules that every change to it has to pass.
+import tzdata
+import zone { LocalTime }
 import server/private_rows { Private }
 import server/saved_state { Tx }
 import server/store
 import ./dosing { Additive }
+import ./timing { Task }
 
 pub type Name = Text where 1 <= it.char_count() <= 80
 
 // `owner` is a member's id, and `time_zone` is an IANA name.
 pub data Tank { owner: Text, name: Name, time_zone: Text }
+
+pub fn Tank.local_time(self, moment: Moment) -> LocalTime {
+  time_zone = tzdata.load(@time_zone) else panic("a tank's time zone was checked when it was added")
+  time_zone.to_local(moment)
+}
 
 pub data TankIndexes { owner: store.Index<Text> }
 
@@ -37,6 +45,9 @@ pub type State {
 
   // By tank and name.
   pub additives: store.Table<(Text, Text), Private<Additive>> = store.Table(),
+
+  // By tank and id.
+  pub tasks: store.Table<(Text, Text), Private<Task>> = store.Table(),
 }
 
 pub State is store.Tables
@@ -66,7 +77,7 @@ pub State is saved_state.Stored {
   // This runs after every change, whichever route made it. If a rule is broken, nothing is saved.
   fn rules(before: State, after: State, edit tx: Tx) {
     // A new table won't compile until it's listed here.
-    State { tanks, visits, additives } = after
+    State { tanks, visits, additives, tasks } = after
 
     // A new time zone would move midnight, and so could start a day's totals again.
     tank_is_fixed = tx.keeps_rule(
@@ -108,10 +119,17 @@ pub State is saved_state.Stored {
     )
     proved require unit_is_fixed
 
+    owner_sets_tasks = tx.keeps_rule(
+      "only its owner can change a tank's schedule",
+      tasks.all_changes(before.tasks, (key, _, _) => after.is_owner(tx.user_id, key.0)),
+    )
+    proved require owner_sets_tasks
+
     rows_are_private = tx.keeps_rule(
       "a row is private to the tank that it's filed under",
       visits.all_changes(before.visits, (key, _, row) => is_private_to(key.0, row))
-        and additives.all_changes(before.additives, (key, _, row) => is_private_to(key.0, row)),
+        and additives.all_changes(before.additives, (key, _, row) => is_private_to(key.0, row))
+        and tasks.all_changes(before.tasks, (key, _, row) => is_private_to(key.0, row)),
     )
     proved require rows_are_private
 
@@ -130,6 +148,11 @@ pub State is saved_state.Stored {
       "a tank has at most 100 additives",
       additives.all_changes(before.additives, (key, _, _) => additives.count_under(key.0) <= 100),
       message: "A tank can have at most 100 additives.",
+    )
+    tx.guard_rule(
+      "a tank has at most 1,000 tasks",
+      tasks.all_changes(before.tasks, (key, _, _) => tasks.count_under(key.0) <= 1_000),
+      message: "A tank can have at most 1,000 tasks.",
     )
   }
 }

@@ -1,7 +1,9 @@
 // These tests break each rule in `State.rules` on purpose. The routes never do, so nothing else
 // would notice if a rule were weakened or removed.
 
-import ./dosing { Unit }
+import time
+import ./dosing { Dose, DoseAmount, Unit }
+import ./timing { Work }
 
 const noon = Moment.from_seconds(1_803_902_400)  // 2027-03-01, in UTC
 
@@ -16,6 +18,13 @@ fn put_visit(edit state: State, sitter: Str, private_to: Str = "reef") {
 
 fn put_additive(edit state: State, name: Str, unit: Unit = "ml") {
   state.additives.put(("reef", name), Private("reef", Additive { unit, daily_ceiling: 5 }))
+}
+
+fn iron(amount: DoseAmount) -> Work { :dose(Dose { additive: "iron", amount }) }
+
+fn put_task(edit state: State, id: Str) {
+  task = Task { work: iron(3), at: time.time_of_day(noon), first_day: time.date(noon) }
+  state.tasks.put(("reef", id), Private("reef", task))
 }
 
 // Ann has a tank, whose id is "reef". Sam sits for it from an hour before noon to an hour after.
@@ -90,4 +99,16 @@ test "a tank has at most 100 additives" {
   expect broken_rule("ann", state => for i in 1..100 { put_additive(edit state, "{i}") }) == ""
   expect broken_rule("ann", state => for i in 1..101 { put_additive(edit state, "{i}") })
     == "A tank can have at most 100 additives."
+}
+
+test "only its owner can change a tank's schedule" {
+  expect broken_rule("ann", state => put_task(edit state, "extra")) == ""
+  expect broken_rule("sam", state => put_task(edit state, "extra"))
+    == "only its owner can change a tank's schedule"
+}
+
+test "a tank has at most 1,000 tasks" {
+  expect broken_rule("ann", state => for i in 0..1_000 { put_task(edit state, "{i}") }) == ""
+  expect broken_rule("ann", state => for i in 0..1_001 { put_task(edit state, "{i}") })
+    == "A tank can have at most 1,000 tasks."
 }

@@ -1,0 +1,89 @@
+// The routes by which an owner schedules feedings and doses.
+import error
+import json { Json }
+import time { Date, TimeOfDay }
+import server/http { Created, Reply, Request, Response, SignedIn }
+import server/private_rows { Private }
+import server/verbs { Verbs }
+import ./access
+import ./state { database }
+import ./timing { Interval, Task, Work }
+
+pub fn add_routes(edit router: http.Router<Text>) {
+  router.write("POST /tanks/:tank_id/tasks", add)
+  router.write("DELETE /tanks/:tank_id/tasks/:task_id", cancel)
+  router.read("GET /tanks/:tank_id/tasks", list)
+}
+
+data TaskView is Json {
+  id: Text,
+  work: Work,
+  at: TimeOfDay,
+  first_day: Date,
+  last_day: Date?,
+  every_days: Int,
+  canceled_on: Date?,
+}
+
+fn view(id: Str, task: Task) -> TaskView {
+  Task { work, at, first_day, last_day, every_days, canceled_on } = task
+  TaskView { id, work, at, first_day, last_day, every_days, canceled_on }
+}
+
+data NewTask is Json {
+  work: Work,
+  at: TimeOfDay,
+  first_day: Date,
+  last_day: Date?,
+  every_days: Interval = 1,
+}
+
+fn add(caller: SignedIn<Text>, request: Request, tank_id: Str, new: NewTask) -> Response {
+  NewTask { work, at, first_day, last_day, every_days } = new
+  if last_day is some(last) {
+    error.check(first_day <= last, "last_day is before first_day.")
+  }
+
+  database.write(request, caller, (state, tx) => {
+    tank = access.owner(state, access.writer(tx), tank_id).tank(state)
+
+    // Otherwise the rota would show days as missed on which nobody was asked to do anything.
+    if first_day < tank.local_time(tx.now).date {
+      fail error.conflict("first_day is already over at the tank.", "day_is_over")
+    }
+
+    if work is :dose(dose) and not state.additives.has((tank_id, dose.additive)) {
+      fail error.conflict("Give that additive a daily ceiling first.", "no_ceiling")
+    }
+
+    id = tx.new_id()
+    task = Task { work, at, first_day, last_day, every_days }
+    state.tasks.insert((tank_id, id), Private(tank_id, task))
+    Created(view(id, task)).respond()
+  })
+}
+
+fn cancel(caller: SignedIn<Text>, request: Request, tank_id: Str, task_id: Str) -> Response {
+  database.write(request, caller, (state, tx) => {
+    viewer = access.owner(state, access.writer(tx), tank_id)
+    task = viewer.open(error.found(state.tasks.get((tank_id, task_id))))
+    if task.canceled_on is none {
+      today = viewer.tank(state).local_time(tx.now).date
+      state.tasks.put((tank_id, task_id), Private(tank_id, Task { ..task, canceled_on: today }))
+    }
+
+    http.empty(204)
+  })
+}
+
+data TaskList is Json { tasks: List<TaskView> }
+
+// Sitters use the rota instead, since the whole schedule would tell them when the owner is away.
+fn list(caller: SignedIn<Text>, request: Request, tank_id: Str) -> TaskList {
+  asker = access.asker(caller)
+  database.read(request, state => {
+    viewer = access.owner(state, asker, tank_id)
+    rows = state.tasks.all().under(tank_id).to_list()
+    TaskList { tasks: rows.map(((key, stored)) => view(key.1, viewer.open(stored))) }
+  })
+}
