@@ -1,6 +1,7 @@
 // Who may see and do what. Handlers look inside rows only through a Viewer, and don't test the
 // caller themselves.
 import error
+import time { Date }
 import server/http
 import server/private_rows { Private, Reader }
 import server/saved_state { Tx }
@@ -24,7 +25,7 @@ pub fn writer(tx: Tx) -> Asker {
 }
 
 // Someone who has been let in to one tank.
-pub check Viewer { reader: Reader, is_owner: Bool }
+pub check Viewer { reader: Reader, member: Text, is_owner: Bool }
 
 // Returns none if the tank doesn't exist, or they may not see it now.
 pub fn admit(state: State, asker: Asker, tank_id: Str) -> Viewer? {
@@ -37,7 +38,7 @@ pub fn admit(state: State, asker: Asker, tank_id: Str) -> Viewer? {
 
   is_owner = state.is_owner(asker.id, tank_id)
   if not is_owner and not state.is_sitting(asker.id, tank_id, asker.now) { return none }
-  Viewer { reader: private_rows.read_as(tank_id), is_owner }
+  Viewer { reader: private_rows.read_as(tank_id), member: asker.id, is_owner }
 }
 
 // Anyone else gets 404, as if the tank didn't exist.
@@ -64,4 +65,14 @@ pub fn Viewer.open<T: Copy + Owned>(self, stored: Private<T>) -> T {
 
 pub fn Viewer.tank(self, state: State) -> Tank {
   @open(state.tanks.get(@tank_id()) else panic("a viewer's tank exists"))
+}
+
+// A sitter may see the rota only for the days that their window touches.
+pub fn Viewer.permit_day(self, state: State, day: Date) {
+  if @is_owner { return }
+  visit = @open(state.visits.get((@tank_id(), @member)) else panic("a sitter has a window"))
+  tank = @tank(state)
+  if not (tank.local_time(visit.starts).date <= day <= tank.local_time(visit.ends - 1us).date) {
+    fail error.forbidden("That day is outside your window.", "outside_window")
+  }
 }

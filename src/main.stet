@@ -15,6 +15,7 @@ import server/saved_state
 import ./access
 import ./accounts
 import ./additives
+import ./rota
 import ./schedule
 import ./state { database }
 import ./tanks
@@ -30,6 +31,7 @@ fn add_routes(edit router: http.Router<Text>) {
   visits.add_routes(edit router)
   additives.add_routes(edit router)
   schedule.add_routes(edit router)
+  rota.add_routes(edit router)
   router.health("/healthz", () => true)
 }
 

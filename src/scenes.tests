@@ -63,3 +63,7 @@ pub fn add_task(
 ) -> Text {
   owner.post("{tank}/tasks", task_json(work, at, first_day, more)).text_at("id")
 }
+
+pub fn statuses(rota: Reply) -> List<Text> {
+  List.filled_by(Size(rota.int_at("tasks.size")), i => rota.text_at("tasks.{i}.status"))
+}

@@ -1,6 +1,7 @@
 // Feedings and doses that repeat. Every date and time here is the tank's local one.
 import json { Json }
 import time { Date, TimeOfDay }
+import zone { LocalTime }
 import ./dosing { Dose }
 
 pub type Food = Text where 1 <= it.char_count() <= 200
@@ -21,4 +22,34 @@ pub data Task {
 
   // A canceled task is kept, so that earlier days still show what was done or missed.
   canceled_on: Date? = none,
+}
+
+pub fn Task.falls_on(self, day: Date) -> Bool {
+  claim if result { @first_day.day_number() <= day.day_number() }
+  claim if @canceled_on is some(canceled) and canceled <= day { not result }
+  claim if @last_day is some(last) and last < day { not result }
+
+  if @canceled_on is some(canceled) and day >= canceled { return false }
+  if @last_day is some(last) and day > last { return false }
+  days_since_first = time.days_between(@first_day, day)
+  days_since_first >= 0 and days_since_first % @every_days == 0
+}
+
+pub type Status = upcoming | due | missed
+pub Status is Json
+
+// A sitter who arrives a little early needn't wait.
+const head_start = 1h
+
+// Where a task that falls on `day` stands, if nobody has been cleared for it. This goes by the
+// tank's wall clock, so a task still comes due on a day when the clocks skip or repeat its time.
+pub fn Task.status(self, day: Date, now: LocalTime) -> Status {
+  claim (result is :missed) == (day < now.date)
+  claim (result is :due)
+    == (day == now.date and @at.ms_since_midnight() - now.time.ms_since_midnight() <= 3_600_000)
+
+  if day < now.date { return :missed }
+  if day > now.date { return :upcoming }
+  opens = @at.ms_since_midnight() - head_start.ms()
+  if now.time.ms_since_midnight() < opens { :upcoming } else { :due }
 }

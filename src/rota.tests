@@ -1,0 +1,61 @@
+import server/scenarios
+import ./main { with_server }
+import ./scenes { add_sitter, add_tank, add_task, feeding, sign_up, statuses, wait_until }
+
+with scenarios
+
+test "the rota shows what's due by the tank's clock, in order of time" {
+  with_server(() => {
+    // It's 18:00 in Tokyo.
+    ann = sign_up("ann")
+    tank = add_tank(ann, time_zone: "Asia/Tokyo")
+    sam = add_sitter(ann, tank, "sam")
+    (late, early) =
+      (add_task(ann, tank, feeding(), "21:00"), add_task(ann, tank, feeding(), "08:00"))
+
+    today = sam.get("{tank}/rota")
+    expect today.text_at("tasks.0.task") == early and today.text_at("tasks.1.task") == late
+    expect statuses(today) == ["due", "upcoming"]
+
+    wait_until("2027-03-01T15:00:00Z")
+    expect sam.get("{tank}/rota").text_at("day") == "2027-03-02"
+    expect statuses(sam.get("{tank}/rota")) == ["upcoming", "upcoming"]
+
+    // Canceling a task doesn't hide that it was missed.
+    _ = ann.delete("{tank}/tasks/{late}")
+    expect statuses(sam.get("{tank}/rota")) == ["upcoming"]
+    expect statuses(ann.get("{tank}/rota?day=2027-03-01")) == ["missed", "missed"]
+  })
+}
+
+test "a sitter sees only the days of their window, and none once it has closed" {
+  with_server(() => {
+    ann = sign_up("ann")
+    tank = add_tank(ann)
+    sam = add_sitter(ann, tank, "sam")
+    for day in ["2027-03-01", "2027-03-07"] {
+      expect sam.get("{tank}/rota?day={day}").status() == 200
+    }
+
+    for day in ["0000-01-01", "2027-02-28", "2027-03-08", "9999-12-31"] {
+      expect sam.get("{tank}/rota?day={day}").status() == 403
+      expect ann.get("{tank}/rota?day={day}").status() == 200
+    }
+
+    wait_until("2027-03-08T00:00:00Z")
+    expect sam.get("{tank}/rota?day=2027-03-01").status() == 404
+  })
+}
+
+test "a task comes due on the day that the clocks skip its time" {
+  with_server(() => {
+    // In Nuuk, 27 March 2027 ends at 23:00, which is 01:00 UTC.
+    ann = sign_up("ann")
+    tank = add_tank(ann, time_zone: "America/Nuuk")
+    _ = add_task(ann, tank, feeding(), "23:30")
+    wait_until("2027-03-28T00:45:00Z")
+    expect statuses(ann.get("{tank}/rota?day=2027-03-27")) == ["due"]
+    wait_until("2027-03-28T01:00:00Z")
+    expect statuses(ann.get("{tank}/rota?day=2027-03-27")) == ["missed"]
+  })
+}
