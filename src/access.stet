@@ -5,7 +5,7 @@ import time { Date }
 import server/http
 import server/private_rows { Private, Reader }
 import server/saved_state { Tx }
-import ./state { contents, State, Tank }
+import ./state { contents, Entry, State, Tank }
 
 // A signed-in member, at the time of their request.
 pub check Asker { pub readonly id: Text, pub readonly now: Moment }
@@ -65,6 +65,11 @@ pub fn Viewer.open<T: Copy + Owned>(self, stored: Private<T>) -> T {
 
 pub fn Viewer.tank(self, state: State) -> Tank {
   @open(state.tanks.get(@tank_id()) else panic("a viewer's tank exists"))
+}
+
+// `id` has to come from another of the tank's rows.
+pub fn Viewer.entry(self, state: State, id: Str) -> Entry {
+  @open(state.history.get((@tank_id(), id)) else panic("a log is never removed"))
 }
 
 // A sitter may see the rota only for the days that their window touches.

@@ -15,6 +15,7 @@ import server/saved_state
 import ./access
 import ./accounts
 import ./additives
+import ./logs
 import ./rota
 import ./schedule
 import ./state { database }
@@ -32,6 +33,7 @@ fn add_routes(edit router: http.Router<Text>) {
   additives.add_routes(edit router)
   schedule.add_routes(edit router)
   rota.add_routes(edit router)
+  logs.add_routes(edit router)
   router.health("/healthz", () => true)
 }
 

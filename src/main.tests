@@ -3,7 +3,7 @@ import server/access_test { Customer }
 import server/request_search
 import server/scenarios { anonymous }
 import server/two_worlds
-import ./scenes { add_sitter, add_tank, add_task, dose, log_in, put_ceiling, sign_up }
+import ./scenes { add_sitter, add_tank, add_task, dose, log_in, put_ceiling, send_log, sign_up }
 
 pub fn with_server(scene: fn()) { scenarios.run(main, scene) }
 
@@ -14,13 +14,14 @@ fn set_up_customer(name: Str) -> Customer {
   tank = add_tank(owner, "{name}'s reef")
   (sitter, dismissed) = (add_sitter(owner, tank, "{name}-a"), add_sitter(owner, tank, "{name}-b"))
   _ = put_ceiling(owner, tank, "iron", "5")
-  _ = add_task(owner, tank, dose("iron", "3"), "09:00")
+  _ = send_log(sitter, tank, add_task(owner, tank, dose("iron", "3"), "09:00"))
   Customer {
     people: [owner, sitter],
     refused: [
       (sitter, "GET PUT DELETE /tanks/:tank_id/sitters/*"),
       (sitter, "PUT /tanks/:tank_id/additives/*"),
       (sitter, "GET POST DELETE /tanks/:tank_id/tasks/*"),
+      (sitter, "GET /tanks/:tank_id/logs"),
     ],
     leavers: [
       (spare, spare.new_request("POST", "/logout", "")),

@@ -1,4 +1,4 @@
-// The route that shows a tank's day: what's due, what's to come and what was missed.
+// The route that shows a tank's day: what's due, what's to come, and what was done or missed.
 import json { Json }
 import time { Date, TimeOfDay }
 import server/http { Request, SignedIn }
@@ -12,7 +12,16 @@ pub fn add_routes(edit router: http.Router<Text>) { router.read("GET /tanks/:tan
 // The default is today, at the tank.
 data Wanted is http.Query { day: Date? }
 
-data Item is Json { task: Text, at: TimeOfDay, work: Work, status: Status }
+// A task that's done says who was cleared for it, and when.
+data Item is Json {
+  task: Text,
+  at: TimeOfDay,
+  work: Work,
+  status: Status,
+  by: Text? = none,
+  logged_at: Moment? = none,
+}
+
 data Rota is Json { day: Date, tasks: List<Item> }
 
 fn show(caller: SignedIn<Text>, request: Request, tank_id: Str, wanted: Wanted) -> Rota {
@@ -26,13 +35,19 @@ fn show(caller: SignedIn<Text>, request: Request, tank_id: Str, wanted: Wanted) 
     var items = List<Item>()
     for row in state.tasks.all().under(tank_id) {
       task = viewer.open(row.value())
-      if not task.falls_on(day) { continue }
-      items.push(Item {
-        task: row.key().1,
-        at: task.at,
-        work: task.work,
-        status: task.status(day, now),
-      })
+      id = row.key().1
+      item = Item { task: id, at: task.at, work: task.work, status: task.status(day, now) }
+      if state.cleared.get((tank_id, day, id)) is some(log_id) {
+        entry = viewer.entry(state, viewer.open(log_id))
+        items.push(Item {
+          ..item,
+          status: :done,
+          by: entry.member_name,
+          logged_at: entry.logged_at,
+        })
+      } else if task.falls_on(day) {
+        items.push(item)
+      }
     }
 
     Rota { day, tasks: items.sorted_by(item => item.at.ms_since_midnight()) }

@@ -67,3 +67,7 @@ pub fn add_task(
 pub fn statuses(rota: Reply) -> List<Text> {
   List.filled_by(Size(rota.int_at("tasks.size")), i => rota.text_at("tasks.{i}.status"))
 }
+
+pub fn send_log(sitter: TestClient, tank: Str, task: Str, day: Str = "2027-03-01") -> Reply {
+  sitter.post("{tank}/logs", json.object().put("task", task).put("day", day).finish())
+}

@@ -1,11 +1,13 @@
 // The stored data, and the rules that every change to it has to pass.
+import time { Date }
 import tzdata
 import zone { LocalTime }
 import server/private_rows { Private }
 import server/saved_state { Tx }
 import server/store
+import ./clearance { Outcome }
 import ./dosing { Additive }
-import ./timing { Task }
+import ./timing { Task, Work }
 
 pub type Name = Text where 1 <= it.char_count() <= 80
 
@@ -34,6 +36,25 @@ pub VisitIndexes is store.Indexes<(Text, Text), Private<Visit>> {
   fn add_keys(edit self, key: (Text, Text), _visit: Private<Visit>) { @sitter.add(key.1) }
 }
 
+// A log, and the answer that it got. `day` is the local day that it was for.
+pub data Entry {
+  task: Text,
+  day: Date,
+  work: Work,
+  member: Text,
+  member_name: Text,
+  logged_at: Moment,
+  outcome: Outcome,
+}
+
+pub data EntryIndexes { member: store.Index<Text> }
+
+pub EntryIndexes is store.Indexes<(Text, Text), Private<Entry>> {
+  fn add_keys(edit self, _key: (Text, Text), entry: Private<Entry>) {
+    @member.add(entry.read_for_index(@member).member)
+  }
+}
+
 // Every row is private to its tank: its `Private.owner` is the tank's id, and not a member's. So
 // looking inside one takes a Viewer for that tank, from access.stet.
 pub type State {
@@ -48,6 +69,13 @@ pub type State {
 
   // By tank and id.
   pub tasks: store.Table<(Text, Text), Private<Task>> = store.Table(),
+
+  // By tank and id, which is in the order that the logs were answered.
+  pub history: store.Table<(Text, Text), Private<Entry>, store.InMemory, EntryIndexes> =
+    store.Table(),
+
+  // The id of the log that was cleared, by tank, day and task.
+  pub cleared: store.Table<(Text, Date, Text), Private<Text>> = store.Table(),
 }
 
 pub State is store.Tables
@@ -77,7 +105,7 @@ pub State is saved_state.Stored {
   // This runs after every change, whichever route made it. If a rule is broken, nothing is saved.
   fn rules(before: State, after: State, edit tx: Tx) {
     // A new table won't compile until it's listed here.
-    State { tanks, visits, additives, tasks } = after
+    State { tanks, visits, additives, tasks, history, cleared } = after
 
     // A new time zone would move midnight, and so could start a day's totals again.
     tank_is_fixed = tx.keeps_rule(
@@ -125,11 +153,55 @@ pub State is saved_state.Stored {
     )
     proved require owner_sets_tasks
 
+    history_is_fixed = tx.keeps_rule(
+      "a log is never changed or removed",
+      history.all_old_rows(before.history, _ => false),
+    )
+    proved require history_is_fixed
+
+    logged_in_window = tx.keeps_rule(
+      "a log is the caller's, who is the tank's owner or a sitter in their window",
+      all_new_entries(before, after, ((tank_id, _), entry) => {
+        entry.member == tx.user_id
+          and entry.logged_at == tx.now
+          and (before.is_owner(tx.user_id, tank_id)
+            or before.is_sitting(tx.user_id, tank_id, tx.now))
+      }),
+    )
+    proved require logged_in_window
+
+    // A cleared log has to take its task's place for the day, which is never given up.
+    cleared_once = tx.keeps_rule(
+      "only one log is cleared for a task on a day",
+      cleared.all_old_rows(before.cleared, _ => false)
+        and all_new_entries(before, after, ((tank_id, id), entry) => {
+          if entry.outcome is not :cleared { return true }
+          place = (tank_id, entry.day, entry.task)
+          not before.cleared.has(place)
+            and cleared.get(place) is some(holder)
+            and unlocked(holder) == id
+        }),
+    )
+    proved require cleared_once
+
+    cleared_as_scheduled = tx.keeps_rule(
+      "a cleared log is for its task's work, on the tank's local day",
+      all_new_entries(before, after, ((tank_id, _), entry) => {
+        if entry.outcome is not :cleared { return true }
+        tank = unlocked(tanks.get(tank_id) else return false)
+        task = unlocked(tasks.get((tank_id, entry.task)) else return false)
+        entry.work == task.work and entry.day == tank.local_time(tx.now).date
+      }),
+    )
+    proved require cleared_as_scheduled
+
     rows_are_private = tx.keeps_rule(
       "a row is private to the tank that it's filed under",
       visits.all_changes(before.visits, (key, _, row) => is_private_to(key.0, row))
         and additives.all_changes(before.additives, (key, _, row) => is_private_to(key.0, row))
-        and tasks.all_changes(before.tasks, (key, _, row) => is_private_to(key.0, row)),
+        and tasks.all_changes(before.tasks, (key, _, row) => is_private_to(key.0, row))
+        and history.all_changes(before.history, (key, _, row) => is_private_to(key.0, row))
+        and cleared.all_changes(before.cleared, (key, _, row) => is_private_to(key.0, row)),
     )
     proved require rows_are_private
 
@@ -154,9 +226,27 @@ pub State is saved_state.Stored {
       tasks.all_changes(before.tasks, (key, _, _) => tasks.count_under(key.0) <= 1_000),
       message: "A tank can have at most 1,000 tasks.",
     )
+
+    // This is for each member and not each tank, so that one sitter can't use up another's logs.
+    tx.guard_rule(
+      "a member has at most 100,000 logs",
+      history.count_by(it => it.member, tx.user_id) <= 100_000,
+      message: "You can have at most 100,000 logs.",
+    )
   }
 }
 
 fn is_private_to<T: Copy + Owned>(tank_id: Str, row: Private<T>?) -> Bool {
   if row is some(stored) { stored.owner == tank_id } else { true }
+}
+
+// Tests each entry that a change adds or edits. `holds` is also given its key.
+inline fn all_new_entries(
+  before: State,
+  after: State,
+  holds: fn((Text, Text), Entry) -> Bool,
+) -> Bool {
+  after.history.all_changes(before.history, (key, _, row) => {
+    if row is some(stored) { holds(key, unlocked(stored)) } else { true }
+  })
 }

@@ -27,13 +27,34 @@ fn put_task(edit state: State, id: Str) {
   state.tasks.put(("reef", id), Private("reef", task))
 }
 
+fn entry_by(member: Str, task: Str) -> Entry {
+  Entry {
+    task,
+    day: time.date(noon),
+    work: iron(3),
+    member,
+    member_name: member,
+    logged_at: noon,
+    outcome: :cleared,
+  }
+}
+
+fn put_entry(edit state: State, id: Str, entry: Entry) {
+  state.history.put(("reef", id), Private("reef", entry))
+  if entry.outcome is :cleared {
+    state.cleared.put(("reef", entry.day, entry.task), Private("reef", id))
+  }
+}
+
 // Ann has a tank, whose id is "reef". Sam sits for it from an hour before noon to an hour after.
-// It may have 5 ml of iron a day.
+// It may have 5 ml of iron a day, and has two doses of 3 ml. Sam is cleared for the first.
 fn sample() -> State {
   var state = State {}
   put_tank(edit state, "reef", "ann")
   put_visit(edit state, "sam")
   put_additive(edit state, "iron")
+  for id in ["first", "second"] { put_task(edit state, id) }
+  put_entry(edit state, "log", entry_by("sam", "first"))
   state
 }
 
@@ -108,7 +129,54 @@ test "only its owner can change a tank's schedule" {
 }
 
 test "a tank has at most 1,000 tasks" {
-  expect broken_rule("ann", state => for i in 0..1_000 { put_task(edit state, "{i}") }) == ""
-  expect broken_rule("ann", state => for i in 0..1_001 { put_task(edit state, "{i}") })
+  expect broken_rule("ann", state => for i in 2..1_000 { put_task(edit state, "{i}") }) == ""
+  expect broken_rule("ann", state => for i in 2..1_001 { put_task(edit state, "{i}") })
     == "A tank can have at most 1,000 tasks."
+}
+
+fn refusal_of(member: Str) -> Entry {
+  Entry { ..entry_by(member, "first"), outcome: :already_logged }
+}
+
+test "a log is never changed or removed" {
+  rule = "a log is never changed or removed"
+  expect broken_rule("ann", state => state.history.remove(("reef", "log"))) == rule
+  expect broken_rule("sam", state => put_entry(edit state, "log", refusal_of("sam"))) == rule
+}
+
+test "a log is the caller's, who is the tank's owner or a sitter in their window" {
+  rule = "a log is the caller's, who is the tank's owner or a sitter in their window"
+  expect broken_rule("ann", state => put_entry(edit state, "new", refusal_of("ann"))) == ""
+  expect broken_rule("sam", state => put_entry(edit state, "new", refusal_of("ann"))) == rule
+  expect broken_rule("bo", state => put_entry(edit state, "new", refusal_of("bo"))) == rule
+
+  for (now, broken) in [(noon - 61m, rule), (noon - 1h, ""), (noon + 59m, ""), (noon + 1h, rule)] {
+    entry = Entry { ..refusal_of("sam"), logged_at: now }
+    expect broken_rule("sam", state => put_entry(edit state, "new", entry), now) == broken
+  }
+}
+
+test "only one log is cleared for a task on a day" {
+  rule = "only one log is cleared for a task on a day"
+  again = entry_by("ann", "first")
+  expect broken_rule("ann", state => put_entry(edit state, "new", again)) == rule
+  expect broken_rule("ann", state => state.history.put(("reef", "new"), Private("reef", again)))
+    == rule
+  expect broken_rule("ann", state => state.cleared.remove(("reef", again.day, "first"))) == rule
+  expect broken_rule(
+    "ann",
+    state => for id in ["a", "b"] { put_entry(edit state, id, entry_by("ann", "second")) },
+  ) == rule
+}
+
+test "a cleared log is for its task's work, on the tank's local day" {
+  entry = entry_by("sam", "second")
+  for wrong in [
+    Entry { ..entry, work: iron(1) },
+    Entry { ..entry, day: time.date(noon + 24h) },
+    Entry { ..entry, task: "third" },
+  ] {
+    expect broken_rule("sam", state => put_entry(edit state, "new", wrong))
+      == "a cleared log is for its task's work, on the tank's local day"
+  }
 }

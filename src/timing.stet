@@ -35,7 +35,7 @@ pub fn Task.falls_on(self, day: Date) -> Bool {
   days_since_first >= 0 and days_since_first % @every_days == 0
 }
 
-pub type Status = upcoming | due | missed
+pub type Status = upcoming | due | missed | done
 pub Status is Json
 
 // A sitter who arrives a little early needn't wait.
@@ -44,6 +44,7 @@ const head_start = 1h
 // Where a task that falls on `day` stands, if nobody has been cleared for it. This goes by the
 // tank's wall clock, so a task still comes due on a day when the clocks skip or repeat its time.
 pub fn Task.status(self, day: Date, now: LocalTime) -> Status {
+  claim result is not :done
   claim (result is :missed) == (day < now.date)
   claim (result is :due)
     == (day == now.date and @at.ms_since_midnight() - now.time.ms_since_midnight() <= 3_600_000)

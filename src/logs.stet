@@ -1,0 +1,88 @@
+// The routes for logging a task before doing it, and for reading a tank's history.
+import error
+import json { Json }
+import time { Date }
+import server/http { Request, Response, SignedIn }
+import server/private_rows { Private }
+import server/saved_state { Tx }
+import server/verbs { Verbs }
+import ./access { Viewer }
+import ./clearance { Outcome }
+import ./paging { Paging }
+import ./state { database, Entry, State }
+import ./timing { Work }
+
+pub fn add_routes(edit router: http.Router<Text>) {
+  router.write("POST /tanks/:tank_id/logs", add)
+  router.read("GET /tanks/:tank_id/logs", list)
+}
+
+data EntryView is Json {
+  id: Text,
+  outcome: Outcome,
+  task: Text,
+  day: Date,
+  work: Work,
+  by: Text,
+  logged_at: Moment,
+}
+
+fn view(id: Str, entry: Entry) -> EntryView {
+  Entry { outcome, task, day, work, member_name, logged_at, .. } = entry
+  EntryView { id, outcome, task, day, work, by: member_name, logged_at }
+}
+
+// A log names its day, so that one which is held up past midnight can't take the next day's task.
+data NewLog is Json { task: Text, day: Date }
+
+fn add(caller: SignedIn<Text>, tank_id: Str, log: NewLog) -> Response {
+  // `database.write` would discard a refusal, which belongs in the history too.
+  (id, entry) = database.change(caller, (state, tx) => {
+    viewer = access.owner_or_sitter(state, access.writer(tx), tank_id)
+    record(edit state, edit tx, viewer, log)
+  })
+
+  // Only a 201 means "go ahead".
+  http.json(if entry.outcome is :cleared { 201 } else { 409 }, json.encode(view(id, entry)))
+}
+
+// Decides on the log, and adds it to the history whether or not it's cleared.
+fn record(edit state: State, edit tx: Tx, viewer: Viewer, log: NewLog) -> (Text, Entry) {
+  tank_id = viewer.tank_id()
+  task = viewer.open(error.found(state.tasks.get((tank_id, log.task))))
+  now = viewer.tank(state).local_time(tx.now)
+  is_logged = state.cleared.has((tank_id, log.day, log.task))
+  member = tx.members.get(tx.user_id) else panic("the caller is a member")
+
+  entry = Entry {
+    task: log.task,
+    day: log.day,
+    work: task.work,
+    member: tx.user_id,
+    member_name: member.name,
+    logged_at: tx.now,
+    outcome: clearance.decide(task, log.day, now, is_logged),
+  }
+
+  id = tx.new_id()
+  state.history.insert((tank_id, id), Private(tank_id, entry))
+  if entry.outcome is :cleared {
+    state.cleared.insert((tank_id, log.day, log.task), Private(tank_id, id))
+  }
+
+  (id, entry)
+}
+
+data History { logs: List<EntryView>, next: Text? }
+History is Json { writes_null = true }
+
+// The newest come first.
+fn list(caller: SignedIn<Text>, request: Request, tank_id: Str, paging: Paging) -> History {
+  asker = access.asker(caller)
+  database.read(request, state => {
+    viewer = access.owner(state, asker, tank_id)
+    rows = state.history.all().under(tank_id).reversed()
+    page = rows.page(paging.from, paging.limit, ((_, id), stored) => view(id, viewer.open(stored)))
+    History { logs: page.items, next: page.next }
+  })
+}

@@ -1,0 +1,81 @@
+import tasks
+import server/scenarios { TestClient, kill, start }
+import ./main { with_server }
+import ./scenes { add_sitter, add_tank, add_task, feeding, send_log, sign_up, statuses, wait_until }
+
+with scenarios
+
+// Ann's tank, which Sam and Tia both sit for.
+data Household { ann: TestClient, sam: TestClient, tia: TestClient, tank: Text }
+
+fn household(time_zone: Str = "UTC") -> Household {
+  ann = sign_up("ann")
+  tank = add_tank(ann, "Reef", time_zone)
+  Household { ann, sam: add_sitter(ann, tank, "sam"), tia: add_sitter(ann, tank, "tia"), tank }
+}
+
+test "the first to log a task is cleared, and the owner sees every answer" {
+  with_server(() => {
+    Household { ann, sam, tia, tank } = household()
+    task = add_task(ann, tank, feeding(), "09:00")
+    (first, second) = (send_log(sam, tank, task), send_log(tia, tank, task))
+    expect first.status() == 201 and first.text_at("outcome") == "cleared"
+    expect second.status() == 409 and second.text_at("outcome") == "already_logged"
+    expect first.text_at("by") == "sam" and second.text_at("by") == "tia"
+
+    kill()
+    start([])
+    newest = ann.get("{tank}/logs?limit=1")
+    expect newest.json_at("logs.0") == second.body
+    expect ann.get("{tank}/logs?from={newest.text_at("next")}").json_at("logs") == "[{first.body}]"
+    expect sam.get("{tank}/logs").status() == 403
+
+    // It stays done even if it's canceled afterward.
+    _ = ann.delete("{tank}/tasks/{task}")
+    expect statuses(tia.get("{tank}/rota")) == ["done"]
+    expect tia.get("{tank}/rota").text_at("tasks.0.by") == "sam"
+  })
+}
+
+test "a task can be logged only while it's due" {
+  with_server(() => {
+    Household { ann, sam, tank, .. } = household()
+    task = add_task(ann, tank, feeding(), "18:00", more: `,"every_days":2`)
+    expect send_log(sam, tank, task).text_at("outcome") == "too_early"
+    expect send_log(sam, tank, task, "2027-03-03").text_at("outcome") == "not_today"
+    expect send_log(sam, tank, "no-such-task").status() == 404
+
+    wait_until("2027-03-02T18:00:00Z")
+    expect send_log(sam, tank, task, "2027-03-01").text_at("outcome") == "not_today"
+    expect send_log(sam, tank, task, "2027-03-02").text_at("outcome") == "not_scheduled"
+
+    wait_until("2027-03-03T17:00:00Z")
+    expect send_log(ann, tank, task, "2027-03-03").text_at("outcome") == "cleared"
+
+    wait_until("2027-03-05T18:00:00Z")
+    _ = ann.delete("{tank}/tasks/{task}")
+    expect send_log(sam, tank, task, "2027-03-05").text_at("outcome") == "not_scheduled"
+  })
+}
+
+test "a window at one tank doesn't let a sitter log another's task" {
+  with_server(() => {
+    Household { ann, sam, tank, .. } = household()
+    pond = add_tank(ann, "Pond")
+    task = add_task(ann, pond, feeding(), "09:00")
+    expect send_log(sam, pond, task).status() == 404
+    expect send_log(sam, tank, task).status() == 404
+  })
+}
+
+// With `only: []` there are no faults, and just the order of the server's tasks changes.
+test "when three people log a task at once, exactly one is cleared" {
+  with_server(() => {
+    Household { ann, sam, tia, tank } = household()
+    task = add_task(ann, tank, feeding(), "09:00")
+    people = [ann, sam, tia]
+    answers =
+      simulate(only: [], () => tasks.map_index(3, i => send_log(people[i], tank, task).status()))
+    expect answers.sorted() == [201, 409, 409]
+  })
+}
