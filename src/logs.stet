@@ -35,19 +35,44 @@ fn view(id: Str, entry: Entry) -> EntryView {
 // A log names its day, so that one which is held up past midnight can't take the next day's task.
 data NewLog is Json { task: Text, day: Date }
 
-fn add(caller: SignedIn<Text>, tank_id: Str, log: NewLog) -> Response {
+// The library's own idempotency keys don't suit logs. They expire, they forget refusals, and they'd
+// repeat an answer to a sitter whose window has closed.
+type Key = Text where 1 <= it.size <= 200
+data Headers is http.Header { idempotency_key: Key }
+
+fn add(caller: SignedIn<Text>, tank_id: Str, headers: Headers, log: NewLog) -> Response {
   // `database.write` would discard a refusal, which belongs in the history too.
   (id, entry) = database.change(caller, (state, tx) => {
     viewer = access.owner_or_sitter(state, access.writer(tx), tank_id)
-    record(edit state, edit tx, viewer, log)
+    record_once(edit state, edit tx, viewer, headers.idempotency_key, log)
   })
 
   // Only a 201 means "go ahead".
   http.json(if entry.outcome is :cleared { 201 } else { 409 }, json.encode(view(id, entry)))
 }
 
+// Returns the log's id and its entry in the history, which are the original ones if it was resent.
+fn record_once(
+  edit state: State,
+  edit tx: Tx,
+  viewer: Viewer,
+  key: Str,
+  log: NewLog,
+) -> (Text, Entry) {
+  receipt = state.receipts.get((viewer.tank_id(), tx.user_id, key))
+    else return record(edit state, edit tx, viewer, key, log)
+
+  id = viewer.open(receipt)
+  entry = viewer.entry(state, id)
+  if entry.task != log.task or entry.day != log.day {
+    fail error.new(422, "That key was used for a different log.", "key_reused")
+  }
+
+  (id, entry)
+}
+
 // Decides on the log, and adds it to the history whether or not it's cleared.
-fn record(edit state: State, edit tx: Tx, viewer: Viewer, log: NewLog) -> (Text, Entry) {
+fn record(edit state: State, edit tx: Tx, viewer: Viewer, key: Str, log: NewLog) -> (Text, Entry) {
   tank_id = viewer.tank_id()
   task = viewer.open(error.found(state.tasks.get((tank_id, log.task))))
   now = viewer.tank(state).local_time(tx.now)
@@ -55,6 +80,7 @@ fn record(edit state: State, edit tx: Tx, viewer: Viewer, log: NewLog) -> (Text,
   member = tx.members.get(tx.user_id) else panic("the caller is a member")
 
   entry = Entry {
+    key,
     task: log.task,
     day: log.day,
     work: task.work,
@@ -66,6 +92,7 @@ fn record(edit state: State, edit tx: Tx, viewer: Viewer, log: NewLog) -> (Text,
 
   id = tx.new_id()
   state.history.insert((tank_id, id), Private(tank_id, entry))
+  state.receipts.insert((tank_id, tx.user_id, key), Private(tank_id, id))
   if entry.outcome is :cleared {
     state.cleared.insert((tank_id, log.day, log.task), Private(tank_id, id))
   }

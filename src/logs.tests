@@ -1,5 +1,5 @@
 import tasks
-import server/scenarios { TestClient, kill, start }
+import server/scenarios { TestClient, kill, power_loss, start }
 import ./main { with_server }
 import ./scenes { add_sitter, add_tank, add_task, feeding, send_log, sign_up, statuses, wait_until }
 
@@ -77,5 +77,81 @@ test "when three people log a task at once, exactly one is cleared" {
     answers =
       simulate(only: [], () => tasks.map_index(3, i => send_log(people[i], tank, task).status()))
     expect answers.sorted() == [201, 409, 409]
+  })
+}
+
+test "a resent log gets its original answer, even days later, and counts once" {
+  with_server(() => {
+    Household { ann, sam, tank, .. } = household()
+    task = add_task(ann, tank, feeding(), "12:00")
+    refused = send_log(sam, tank, task, key: "early")
+
+    // It would be cleared by now, if it were new.
+    wait_until("2027-03-01T12:00:00Z")
+    expect send_log(sam, tank, task, key: "early").body == refused.body
+    cleared = send_log(sam, tank, task, key: "on-time")
+
+    power_loss()
+    start([])
+    wait_until("2027-03-06T12:00:00Z")
+    for (key, status, first) in [("early", 409, refused), ("on-time", 201, cleared)] {
+      again = send_log(sam, tank, task, key: key)
+      expect first.status() == status and again.status() == status and again.body == first.body
+    }
+
+    expect ann.get("{tank}/logs").int_at("logs.size") == 2
+  })
+}
+
+test "a log needs a key, which is its sender's own and is for that log alone" {
+  with_server(() => {
+    Household { ann, sam, tia, tank } = household()
+    (task, other) =
+      (add_task(ann, tank, feeding(), "09:00"), add_task(ann, tank, feeding(), "08:00"))
+    expect sam.post("{tank}/logs", `{"task":"` + task + `","day":"2027-03-01"}`).status() == 400
+    expect send_log(sam, tank, task, key: "1").status() == 201
+    expect send_log(tia, tank, task, key: "1").text_at("outcome") == "already_logged"
+    expect send_log(sam, tank, other, key: "1").status() == 422
+    expect send_log(sam, tank, task, "2027-03-02", key: "1").status() == 422
+  })
+}
+
+test "once a window has closed, even a resent log shows nothing" {
+  with_server(() => {
+    Household { ann, sam, tia, tank } = household()
+    task = add_task(ann, tank, feeding(), "09:00")
+    for sitter in [sam, tia] { _ = send_log(sitter, tank, task, key: "1") }
+    no_such_tank = send_log(sam, "/tanks/nowhere", task).body
+
+    _ = ann.delete("{tank}/sitters/tia")
+    expect send_log(tia, tank, task, key: "1").body == no_such_tank
+
+    wait_until("2027-03-08T00:00:00Z")
+    expect send_log(sam, tank, task, key: "1").body == no_such_tank
+    expect send_log(sam, tank, task, "2027-03-08").body == no_such_tank
+    for path in ["rota", "additives", "logs", "tasks", "sitters"] {
+      expect sam.get("{tank}/{path}").status() == 404
+    }
+
+    expect ann.get("{tank}/logs").int_at("logs.size") == 2
+  })
+}
+
+// This runs many times, each with a different fault: a crash, a power loss, a full disk or a failed
+// sync, at each write and sync in turn. Sam's log is sent twice at once.
+test "whatever fails, an answer stands and only one sitter is cleared" {
+  with_server(() => {
+    Household { ann, sam, tia, tank } = household()
+    task = add_task(ann, tank, feeding(), "09:00")
+    senders = [sam, tia, sam]
+    replies = simulate(() => tasks.map_index(3, i => send_log(senders[i], tank, task, key: "1")))
+
+    retries = senders.map(sender => send_log(sender, tank, task, key: "1"))
+    for i, reply in replies {
+      if reply.end is :status(201) | :status(409) { expect reply.body == retries[i].body }
+    }
+
+    expect [retries[0].status(), retries[1].status()].sorted() == [201, 409]
+    expect ann.get("{tank}/logs").int_at("logs.size") == 2
   })
 }

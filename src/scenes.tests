@@ -68,6 +68,15 @@ pub fn statuses(rota: Reply) -> List<Text> {
   List.filled_by(Size(rota.int_at("tasks.size")), i => rota.text_at("tasks.{i}.status"))
 }
 
-pub fn send_log(sitter: TestClient, tank: Str, task: Str, day: Str = "2027-03-01") -> Reply {
-  sitter.post("{tank}/logs", json.object().put("task", task).put("day", day).finish())
+// It has a new idempotency key, unless one is given.
+pub fn send_log(
+  sitter: TestClient,
+  tank: Str,
+  task: Str,
+  day: Str = "2027-03-01",
+  key: Str? = none,
+) -> Reply {
+  new_key = "key-{Random.below(1 << 60)}"
+  sitter.with_header("idempotency-key", key else new_key)
+    .post("{tank}/logs", json.object().put("task", task).put("day", day).finish())
 }

@@ -36,8 +36,10 @@ pub VisitIndexes is store.Indexes<(Text, Text), Private<Visit>> {
   fn add_keys(edit self, key: (Text, Text), _visit: Private<Visit>) { @sitter.add(key.1) }
 }
 
-// A log, and the answer that it got. `day` is the local day that it was for.
+// A log, and the answer that it got. `key` is its idempotency key, and `day` is the local day that
+// it was for.
 pub data Entry {
+  key: Text,
   task: Text,
   day: Date,
   work: Work,
@@ -76,6 +78,9 @@ pub type State {
 
   // The id of the log that was cleared, by tank, day and task.
   pub cleared: store.Table<(Text, Date, Text), Private<Text>> = store.Table(),
+
+  // The id of each log, by tank, member and idempotency key.
+  pub receipts: store.Table<(Text, Text, Text), Private<Text>> = store.Table(),
 }
 
 pub State is store.Tables
@@ -105,7 +110,7 @@ pub State is saved_state.Stored {
   // This runs after every change, whichever route made it. If a rule is broken, nothing is saved.
   fn rules(before: State, after: State, edit tx: Tx) {
     // A new table won't compile until it's listed here.
-    State { tanks, visits, additives, tasks, history, cleared } = after
+    State { tanks, visits, additives, tasks, history, cleared, receipts } = after
 
     // A new time zone would move midnight, and so could start a day's totals again.
     tank_is_fixed = tx.keeps_rule(
@@ -175,14 +180,20 @@ pub State is saved_state.Stored {
       "only one log is cleared for a task on a day",
       cleared.all_old_rows(before.cleared, _ => false)
         and all_new_entries(before, after, ((tank_id, id), entry) => {
-          if entry.outcome is not :cleared { return true }
-          place = (tank_id, entry.day, entry.task)
-          not before.cleared.has(place)
-            and cleared.get(place) is some(holder)
-            and unlocked(holder) == id
+          entry.outcome is not :cleared
+            or is_first_taken_by(id, before.cleared, cleared, (tank_id, entry.day, entry.task))
         }),
     )
     proved require cleared_once
+
+    counted_once = tx.keeps_rule(
+      "only one log is stored for a member's key",
+      receipts.all_old_rows(before.receipts, _ => false)
+        and all_new_entries(before, after, ((tank_id, id), entry) => {
+          is_first_taken_by(id, before.receipts, receipts, (tank_id, entry.member, entry.key))
+        }),
+    )
+    proved require counted_once
 
     cleared_as_scheduled = tx.keeps_rule(
       "a cleared log is for its task's work, on the tank's local day",
@@ -201,7 +212,8 @@ pub State is saved_state.Stored {
         and additives.all_changes(before.additives, (key, _, row) => is_private_to(key.0, row))
         and tasks.all_changes(before.tasks, (key, _, row) => is_private_to(key.0, row))
         and history.all_changes(before.history, (key, _, row) => is_private_to(key.0, row))
-        and cleared.all_changes(before.cleared, (key, _, row) => is_private_to(key.0, row)),
+        and cleared.all_changes(before.cleared, (key, _, row) => is_private_to(key.0, row))
+        and receipts.all_changes(before.receipts, (key, _, row) => is_private_to(key.0, row)),
     )
     proved require rows_are_private
 
@@ -249,4 +261,14 @@ inline fn all_new_entries(
   after.history.all_changes(before.history, (key, _, row) => {
     if row is some(stored) { holds(key, unlocked(stored)) } else { true }
   })
+}
+
+// Whether `place` was free before a change, and holds this log's id after it.
+inline fn is_first_taken_by<K: store.SavedKey>(
+  log_id: Str,
+  before: store.Table<K, Private<Text>>,
+  after: store.Table<K, Private<Text>>,
+  place: K,
+) -> Bool {
+  not before.has(place) and after.get(place) is some(holder) and unlocked(holder) == log_id
 }

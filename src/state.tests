@@ -29,6 +29,7 @@ fn put_task(edit state: State, id: Str) {
 
 fn entry_by(member: Str, task: Str) -> Entry {
   Entry {
+    key: "{member} {task}",
     task,
     day: time.date(noon),
     work: iron(3),
@@ -41,6 +42,7 @@ fn entry_by(member: Str, task: Str) -> Entry {
 
 fn put_entry(edit state: State, id: Str, entry: Entry) {
   state.history.put(("reef", id), Private("reef", entry))
+  state.receipts.put(("reef", entry.member, entry.key), Private("reef", id))
   if entry.outcome is :cleared {
     state.cleared.put(("reef", entry.day, entry.task), Private("reef", id))
   }
@@ -135,7 +137,7 @@ test "a tank has at most 1,000 tasks" {
 }
 
 fn refusal_of(member: Str) -> Entry {
-  Entry { ..entry_by(member, "first"), outcome: :already_logged }
+  Entry { ..entry_by(member, "first"), key: "again", outcome: :already_logged }
 }
 
 test "a log is never changed or removed" {
@@ -179,4 +181,13 @@ test "a cleared log is for its task's work, on the tank's local day" {
     expect broken_rule("sam", state => put_entry(edit state, "new", wrong))
       == "a cleared log is for its task's work, on the tank's local day"
   }
+}
+
+test "only one log is stored for a member's key" {
+  rule = "only one log is stored for a member's key"
+  resent = Entry { ..refusal_of("sam"), key: "sam first" }
+  expect broken_rule("sam", state => put_entry(edit state, "new", resent)) == rule
+  expect broken_rule("sam", state => state.history.put(("reef", "new"), Private("reef", resent)))
+    == rule
+  expect broken_rule("sam", state => state.receipts.remove(("reef", "sam", "sam first"))) == rule
 }
