@@ -5,6 +5,7 @@ import time { Date }
 import server/http
 import server/private_rows { Private, Reader }
 import server/saved_state { Tx }
+import ./dosing { Amount, Usage }
 import ./state { contents, Entry, State, Tank }
 
 // A signed-in member, at the time of their request.
@@ -65,6 +66,18 @@ pub fn Viewer.open<T: Copy + Owned>(self, stored: Private<T>) -> T {
 
 pub fn Viewer.tank(self, state: State) -> Tank {
   @open(state.tanks.get(@tank_id()) else panic("a viewer's tank exists"))
+}
+
+// `name` has to come from another of the tank's rows.
+pub fn Viewer.usage(self, state: State, day: Date, name: Str) -> Usage {
+  additive = state.additives.get((@tank_id(), name)) else panic("an additive is never removed")
+  used: Amount = if state.totals.get((@tank_id(), day, name)) is some(total) {
+    @open(total)
+  } else {
+    0
+  }
+
+  Usage { additive: @open(additive), used }
 }
 
 // `id` has to come from another of the tank's rows.

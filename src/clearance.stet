@@ -4,19 +4,29 @@ import time { Date }
 import zone { LocalTime }
 import ./timing { Task }
 
-pub type Outcome = cleared | not_today | already_logged | not_scheduled | too_early
+pub type Outcome = cleared | not_today | already_logged | not_scheduled | too_early | over_ceiling
 pub Outcome is Json
 
 // `day` is the one that the log names. `is_logged` says whether anyone is already cleared for this
-// task on that day.
-pub fn decide(task: Task, day: Date, now: LocalTime, is_logged: Bool) -> Outcome {
+// task on that day, and `is_within_ceiling` whether the tank could take it.
+pub fn decide(
+  task: Task,
+  day: Date,
+  now: LocalTime,
+  is_logged: Bool,
+  is_within_ceiling: Bool,
+) -> Outcome {
   claim (result is :cleared)
-    == (not is_logged and task.falls_on(day) and task.status(day, now) is :due)
+    == (not is_logged
+      and is_within_ceiling
+      and task.falls_on(day)
+      and task.status(day, now) is :due)
 
   // This comes first, so that a sitter learns nothing about the days outside their window.
   if day != now.date { return :not_today }
   if is_logged { return :already_logged }
   if not task.falls_on(day) { return :not_scheduled }
   if task.status(day, now) is not :due { return :too_early }
+  if not is_within_ceiling { return :over_ceiling }
   :cleared
 }

@@ -17,3 +17,11 @@ pub data Additive { unit: Unit, daily_ceiling: Amount }
 
 pub type DoseAmount = Quantity where 0 < it <= 1_000_000
 pub data Dose { additive: AdditiveName, amount: DoseAmount }
+
+// How much of an additive everyone together has been cleared for on one day. That can be more than
+// the ceiling, if the owner has since lowered it.
+pub data Usage { additive: Additive, used: Amount }
+
+pub fn Usage.has_room_for(self, amount: DoseAmount) -> Bool {
+  @used + amount <= @additive.daily_ceiling
+}

@@ -8,6 +8,7 @@ import server/saved_state { Tx }
 import server/verbs { Verbs }
 import ./access { Viewer }
 import ./clearance { Outcome }
+import ./dosing { Amount }
 import ./paging { Paging }
 import ./state { database, Entry, State }
 import ./timing { Work }
@@ -77,6 +78,11 @@ fn record(edit state: State, edit tx: Tx, viewer: Viewer, key: Str, log: NewLog)
   task = viewer.open(error.found(state.tasks.get((tank_id, log.task))))
   now = viewer.tank(state).local_time(tx.now)
   is_logged = state.cleared.has((tank_id, log.day, log.task))
+  is_within_ceiling = match task.work {
+    :feed(_) => true
+    :dose(dose) => viewer.usage(state, log.day, dose.additive).has_room_for(dose.amount)
+  }
+
   member = tx.members.get(tx.user_id) else panic("the caller is a member")
 
   entry = Entry {
@@ -87,7 +93,7 @@ fn record(edit state: State, edit tx: Tx, viewer: Viewer, key: Str, log: NewLog)
     member: tx.user_id,
     member_name: member.name,
     logged_at: tx.now,
-    outcome: clearance.decide(task, log.day, now, is_logged),
+    outcome: clearance.decide(task, log.day, now, is_logged, is_within_ceiling),
   }
 
   id = tx.new_id()
@@ -95,6 +101,10 @@ fn record(edit state: State, edit tx: Tx, viewer: Viewer, key: Str, log: NewLog)
   state.receipts.insert((tank_id, tx.user_id, key), Private(tank_id, id))
   if entry.outcome is :cleared {
     state.cleared.insert((tank_id, log.day, log.task), Private(tank_id, id))
+    if task.work is :dose(dose) {
+      total: Amount = viewer.usage(state, log.day, dose.additive).used + dose.amount
+      state.totals.put((tank_id, log.day, dose.additive), Private(tank_id, total))
+    }
   }
 
   (id, entry)

@@ -1,7 +1,10 @@
 import tasks
 import server/scenarios { TestClient, kill, power_loss, start }
 import ./main { with_server }
-import ./scenes { add_sitter, add_tank, add_task, feeding, send_log, sign_up, statuses, wait_until }
+import ./scenes {
+  add_sitter, add_tank, add_task, dose, feeding, put_ceiling, send_log, sign_up, statuses,
+  wait_until,
+}
 
 with scenarios
 
@@ -153,5 +156,83 @@ test "whatever fails, an answer stands and only one sitter is cleared" {
 
     expect [retries[0].status(), retries[1].status()].sorted() == [201, 409]
     expect ann.get("{tank}/logs").int_at("logs.size") == 2
+  })
+}
+
+test "everyone's doses count toward one ceiling, which may be reached exactly" {
+  with_server(() => {
+    Household { ann, sam, tia, tank } = household()
+    for additive in ["iron", "lime"] { _ = put_ceiling(ann, tank, additive, "0.3") }
+    for (sender, work, outcome) in [
+      (ann, dose("iron", "0.1"), "cleared"),
+      (sam, dose("iron", "0.201"), "over_ceiling"),
+      (tia, dose("iron", "0.2"), "cleared"),
+      (sam, dose("iron", "0.001"), "over_ceiling"),
+      (sam, dose("lime", "0.25"), "cleared"),
+      (sam, feeding(), "cleared"),
+    ] {
+      expect send_log(sender, tank, add_task(ann, tank, work, "09:00")).text_at("outcome")
+        == outcome
+    }
+
+    rota = sam.get("{tank}/rota")
+    expect rota.json_at("additives.0.used") == "0.300"
+      and rota.json_at("additives.1.used") == "0.250"
+  })
+}
+
+test "a new ceiling applies at once, but not to a resent log" {
+  with_server(() => {
+    Household { ann, sam, tank, .. } = household()
+    _ = put_ceiling(ann, tank, "iron", "10")
+    first = add_task(ann, tank, dose("iron", "3"), "08:00")
+    second = add_task(ann, tank, dose("iron", "3"), "09:00")
+    expect send_log(sam, tank, first, key: "1").status() == 201
+
+    _ = put_ceiling(ann, tank, "iron", "0")
+    expect send_log(sam, tank, first, key: "1").status() == 201
+    expect send_log(sam, tank, second, key: "2").text_at("outcome") == "over_ceiling"
+
+    // Canceling a task doesn't take its dose back out of the water.
+    _ = ann.delete("{tank}/tasks/{first}")
+    _ = put_ceiling(ann, tank, "iron", "5")
+    expect send_log(sam, tank, second, key: "3").text_at("outcome") == "over_ceiling"
+
+    _ = put_ceiling(ann, tank, "iron", "6")
+    expect send_log(sam, tank, second, key: "2").text_at("outcome") == "over_ceiling"
+    expect send_log(sam, tank, second, key: "4").status() == 201
+  })
+}
+
+test "a total starts again at the tank's midnight, even on a day of 25 hours" {
+  with_server(() => {
+    // In New York, 7 November 2027 runs from 04:00 UTC to 05:00 UTC the next day.
+    wait_until("2027-11-07T04:00:00Z")
+    ann = sign_up("ann")
+    tank = add_tank(ann, time_zone: "America/New_York")
+    _ = put_ceiling(ann, tank, "iron", "5")
+    first = add_task(ann, tank, dose("iron", "3"), "00:00", "2027-11-07")
+    second = add_task(ann, tank, dose("iron", "3"), "00:00", "2027-11-07")
+    expect send_log(ann, tank, first, "2027-11-07").status() == 201
+
+    wait_until("2027-11-08T04:59:59Z")
+    expect send_log(ann, tank, second, "2027-11-07").text_at("outcome") == "over_ceiling"
+    expect send_log(ann, tank, second, "2027-11-08").text_at("outcome") == "not_today"
+    wait_until("2027-11-08T05:00:00Z")
+    expect send_log(ann, tank, second, "2027-11-08").status() == 201
+  })
+}
+
+test "when three doses are logged at once and two fit, exactly two are cleared" {
+  with_server(() => {
+    Household { ann, sam, tia, tank } = household()
+    _ = put_ceiling(ann, tank, "iron", "5")
+    people = [ann, sam, tia]
+    doses = people.map(_ => add_task(ann, tank, dose("iron", "2"), "09:00"))
+    answers = simulate(
+      only: [],
+      () => tasks.map_index(3, i => send_log(people[i], tank, doses[i]).status()),
+    )
+    expect answers.sorted() == [201, 201, 409]
   })
 }

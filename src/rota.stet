@@ -1,10 +1,12 @@
 // The route that shows a tank's day: what's due, what's to come, and what was done or missed.
 import json { Json }
 import time { Date, TimeOfDay }
+import zone { LocalTime }
 import server/http { Request, SignedIn }
 import server/verbs { Verbs }
-import ./access
-import ./state { database }
+import ./access { Viewer }
+import ./dosing { Amount, Usage }
+import ./state { database, State }
 import ./timing { Status, Work }
 
 pub fn add_routes(edit router: http.Router<Text>) { router.read("GET /tanks/:tank_id/rota", show) }
@@ -22,7 +24,10 @@ data Item is Json {
   logged_at: Moment? = none,
 }
 
-data Rota is Json { day: Date, tasks: List<Item> }
+// `daily_ceiling` is the one in force now, even for another day.
+data Total is Json { name: Text, unit: Text, used: Amount, daily_ceiling: Amount }
+
+data Rota is Json { day: Date, tasks: List<Item>, additives: List<Total> }
 
 fn show(caller: SignedIn<Text>, request: Request, tank_id: Str, wanted: Wanted) -> Rota {
   asker = access.asker(caller)
@@ -31,25 +36,30 @@ fn show(caller: SignedIn<Text>, request: Request, tank_id: Str, wanted: Wanted) 
     now = viewer.tank(state).local_time(asker.now)
     day = wanted.day else now.date
     viewer.permit_day(state, day)
+    Rota { day, tasks: items_on(state, viewer, day, now), additives: totals_on(state, viewer, day) }
+  })
+}
 
-    var items = List<Item>()
-    for row in state.tasks.all().under(tank_id) {
-      task = viewer.open(row.value())
-      id = row.key().1
-      item = Item { task: id, at: task.at, work: task.work, status: task.status(day, now) }
-      if state.cleared.get((tank_id, day, id)) is some(log_id) {
-        entry = viewer.entry(state, viewer.open(log_id))
-        items.push(Item {
-          ..item,
-          status: :done,
-          by: entry.member_name,
-          logged_at: entry.logged_at,
-        })
-      } else if task.falls_on(day) {
-        items.push(item)
-      }
+fn items_on(state: State, viewer: Viewer, day: Date, now: LocalTime) -> List<Item> {
+  var items = List<Item>()
+  for row in state.tasks.all().under(viewer.tank_id()) {
+    (tank_id, id) = row.key()
+    task = viewer.open(row.value())
+    item = Item { task: id, at: task.at, work: task.work, status: task.status(day, now) }
+    if state.cleared.get((tank_id, day, id)) is some(log_id) {
+      entry = viewer.entry(state, viewer.open(log_id))
+      items.push(Item { ..item, status: :done, by: entry.member_name, logged_at: entry.logged_at })
+    } else if task.falls_on(day) {
+      items.push(item)
     }
+  }
 
-    Rota { day, tasks: items.sorted_by(item => item.at.ms_since_midnight()) }
+  items.sorted_by(item => item.at.ms_since_midnight())
+}
+
+fn totals_on(state: State, viewer: Viewer, day: Date) -> List<Total> {
+  state.additives.all().under(viewer.tank_id()).keys().map(((_, name)) => {
+    Usage { additive, used } = viewer.usage(state, day, name)
+    Total { name, unit: additive.unit, used, daily_ceiling: additive.daily_ceiling }
   })
 }

@@ -6,7 +6,7 @@ import server/private_rows { Private }
 import server/saved_state { Tx }
 import server/store
 import ./clearance { Outcome }
-import ./dosing { Additive }
+import ./dosing { Additive, Amount, Dose }
 import ./timing { Task, Work }
 
 pub type Name = Text where 1 <= it.char_count() <= 80
@@ -49,6 +49,10 @@ pub data Entry {
   outcome: Outcome,
 }
 
+fn Entry.cleared_dose(self) -> Dose? {
+  if @outcome is :cleared and @work is :dose(dose) { dose } else { none }
+}
+
 pub data EntryIndexes { member: store.Index<Text> }
 
 pub EntryIndexes is store.Indexes<(Text, Text), Private<Entry>> {
@@ -81,6 +85,9 @@ pub type State {
 
   // The id of each log, by tank, member and idempotency key.
   pub receipts: store.Table<(Text, Text, Text), Private<Text>> = store.Table(),
+
+  // The sum of the cleared doses, by tank, day and additive.
+  pub totals: store.Table<(Text, Date, Text), Private<Amount>> = store.Table(),
 }
 
 pub State is store.Tables
@@ -110,7 +117,7 @@ pub State is saved_state.Stored {
   // This runs after every change, whichever route made it. If a rule is broken, nothing is saved.
   fn rules(before: State, after: State, edit tx: Tx) {
     // A new table won't compile until it's listed here.
-    State { tanks, visits, additives, tasks, history, cleared, receipts } = after
+    State { tanks, visits, additives, tasks, history, cleared, receipts, totals } = after
 
     // A new time zone would move midnight, and so could start a day's totals again.
     tank_is_fixed = tx.keeps_rule(
@@ -206,6 +213,34 @@ pub State is saved_state.Stored {
     )
     proved require cleared_as_scheduled
 
+    // The ceiling takes two rules. The first keeps each total right, and the second limits it.
+    totals_add_up = tx.keeps_rule(
+      "a day's total is the sum of everyone's cleared doses",
+      history.totals_match(
+        before.history,
+        key: row => (row.owner, unlocked(row).day, unlocked(row).cleared_dose()?.additive else ""),
+        amount: row => if unlocked(row).cleared_dose() is some(dose) {
+          dose.amount.units
+        } else {
+          0
+        },
+        totals: totals,
+        totals_before: before.totals,
+        total: total => unlocked(total).units,
+      ),
+    )
+    proved require totals_add_up
+
+    within_ceiling = tx.keeps_rule(
+      "no dose takes a day's total past the ceiling",
+      totals.all_changes(before.totals, ((tank_id, _, name), _, row) => {
+        total = unlocked(row else return false)
+        additives.get((tank_id, name)) is some(additive)
+          and total <= unlocked(additive).daily_ceiling
+      }),
+    )
+    proved require within_ceiling
+
     rows_are_private = tx.keeps_rule(
       "a row is private to the tank that it's filed under",
       visits.all_changes(before.visits, (key, _, row) => is_private_to(key.0, row))
@@ -213,7 +248,8 @@ pub State is saved_state.Stored {
         and tasks.all_changes(before.tasks, (key, _, row) => is_private_to(key.0, row))
         and history.all_changes(before.history, (key, _, row) => is_private_to(key.0, row))
         and cleared.all_changes(before.cleared, (key, _, row) => is_private_to(key.0, row))
-        and receipts.all_changes(before.receipts, (key, _, row) => is_private_to(key.0, row)),
+        and receipts.all_changes(before.receipts, (key, _, row) => is_private_to(key.0, row))
+        and totals.all_changes(before.totals, (key, _, row) => is_private_to(key.0, row)),
     )
     proved require rows_are_private
 

@@ -2,7 +2,7 @@
 // would notice if a rule were weakened or removed.
 
 import time
-import ./dosing { Dose, DoseAmount, Unit }
+import ./dosing { DoseAmount, Unit }
 import ./timing { Work }
 
 const noon = Moment.from_seconds(1_803_902_400)  // 2027-03-01, in UTC
@@ -48,6 +48,10 @@ fn put_entry(edit state: State, id: Str, entry: Entry) {
   }
 }
 
+fn put_total(edit state: State, total: Amount) {
+  state.totals.put(("reef", time.date(noon), "iron"), Private("reef", total))
+}
+
 // Ann has a tank, whose id is "reef". Sam sits for it from an hour before noon to an hour after.
 // It may have 5 ml of iron a day, and has two doses of 3 ml. Sam is cleared for the first.
 fn sample() -> State {
@@ -57,6 +61,7 @@ fn sample() -> State {
   put_additive(edit state, "iron")
   for id in ["first", "second"] { put_task(edit state, id) }
   put_entry(edit state, "log", entry_by("sam", "first"))
+  put_total(edit state, 3)
   state
 }
 
@@ -190,4 +195,23 @@ test "only one log is stored for a member's key" {
   expect broken_rule("sam", state => state.history.put(("reef", "new"), Private("reef", resent)))
     == rule
   expect broken_rule("sam", state => state.receipts.remove(("reef", "sam", "sam first"))) == rule
+}
+
+test "a day's total is the sum of everyone's cleared doses" {
+  rule = "a day's total is the sum of everyone's cleared doses"
+  expect broken_rule("ann", state => put_total(edit state, 0)) == rule
+  expect broken_rule("ann", state => put_entry(edit state, "new", entry_by("ann", "second")))
+    == rule
+}
+
+fn clear_second_dose(edit state: State, daily_ceiling: Amount) {
+  state.additives.put(("reef", "iron"), Private("reef", Additive { unit: "ml", daily_ceiling }))
+  put_entry(edit state, "new", entry_by("ann", "second"))
+  put_total(edit state, 6)
+}
+
+test "no dose takes a day's total past the ceiling" {
+  expect broken_rule("ann", state => clear_second_dose(edit state, 6)) == ""
+  expect broken_rule("ann", state => clear_second_dose(edit state, 5.999))
+    == "no dose takes a day's total past the ceiling"
 }
