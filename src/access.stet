@@ -5,8 +5,8 @@ import time { Date }
 import server/http
 import server/private_rows { Private, Reader }
 import server/saved_state { Tx }
-import ./dosing { Amount, Usage }
-import ./state { contents, Entry, State, Tank }
+import ./dosing { Usage }
+import ./state { contents, State, Tank }
 
 // A signed-in member, at the time of their request.
 pub check Asker { pub readonly id: Text, pub readonly now: Moment }
@@ -26,7 +26,7 @@ pub fn writer(tx: Tx) -> Asker {
 }
 
 // Someone who has been let in to one tank.
-pub check Viewer { reader: Reader, member: Text, is_owner: Bool }
+pub check Viewer { pub readonly reader: Reader, member: Text, is_owner: Bool }
 
 // Returns none if the tank doesn't exist, or they may not see it now.
 pub fn admit(state: State, asker: Asker, tank_id: Str) -> Viewer? {
@@ -71,18 +71,7 @@ pub fn Viewer.tank(self, state: State) -> Tank {
 // `name` has to come from another of the tank's rows.
 pub fn Viewer.usage(self, state: State, day: Date, name: Str) -> Usage {
   additive = state.additives.get((@tank_id(), name)) else panic("an additive is never removed")
-  used: Amount = if state.totals.get((@tank_id(), day, name)) is some(total) {
-    @open(total)
-  } else {
-    0
-  }
-
-  Usage { additive: @open(additive), used }
-}
-
-// `id` has to come from another of the tank's rows.
-pub fn Viewer.entry(self, state: State, id: Str) -> Entry {
-  @open(state.history.get((@tank_id(), id)) else panic("a log is never removed"))
+  Usage { additive: @open(additive), used: state.logbook.total(@reader, day, name) }
 }
 
 // A sitter may see the rota only for the days that their window touches.

@@ -3,14 +3,13 @@ import error
 import json { Json }
 import time { Date }
 import server/http { Request, Response, SignedIn }
-import server/private_rows { Private }
 import server/saved_state { Tx }
 import server/verbs { Verbs }
 import ./access { Viewer }
 import ./clearance { Outcome }
-import ./dosing { Amount }
+import ./logbook { Entry }
 import ./paging { Paging }
-import ./state { database, Entry, State }
+import ./state { database, State }
 import ./timing { Work }
 
 pub fn add_routes(edit router: http.Router<Text>) {
@@ -60,11 +59,8 @@ fn record_once(
   key: Str,
   log: NewLog,
 ) -> (Text, Entry) {
-  receipt = state.receipts.get((viewer.tank_id(), tx.user_id, key))
+  (id, entry) = state.logbook.sent_with(viewer.reader, tx.user_id, key)
     else return record(edit state, edit tx, viewer, key, log)
-
-  id = viewer.open(receipt)
-  entry = viewer.entry(state, id)
   if entry.task != log.task or entry.day != log.day {
     fail error.new(422, "That key was used for a different log.", "key_reused")
   }
@@ -77,7 +73,7 @@ fn record(edit state: State, edit tx: Tx, viewer: Viewer, key: Str, log: NewLog)
   tank_id = viewer.tank_id()
   task = viewer.open(error.found(state.tasks.get((tank_id, log.task))))
   now = viewer.tank(state).local_time(tx.now)
-  is_logged = state.cleared.has((tank_id, log.day, log.task))
+  is_logged = state.logbook.cleared_for(viewer.reader, log.day, log.task) is not none
   is_within_ceiling = match task.work {
     :feed(_) => true
     :dose(dose) => viewer.usage(state, log.day, dose.additive).has_room_for(dose.amount)
@@ -86,6 +82,7 @@ fn record(edit state: State, edit tx: Tx, viewer: Viewer, key: Str, log: NewLog)
   member = tx.members.get(tx.user_id) else panic("the caller is a member")
 
   entry = Entry {
+    tank: tank_id,
     key,
     task: log.task,
     day: log.day,
@@ -97,16 +94,7 @@ fn record(edit state: State, edit tx: Tx, viewer: Viewer, key: Str, log: NewLog)
   }
 
   id = tx.new_id()
-  state.history.insert((tank_id, id), Private(tank_id, entry))
-  state.receipts.insert((tank_id, tx.user_id, key), Private(tank_id, id))
-  if entry.outcome is :cleared {
-    state.cleared.insert((tank_id, log.day, log.task), Private(tank_id, id))
-    if task.work is :dose(dose) {
-      total: Amount = viewer.usage(state, log.day, dose.additive).used + dose.amount
-      state.totals.put((tank_id, log.day, dose.additive), Private(tank_id, total))
-    }
-  }
-
+  state.logbook.add(id, entry)
   (id, entry)
 }
 
@@ -118,8 +106,7 @@ fn list(caller: SignedIn<Text>, request: Request, tank_id: Str, paging: Paging) 
   asker = access.asker(caller)
   database.read(request, state => {
     viewer = access.owner(state, asker, tank_id)
-    rows = state.history.all().under(tank_id).reversed()
-    page = rows.page(paging.from, paging.limit, ((_, id), stored) => view(id, viewer.open(stored)))
-    History { logs: page.items, next: page.next }
+    page = state.logbook.page(viewer.reader, paging.from, paging.limit)
+    History { logs: page.items.map(((id, entry)) => view(id, entry)), next: page.next }
   })
 }

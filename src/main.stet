@@ -15,6 +15,7 @@ import server/saved_state
 import ./access
 import ./accounts
 import ./additives
+import ./logbook
 import ./logs
 import ./rota
 import ./schedule
@@ -25,6 +26,8 @@ import ./visits
 // A tank's rows can only be read by someone whom `access.admit` has let in, or by the store's
 // rules. That doesn't hide keys, counts or what's in an index.
 claim never uses private_rows.read_as except [access.admit, state.State.rules]
+claim never uses logbook.Logbook.all_new_entries except [state.State.rules]
+claim never uses logbook.Logbook.all_new_totals except [state.State.rules]
 
 fn add_routes(edit router: http.Router<Text>) {
   accounts.add_routes(edit router)

@@ -43,11 +43,10 @@ fn show(caller: SignedIn<Text>, request: Request, tank_id: Str, wanted: Wanted) 
 fn items_on(state: State, viewer: Viewer, day: Date, now: LocalTime) -> List<Item> {
   var items = List<Item>()
   for row in state.tasks.all().under(viewer.tank_id()) {
-    (tank_id, id) = row.key()
+    (_, id) = row.key()
     task = viewer.open(row.value())
     item = Item { task: id, at: task.at, work: task.work, status: task.status(day, now) }
-    if state.cleared.get((tank_id, day, id)) is some(log_id) {
-      entry = viewer.entry(state, viewer.open(log_id))
+    if state.logbook.cleared_for(viewer.reader, day, id) is some(entry) {
       items.push(Item { ..item, status: :done, by: entry.member_name, logged_at: entry.logged_at })
     } else if task.falls_on(day) {
       items.push(item)

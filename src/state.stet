@@ -1,13 +1,12 @@
 // The stored data, and the rules that every change to it has to pass.
-import time { Date }
 import tzdata
 import zone { LocalTime }
 import server/private_rows { Private }
 import server/saved_state { Tx }
 import server/store
-import ./clearance { Outcome }
-import ./dosing { Additive, Amount, Dose }
-import ./timing { Task, Work }
+import ./dosing { Additive }
+import ./logbook { Logbook }
+import ./timing { Task }
 
 pub type Name = Text where 1 <= it.char_count() <= 80
 
@@ -36,33 +35,8 @@ pub VisitIndexes is store.Indexes<(Text, Text), Private<Visit>> {
   fn add_keys(edit self, key: (Text, Text), _visit: Private<Visit>) { @sitter.add(key.1) }
 }
 
-// A log, and the answer that it got. `key` is its idempotency key, and `day` is the local day that
-// it was for.
-pub data Entry {
-  key: Text,
-  task: Text,
-  day: Date,
-  work: Work,
-  member: Text,
-  member_name: Text,
-  logged_at: Moment,
-  outcome: Outcome,
-}
-
-fn Entry.cleared_dose(self) -> Dose? {
-  if @outcome is :cleared and @work is :dose(dose) { dose } else { none }
-}
-
-pub data EntryIndexes { member: store.Index<Text> }
-
-pub EntryIndexes is store.Indexes<(Text, Text), Private<Entry>> {
-  fn add_keys(edit self, _key: (Text, Text), entry: Private<Entry>) {
-    @member.add(entry.read_for_index(@member).member)
-  }
-}
-
-// Every row is private to its tank: its `Private.owner` is the tank's id, and not a member's. So
-// looking inside one takes a Viewer for that tank, from access.stet.
+// Every row is private to its tank: a `Private` row's `owner` is the tank's id, and not a member's.
+// So looking inside one takes a Viewer for that tank, from access.stet.
 pub type State {
   pub tanks: store.Table<Text, Private<Tank>, store.InMemory, TankIndexes> = store.Table(),
 
@@ -76,18 +50,7 @@ pub type State {
   // By tank and id.
   pub tasks: store.Table<(Text, Text), Private<Task>> = store.Table(),
 
-  // By tank and id, which is in the order that the logs were answered.
-  pub history: store.Table<(Text, Text), Private<Entry>, store.InMemory, EntryIndexes> =
-    store.Table(),
-
-  // The id of the log that was cleared, by tank, day and task.
-  pub cleared: store.Table<(Text, Date, Text), Private<Text>> = store.Table(),
-
-  // The id of each log, by tank, member and idempotency key.
-  pub receipts: store.Table<(Text, Text, Text), Private<Text>> = store.Table(),
-
-  // The sum of the cleared doses, by tank, day and additive.
-  pub totals: store.Table<(Text, Date, Text), Private<Amount>> = store.Table(),
+  pub logbook: Logbook = Logbook.empty(),
 }
 
 pub State is store.Tables
@@ -117,7 +80,7 @@ pub State is saved_state.Stored {
   // This runs after every change, whichever route made it. If a rule is broken, nothing is saved.
   fn rules(before: State, after: State, edit tx: Tx) {
     // A new table won't compile until it's listed here.
-    State { tanks, visits, additives, tasks, history, cleared, receipts, totals } = after
+    State { tanks, visits, additives, tasks, logbook } = after
 
     // A new time zone would move midnight, and so could start a day's totals again.
     tank_is_fixed = tx.keeps_rule(
@@ -165,49 +128,39 @@ pub State is saved_state.Stored {
     )
     proved require owner_sets_tasks
 
-    history_is_fixed = tx.keeps_rule(
-      "a log is never changed or removed",
-      history.all_old_rows(before.history, _ => false),
-    )
+    history_is_fixed =
+      tx.keeps_rule("a log is never changed or removed", logbook.keeps_history(before.logbook))
     proved require history_is_fixed
 
     logged_in_window = tx.keeps_rule(
       "a log is the caller's, who is the tank's owner or a sitter in their window",
-      all_new_entries(before, after, ((tank_id, _), entry) => {
+      logbook.all_new_entries(before.logbook, (_, entry) => {
         entry.member == tx.user_id
           and entry.logged_at == tx.now
-          and (before.is_owner(tx.user_id, tank_id)
-            or before.is_sitting(tx.user_id, tank_id, tx.now))
+          and (before.is_owner(tx.user_id, entry.tank)
+            or before.is_sitting(tx.user_id, entry.tank, tx.now))
       }),
     )
     proved require logged_in_window
 
-    // A cleared log has to take its task's place for the day, which is never given up.
     cleared_once = tx.keeps_rule(
       "only one log is cleared for a task on a day",
-      cleared.all_old_rows(before.cleared, _ => false)
-        and all_new_entries(before, after, ((tank_id, id), entry) => {
-          entry.outcome is not :cleared
-            or is_first_taken_by(id, before.cleared, cleared, (tank_id, entry.day, entry.task))
-        }),
+      logbook.clears_once(before.logbook),
     )
     proved require cleared_once
 
     counted_once = tx.keeps_rule(
       "only one log is stored for a member's key",
-      receipts.all_old_rows(before.receipts, _ => false)
-        and all_new_entries(before, after, ((tank_id, id), entry) => {
-          is_first_taken_by(id, before.receipts, receipts, (tank_id, entry.member, entry.key))
-        }),
+      logbook.counts_once(before.logbook),
     )
     proved require counted_once
 
     cleared_as_scheduled = tx.keeps_rule(
       "a cleared log is for its task's work, on the tank's local day",
-      all_new_entries(before, after, ((tank_id, _), entry) => {
+      logbook.all_new_entries(before.logbook, (_, entry) => {
         if entry.outcome is not :cleared { return true }
-        tank = unlocked(tanks.get(tank_id) else return false)
-        task = unlocked(tasks.get((tank_id, entry.task)) else return false)
+        tank = unlocked(tanks.get(entry.tank) else return false)
+        task = unlocked(tasks.get((entry.tank, entry.task)) else return false)
         entry.work == task.work and entry.day == tank.local_time(tx.now).date
       }),
     )
@@ -216,25 +169,13 @@ pub State is saved_state.Stored {
     // The ceiling takes two rules. The first keeps each total right, and the second limits it.
     totals_add_up = tx.keeps_rule(
       "a day's total is the sum of everyone's cleared doses",
-      history.totals_match(
-        before.history,
-        key: row => (row.owner, unlocked(row).day, unlocked(row).cleared_dose()?.additive else ""),
-        amount: row => if unlocked(row).cleared_dose() is some(dose) {
-          dose.amount.units
-        } else {
-          0
-        },
-        totals: totals,
-        totals_before: before.totals,
-        total: total => unlocked(total).units,
-      ),
+      logbook.adds_up(before.logbook),
     )
     proved require totals_add_up
 
     within_ceiling = tx.keeps_rule(
       "no dose takes a day's total past the ceiling",
-      totals.all_changes(before.totals, ((tank_id, _, name), _, row) => {
-        total = unlocked(row else return false)
+      logbook.all_new_totals(before.logbook, (tank_id, name, total) => {
         additives.get((tank_id, name)) is some(additive)
           and total <= unlocked(additive).daily_ceiling
       }),
@@ -245,11 +186,7 @@ pub State is saved_state.Stored {
       "a row is private to the tank that it's filed under",
       visits.all_changes(before.visits, (key, _, row) => is_private_to(key.0, row))
         and additives.all_changes(before.additives, (key, _, row) => is_private_to(key.0, row))
-        and tasks.all_changes(before.tasks, (key, _, row) => is_private_to(key.0, row))
-        and history.all_changes(before.history, (key, _, row) => is_private_to(key.0, row))
-        and cleared.all_changes(before.cleared, (key, _, row) => is_private_to(key.0, row))
-        and receipts.all_changes(before.receipts, (key, _, row) => is_private_to(key.0, row))
-        and totals.all_changes(before.totals, (key, _, row) => is_private_to(key.0, row)),
+        and tasks.all_changes(before.tasks, (key, _, row) => is_private_to(key.0, row)),
     )
     proved require rows_are_private
 
@@ -278,7 +215,7 @@ pub State is saved_state.Stored {
     // This is for each member and not each tank, so that one sitter can't use up another's logs.
     tx.guard_rule(
       "a member has at most 100,000 logs",
-      history.count_by(it => it.member, tx.user_id) <= 100_000,
+      logbook.count_sent_by(tx.user_id) <= 100_000,
       message: "You can have at most 100,000 logs.",
     )
   }
@@ -286,25 +223,4 @@ pub State is saved_state.Stored {
 
 fn is_private_to<T: Copy + Owned>(tank_id: Str, row: Private<T>?) -> Bool {
   if row is some(stored) { stored.owner == tank_id } else { true }
-}
-
-// Tests each entry that a change adds or edits. `holds` is also given its key.
-inline fn all_new_entries(
-  before: State,
-  after: State,
-  holds: fn((Text, Text), Entry) -> Bool,
-) -> Bool {
-  after.history.all_changes(before.history, (key, _, row) => {
-    if row is some(stored) { holds(key, unlocked(stored)) } else { true }
-  })
-}
-
-// Whether `place` was free before a change, and holds this log's id after it.
-inline fn is_first_taken_by<K: store.SavedKey>(
-  log_id: Str,
-  before: store.Table<K, Private<Text>>,
-  after: store.Table<K, Private<Text>>,
-  place: K,
-) -> Bool {
-  not before.has(place) and after.get(place) is some(holder) and unlocked(holder) == log_id
 }

@@ -1,0 +1,143 @@
+// Every log that has been answered, and what's worked out from those logs.
+import time { Date }
+import server/private_rows { Reader }
+import server/store
+import ./clearance { Outcome }
+import ./dosing { Amount }
+import ./timing { Work }
+
+// A log, and the answer that it got. `key` is its idempotency key, and `day` is the local day that
+// it was for.
+pub data Entry {
+  tank: Text,
+  key: Text,
+  task: Text,
+  day: Date,
+  work: Work,
+  member: Text,
+  member_name: Text,
+  logged_at: Moment,
+  outcome: Outcome,
+}
+
+// The tables are private, so that they only change together, and so that reading a tank's rows
+// takes a Reader for that tank.
+pub type Logbook {
+  // By tank and id, which is in the order that the logs were answered.
+  history: store.Table<(Text, Text), Entry> = store.Table(),
+
+  // The id of the log that was cleared, by tank, day and task.
+  cleared: store.Table<(Text, Date, Text), Text> = store.Table(),
+
+  // The id of each log, by member, tank and idempotency key.
+  receipts: store.Table<(Text, Text, Text), Text> = store.Table(),
+
+  // The sum of the cleared doses, by tank, day and additive.
+  totals: store.Table<(Text, Date, Text), Amount> = store.Table(),
+}
+
+pub Logbook is store.Tables
+
+pub fn Logbook.empty() -> Logbook { Logbook {} }
+
+// This refuses nothing. The caller decides the outcome, and `State.rules` checks it.
+pub fn Logbook.add(edit self, id: Str, entry: Entry) {
+  @history.insert((entry.tank, id), entry)
+  @receipts.put((entry.member, entry.tank, entry.key), id)
+  if entry.outcome is not :cleared { return }
+
+  @cleared.put((entry.tank, entry.day, entry.task), id)
+  if entry.work is :dose(dose) {
+    place = (entry.tank, entry.day, dose.additive)
+    total: Amount = (@totals.get(place) else 0) + dose.amount
+    @totals.put(place, total)
+  }
+}
+
+// Returns the id and the entry of the log that a member sent under this key.
+pub fn Logbook.sent_with(self, tank: Reader, member: Str, key: Str) -> (Text, Entry)? {
+  id = try @receipts.get((member, tank.owner, key))
+  (id, @entry(tank, id))
+}
+
+pub fn Logbook.cleared_for(self, tank: Reader, day: Date, task_id: Str) -> Entry? {
+  @entry(tank, try @cleared.get((tank.owner, day, task_id)))
+}
+
+fn Logbook.entry(self, tank: Reader, id: Str) -> Entry {
+  @history.get((tank.owner, id)) else panic("a log is never removed")
+}
+
+pub fn Logbook.total(self, tank: Reader, day: Date, additive: Str) -> Amount {
+  @totals.get((tank.owner, day, additive)) else 0
+}
+
+// The newest come first, each with its id.
+pub fn Logbook.page(self, tank: Reader, cursor: Str, limit: Int) -> store.Page<(Text, Entry)> {
+  rows = @history.all().under(tank.owner).reversed()
+  rows.page<(Text, Entry)>(cursor, limit, ((_, id), entry) => (id, entry))
+}
+
+pub fn Logbook.count_sent_by(self, member: Str) -> Int { @receipts.count_under(member) }
+
+// The rest are for `State.rules`. Each compares the logbook with how it was before a change.
+
+pub inline fn Logbook.all_new_entries(
+  self,
+  before: Logbook,
+  holds: fn(Text, Entry) -> Bool,
+) -> Bool {
+  @history.all_changes(before.history, ((tank_id, id), _, row) => {
+    if row is some(entry) { entry.tank == tank_id and holds(id, entry) } else { true }
+  })
+}
+
+// `holds` is given the tank's id, the additive and its new total.
+pub inline fn Logbook.all_new_totals(
+  self,
+  before: Logbook,
+  holds: fn(Text, Text, Amount) -> Bool,
+) -> Bool {
+  @totals.all_changes(before.totals, ((tank_id, _, additive), _, row) => {
+    row is some(total) and holds(tank_id, additive, total)
+  })
+}
+
+pub inline fn Logbook.keeps_history(self, before: Logbook) -> Bool {
+  @history.all_old_rows(before.history, _ => false)
+}
+
+// A cleared log has to take its task's place for the day, which is never given up.
+pub inline fn Logbook.clears_once(self, before: Logbook) -> Bool {
+  @cleared.all_old_rows(before.cleared, _ => false) and @all_new_entries(before, (id, entry) => {
+    place = (entry.tank, entry.day, entry.task)
+    entry.outcome is not :cleared or (not before.cleared.has(place) and @cleared.get(place) == id)
+  })
+}
+
+// Likewise, every log has to take its key's place.
+pub inline fn Logbook.counts_once(self, before: Logbook) -> Bool {
+  @receipts.all_old_rows(before.receipts, _ => false) and @all_new_entries(before, (id, entry) => {
+    place = (entry.member, entry.tank, entry.key)
+    not before.receipts.has(place) and @receipts.get(place) == id
+  })
+}
+
+pub inline fn Logbook.adds_up(self, before: Logbook) -> Bool {
+  @history.totals_match(
+    before.history,
+    key: entry => (
+      entry.tank,
+      entry.day,
+      if entry.work is :dose(dose) { dose.additive } else { "" },
+    ),
+    amount: entry => if entry.outcome is :cleared and entry.work is :dose(dose) {
+      dose.amount.units
+    } else {
+      0
+    },
+    totals: @totals,
+    totals_before: before.totals,
+    total: total => total.units,
+  )
+}
