@@ -60,6 +60,12 @@ pub fn Logbook.sent_with(self, tank: Reader, member: Str, key: Str) -> (Text, En
   (id, @entry(tank, id))
 }
 
+// The same, for claims.
+pub spec fn Logbook.original(self, tank: Reader, member: Str, key: Str) -> (Text, Entry)? {
+  id = try @receipts.row((member, tank.owner, key))
+  (id, try @history.row((tank.owner, id)))
+}
+
 pub fn Logbook.cleared_for(self, tank: Reader, day: Date, task_id: Str) -> Entry? {
   @entry(tank, try @cleared.get((tank.owner, day, task_id)))
 }

@@ -59,6 +59,17 @@ fn record_once(
   key: Str,
   log: NewLog,
 ) -> (Text, Entry) {
+  spec earlier = (old state).logbook.original(viewer.reader, (old tx).user_id, key)
+  claim if earlier is some(first) {
+    identical(state, old state)
+      and succeeds == (first.1.task == log.task and first.1.day == log.day)
+      and if succeeds { result == first }
+  }
+
+  claim if succeeds {
+    state.logbook.original(viewer.reader, (old tx).user_id, key) == result
+  }
+
   (id, entry) = state.logbook.sent_with(viewer.reader, tx.user_id, key)
     else return record(edit state, edit tx, viewer, key, log)
   if entry.task != log.task or entry.day != log.day {
