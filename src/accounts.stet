@@ -1,4 +1,6 @@
 // Signing up, logging in and logging out. Owners and sitters have the same kind of account.
+import error
+import server/account
 import server/http { Anyone, NoLimit, Request, Response, SignedIn }
 import server/members
 import server/verbs { Verbs }
@@ -16,6 +18,10 @@ pub fn add_routes(edit router: http.Router<Text>) {
 
 // server/members limits the rate of these two itself.
 fn join(_: Anyone<NoLimit>, request: Request) -> Response {
+  // Nothing here confirms an address, so a stranger could take a sitter's. For that reason the
+  // library doesn't find a member by one, and such a member could never be given a window.
+  name = account.text_in(request, "name")
+  error.check(not name.contains("@"), "Choose a name without an @.", "bad_name")
   members.sign_up_by_name(request, database)
 }
 

@@ -1,4 +1,4 @@
-import server/scenarios { TestClient }
+import server/scenarios { TestClient, anonymous, kill, start }
 import ./main { with_server }
 import ./scenes { add_sitter, add_tank, grant, sign_up, wait_until }
 
@@ -68,5 +68,23 @@ test "a sitter's visits come in pages" {
     second = sam.get("/visits?limit=1&from={first.text_at("next")}")
     expect first.text_at("visits.0.tank.name") == "Reef"
     expect second.text_at("visits.0.tank.name") == "Pond" and second.json_at("next") == "null"
+  })
+}
+
+test "nobody can join under an email address, by which no owner could find them" {
+  with_server(() => {
+    reply = anonymous().post("/join", `{"name":"sam@example.com","password":"a long password"}`)
+    expect reply.status() == 400
+  })
+}
+
+test "the widest window that can be written outlasts a crash" {
+  with_server(() => {
+    (ann, sam) = (sign_up("ann"), sign_up("sam"))
+    tank = add_tank(ann, time_zone: "Pacific/Kiritimati")
+    _ = grant(ann, tank, "sam", "0000-01-01T00:00:00+23:59", "9999-12-31T23:59:59-23:59")
+    kill()
+    start([])
+    expect sam.get("{tank}/rota?day=9999-12-31").status() == 200
   })
 }
