@@ -1,37 +1,119 @@
-// Tries the built server, for what a simulation can't show: real sockets and files. It runs in an
-// empty folder, with the program's path in PROGRAM, a free port in PORT, and its address in URL.
+// Fills a tank to every quota through the built server, kills it, and reads it all back. It runs in
+// an empty folder, with the program's path in PROGRAM, a free port in PORT, and its address in URL.
 import exec
 import json { Json }
 import settings
+import tasks
+import time
 import unix
 import web
 
 data Login is Json { name: Text, password: Text }
 data Joined is Json { token: Text }
-data Tank is Json { id: Text, name: Text }
-data Tanks is Json { tanks: List<Tank> }
+data Row is Json { id: Text }
+data Item is Json { status: Text }
+data Rota is Json { tasks: List<Item> }
+data TaskList is Json { tasks: List<Row> }
+data History is Json { logs: List<Row>, next: Text? }
+
+const most_additives = 100
+const most_tasks = 1_000
+const most_logs = 100_000
 
 // Starts the server, and waits until it says that it's ready.
 fn start() -> exec.Child {
   program = settings.program("PROGRAM") else panic("PROGRAM isn't set")
-  options = exec.Start { output: :pipe, error: :inherit, overrides: exec.any_environment() }
+  options = exec.Start { output: :pipe, error: :discard, overrides: exec.any_environment() }
   :started(server) = exec.start(program, options) else panic("the server didn't start")
   if Exec.stream(server, :output)?.next() is none { panic("the server didn't start") }
   server
 }
 
+// Returns the reply's status, whether or not it's a refusal.
+fn send(api: web.Client, method: Str, path: Url, key: Str, body: Str) -> Int {
+  call = web.Request { method, headers: [("idempotency-key", key)], body: :json(body) }
+  api.send(path, call).status() else panic("a request got no reply")
+}
+
+// Returns a time zone where it's now about noon, so that the day can't end during the run.
+fn zone_at_noon(now: Moment) -> Text {
+  hours_behind = time.time_of_day(now).hour - 12
+  if hours_behind < 0 { "Etc/GMT{hours_behind}" } else { "Etc/GMT+{hours_behind}" }
+}
+
+// Half of the tasks are the longest feedings, and half are the largest doses, five for each
+// additive.
+fn task_json(number: Int, today: time.Date) -> Text {
+  work = if number % 2 == 0 {
+    json.object().put("type", "feed").put("food", "🦐".repeat(200))
+  } else {
+    additive = "a{number / 2 % most_additives}"
+    json.object().put("type", "dose").put("additive", additive).put("amount", 1_000_000)
+  }
+
+  json.object().object("work", work).put("at", "00:00").put("first_day", "{today}").finish()
+}
+
 fn main() {
   url = settings.url("URL") else panic("URL isn't set")
-  var api = web.Client { site: web.site(url) }, server = start()
+  var client = web.Client { site: web.site(url) }, server = start()
   login = Login { name: "ann", password: "a long password" }
-  token = api.post_json<Joined>("/join", json.encode(login)).token
-  api.auth = web.bearer_from_secret(copy token, url)
-  tank = api.post_json<Tank>("/tanks", `{"name":"Reef","time_zone":"UTC"}`)
+  token = client.post_json<Joined>("/join", json.encode(login)).token
+  client.auth = web.bearer_from_secret(copy token, url)
+  api = take client
 
-  // The tank is really on the disk.
+  now = Clock.now()
+  today = time.date(now)
+  new_tank = json.object().put("name", "🐠".repeat(80)).put("time_zone", zone_at_noon(now)).finish()
+  tank = api.post_json<Row>("/tanks", new_tank).id
+  for i in 0..most_additives {
+    ceiling = `{"unit":"ml","daily_ceiling":1000000}`
+    if send(api, "PUT", "/tanks/{tank}/additives/a{i}", "a{i}", ceiling) != 200 {
+      panic("a ceiling was refused")
+    }
+  }
+
+  ids = tasks.map_index(
+    most_tasks,
+    64,
+    i => api.post_json<Row>("/tanks/{tank}/tasks", task_json(i, today)).id,
+  )
+  logs = ids.map(id => json.object().put("task", id).put("day", "{today}").finish())
+
+  // Each task is logged 100 times. Every feeding is cleared once, and one dose of each additive.
+  clearable = most_tasks / 2 + most_additives
+  statuses = tasks.map_index(most_logs, 64, i => {
+    send(api, "POST", "/tanks/{tank}/logs", i.zero_pad(200), logs[i / 100])
+  })
+
+  if statuses.count(it => it == 201) != clearable { panic("the wrong number were cleared") }
+  if statuses.any(it => it != 201 and it != 409) { panic("a log wasn't answered") }
+
   _ = exec.stop(server, :kill, 0s)
   server = start()
-  if api.get_json<Tanks>("/tanks").tanks != [tank] { panic("the tank is lost") }
+
+  // At the quota, a new log isn't stored, but a resent one is still answered.
+  first = statuses.find(201) else panic("one was cleared")
+  if send(api, "POST", "/tanks/{tank}/logs", first.zero_pad(200), logs[first / 100]) != 201
+      or send(api, "POST", "/tanks/{tank}/logs", "one more", logs[0]) != 409 {
+    panic("a log got the wrong answer at the quota")
+  }
+
+  if api.get_json<TaskList>("/tanks/{tank}/tasks").tasks.size != most_tasks {
+    panic("tasks are lost")
+  }
+
+  rota = api.get_json<Rota>("/tanks/{tank}/rota")
+  if rota.tasks.count(item => item.status == "done") != clearable { panic("the rota is wrong") }
+
+  var stored = 0, cursor = ""
+  loop {
+    page = api.get_json<History>("/tanks/{tank}/logs?limit=200&from={cursor}")
+    stored += page.logs.size
+    cursor = page.next else break
+  }
+
+  if stored != most_logs { panic("the history has {stored} logs") }
 
   // On Windows, :term is a kill.
   stopped = exec.stop(server, :term, 10s)
