@@ -17,3 +17,27 @@
 4. Outside their window, a sitter can't see or change anything about my tank. A stranger never can.
 5. Only I can change my tank's ceilings, schedule and sitters.
 6. A log that was answered stays in my tank's history, unchanged, even after a crash.
+
+## Other rules
+- Anyone may sign up, under a name that has no @. A token lasts 30 days.
+- A sitter has one window at each tank, and a new one replaces it. They needn't accept it.
+- Outside their window, even before it opens, a sitter gets the same 404 as for a tank that doesn't
+  exist. Inside it, they can see the rota only for the days that it touches.
+- Windows and days go by the server's clock, so setting that back can reopen a window.
+- A tank's name and time zone, and an additive's unit, never change. Tanks, additives and accounts
+  can't be deleted. A ceiling of 0 stops an additive.
+- An additive's name is 1 to 40 lower-case letters, digits or hyphens. Amounts are exact, with at
+  most three decimal places, and go up to 1,000,000.
+- A dose can only be scheduled once its additive has a ceiling. The schedule may add up to more than
+  the ceiling: the dose that would pass it still shows as due, is refused, and ends up missed.
+- A new ceiling applies at once, even if it's below what the tank has had that day. The rota shows
+  the current ceiling for every day.
+- A cleared log can't be undone, and counts on the day that it was cleared, whether or not the
+  sitter goes on to do the task.
+- A task can't start on a day that's over. To change one, cancel it and add another. That's a new
+  task, so if it starts today it can be cleared even though the old one was, up to the ceiling.
+- A task comes due by the tank's wall clock, once a day, even when the clocks change.
+- A log's key is at most 200 bytes, belongs to its sender at that tank, and never expires. Using it
+  for a different task or day gets 422. On the owner's other writes a key is optional, and lasts a day.
+- A member can have 100 tanks and send 100,000 logs, counting refusals. A tank can have 100 sitters,
+  100 additives and 1,000 tasks, counting canceled ones. Past any of those, a request gets 409.

@@ -1,3 +1,81 @@
 # Aquarium Sitter Rota
 
-An HTTP service where aquarium owners schedule feeding and dosing for sitters.
+An HTTP service where aquarium owners schedule feeding and dosing for sitters. An owner gives each
+tank a daily ceiling for each additive, and grants each sitter a visit window. A sitter checks
+what's due, logs a task, and does it **only if the answer is 201**.
+
+## Running it
+
+    stet build
+    tmp/main
+
+It listens on 127.0.0.1:8080 and keeps its data in data/. `HOST`, `PORT` and `DATA` change those.
+In another shell:
+
+```sh
+url=127.0.0.1:8080
+field() { python3 -c "import json, sys; print(json.load(sys.stdin)['$1'])"; }
+join() { curl -s $url/join --json '{"name": "'$1'", "password": "a long password"}' | field token; }
+ann="Authorization: Bearer $(join ann)"
+sam="Authorization: Bearer $(join sam)"
+today=$(TZ=Europe/Berlin date +%F)
+
+# Ann sets up her tank, and gives Sam a window.
+tank=$url/tanks/$(curl -s $url/tanks -H "$ann" --json '{"name": "Reef", "time_zone": "Europe/Berlin"}' | field id)
+curl -s -X PUT $tank/additives/iron -H "$ann" --json '{"unit": "ml", "daily_ceiling": 5}'
+task=$(curl -s $tank/tasks -H "$ann" --json '{"work": {"type": "dose", "additive": "iron", "amount": 2.5}, "at": "00:30", "first_day": "'$today'"}' | field id)
+curl -s -X PUT $tank/sitters/sam -H "$ann" --json '{"starts": "2027-01-01T00:00:00Z", "ends": "2037-01-01T00:00:00Z"}'
+
+# Sam sees what's due and logs it. Ann reads the history.
+curl -s $tank/rota -H "$sam"
+curl -s $tank/logs -H "$sam" -H 'Idempotency-Key: first-log' --json '{"task": "'$task'", "day": "'$today'"}'
+curl -s $tank/logs -H "$ann"
+```
+
+## Routes
+
+| Route | Who | What |
+|-|-|-|
+| `POST /join`, `POST /login` | anyone | Takes `name` and `password`, and returns a bearer `token` |
+| `POST /logout` | a member | Ends the token |
+| `POST /tanks`, `GET /tanks` | a member | Adds a tank with a `name` and an IANA `time_zone`, or lists their own |
+| `GET /visits` | a member | Lists the tanks where their window is open now |
+| `PUT /tanks/ID/sitters/NAME` | the owner | Sets a member's window, from `starts` until just before `ends` |
+| `DELETE /tanks/ID/sitters/NAME`, `GET /tanks/ID/sitters` | the owner | Ends a window at once, or lists them |
+| `PUT /tanks/ID/additives/NAME` | the owner | Sets an additive's `unit` and `daily_ceiling` |
+| `GET /tanks/ID/additives` | the owner or a sitter | Lists the ceilings |
+| `POST /tanks/ID/tasks` | the owner | Schedules `work` `at` a local time from `first_day`, with an optional `last_day` and `every_days` |
+| `DELETE /tanks/ID/tasks/TASK`, `GET /tanks/ID/tasks` | the owner | Cancels a task from today on, or lists them |
+| `GET /tanks/ID/rota` | the owner or a sitter | Shows the tasks for today or `?day=`, each `upcoming`, `due`, `done` or `missed`, and that day's totals |
+| `POST /tanks/ID/logs` | the owner or a sitter | Logs a `task` for a `day` |
+| `GET /tanks/ID/logs` | the owner | Lists the history, newest first, with the refusals |
+| `GET /healthz` | anyone | Says that the server is up |
+
+`work` is a dose, as above, or `{"type": "feed", "food": "a pinch of flakes"}`. The history and
+`/visits` come in pages: pass a page's `next` as `?from=`, and up to 200 as `?limit=`.
+
+**A log needs an `Idempotency-Key` header.** Make up a new one for each attempt at a task, and send
+the same one again if no answer comes, or a 5xx. The answer is 201 with the `outcome` `cleared`, or
+409 with `already_logged`, `over_ceiling`, `too_early`, `not_today` or `not_scheduled`. A refusal
+stays the answer for its key, so use a new key to try again later. Any other failure has an `error`
+in place of an `outcome`, and isn't stored.
+
+## What's proved, and what's only tested
+
+These are proved for every route, and the store also checks them on every change:
+- No cleared dose takes the sum of everyone's doses for that day past the tank's ceiling.
+- At most one log is cleared for a task on a day, and at most one is stored for a sender's key.
+- A log is only stored for the tank's owner or a sitter in their window, and is never changed or removed.
+- Only its owner can change a tank's ceilings, schedule or sitters.
+
+These are proved of the functions that decide:
+- A resent log finds its original entry, and changes nothing.
+- A tank's rows can only be opened for its owner, or for a sitter whose window includes the time of
+  the request. Reading that time from the clock is only tested, as is hiding ids and counts.
+- A task is cleared exactly when it's due, fits the ceiling and hasn't been logged. Looking up those
+  facts is only tested, against a plain model.
+
+These are only tested: finding the tank's local day, including when the clocks change; which days a
+task repeats on; the rota; what a sitter in their window may not read; turning an entry into a
+reply; and that answers outlast crashes, power cuts and disk faults. Quotas are checked at run time.
+The proofs trust the library's store and sign-in.
