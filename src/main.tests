@@ -3,7 +3,9 @@ import server/access_test { Customer }
 import server/request_search
 import server/scenarios { anonymous }
 import server/two_worlds
-import ./scenes { add_sitter, add_tank, add_task, dose, log_in, put_ceiling, send_log, sign_up }
+import ./scenes {
+  add_sitter, add_tank, add_task, dose, grant, log_in, put_ceiling, send_log, sign_up,
+}
 
 pub fn with_server(scene: fn()) { scenarios.run(main, scene) }
 
@@ -13,6 +15,12 @@ fn set_up_customer(name: Str) -> Customer {
   (owner, spare) = (sign_up(name), log_in(name))
   tank = add_tank(owner, "{name}'s reef")
   (sitter, dismissed) = (add_sitter(owner, tank, "{name}-a"), add_sitter(owner, tank, "{name}-b"))
+
+  // The owner also sits for a neighbor, so that their list of visits has something in it.
+  neighbor = sign_up("{name}-c")
+  pond = add_tank(neighbor, "{name}'s neighbor's pond")
+  _ = grant(neighbor, pond, name, "2027-03-01T00:00:00Z", "2027-03-08T00:00:00Z")
+
   _ = put_ceiling(owner, tank, "iron", "5")
   _ = send_log(sitter, tank, add_task(owner, tank, dose("iron", "3"), "09:00"))
   Customer {
