@@ -24,10 +24,16 @@ pub data Task {
   canceled_on: Date? = none,
 }
 
+// Whether the task has begun by this day, and has neither ended nor been canceled.
+pub spec fn Task.is_running_on(self, day: Date) -> Bool {
+  @first_day <= day
+    and (if @last_day is some(last) { day <= last })
+    and (if @canceled_on is some(canceled) { day < canceled })
+}
+
 pub fn Task.falls_on(self, day: Date) -> Bool {
-  claim if result { @first_day.day_number() <= day.day_number() }
-  claim if @canceled_on is some(canceled) and canceled <= day { not result }
-  claim if @last_day is some(last) and last < day { not result }
+  claim result
+    == (@is_running_on(day) and (day.day_number() - @first_day.day_number()) % @every_days == 0)
 
   if @canceled_on is some(canceled) and day >= canceled { return false }
   if @last_day is some(last) and day > last { return false }
@@ -53,4 +59,20 @@ pub fn Task.status(self, day: Date, now: LocalTime) -> Status {
   if day > now.date { return :upcoming }
   opens = @at.ms_since_midnight() - head_start.ms()
   if now.time.ms_since_midnight() < opens { :upcoming } else { :due }
+}
+
+// No feeding is skipped. By its time, a running task is due on its first day, and on each day
+// that's a whole number of intervals later.
+pub proof fn every_turn_comes_due(task: Task, turn: Size, now: LocalTime) {
+  require task.is_running_on(now.date), task.at.ms_since_midnight() <= now.time.ms_since_midnight()
+  require now.date.day_number() == task.first_day.day_number() + turn * task.every_days
+
+  claim task.falls_on(now.date) and task.status(now.date, now) is :due
+}
+
+// No dose comes round again sooner than its owner asked.
+pub proof fn turns_are_an_interval_apart(task: Task, earlier: Date, later: Date) {
+  require earlier < later, task.falls_on(earlier), task.falls_on(later)
+
+  claim time.days_between(earlier, later) >= task.every_days
 }
