@@ -17,6 +17,7 @@
 4. Outside their window, a sitter can't see or change anything about my tank. A stranger never can.
 5. Only I can change my tank's ceilings, schedule and sitters.
 6. A log that was answered stays in my tank's history, unchanged, even after a crash.
+7. Once a day is over, nothing changes which tasks it had, or which of them were done or missed.
 
 ## Other rules
 - Anyone may sign up, under a name that has no @. A token lasts 30 days.

@@ -128,6 +128,30 @@ pub State is saved_state.Stored {
     )
     proved require owner_sets_tasks
 
+    past_is_fixed = tx.keeps_rule(
+      "a task is only added or canceled, and only from today on",
+      tasks.all_changes(before.tasks, ((tank_id, _), old_row, new_row) => {
+        today = unlocked(tanks.get(tank_id) else return false).local_time(tx.now).date
+        timing.may_change(
+          old_row.map(row => unlocked(row)),
+          new_row.map(row => unlocked(row)),
+          today,
+        )
+      }),
+    )
+    proved require past_is_fixed
+
+    // Otherwise nobody could log it.
+    dose_has_ceiling = tx.keeps_rule(
+      "a dose is only scheduled once its additive has a ceiling",
+      tasks.all_changes(before.tasks, ((tank_id, _), old_row, new_row) => {
+        if old_row is not none { return true }
+        :dose(dose) = unlocked(new_row else return true).work else return true
+        additives.has((tank_id, dose.additive))
+      }),
+    )
+    proved require dose_has_ceiling
+
     history_is_fixed =
       tx.keeps_rule("a log is never changed or removed", logbook.keeps_history(before.logbook))
     proved require history_is_fixed

@@ -23,8 +23,9 @@ fn put_additive(edit state: State, name: Str, unit: Unit = "ml") {
 
 fn iron(amount: DoseAmount) -> Work { :dose(Dose { additive: "iron", amount }) }
 
-fn put_task(edit state: State, id: Str) {
-  task = Task { work: iron(3), at: time.time_of_day(noon), first_day: time.date(noon) }
+const daily_dose = Task { work: iron(3), at: time.time_of_day(noon), first_day: time.date(noon) }
+
+fn put_task(edit state: State, id: Str, task: Task = daily_dose) {
   state.tasks.put(("reef", id), Private("reef", task))
 }
 
@@ -58,7 +59,10 @@ fn sample() -> State {
 
 // Returns the first rule that's broken when `member` makes this edit to the sample, or else "".
 fn broken_rule(member: Str, make_edit: fn(edit State), now: Moment = noon) -> Text {
-  before = sample()
+  broken_rule_from(sample(), member, make_edit, now)
+}
+
+fn broken_rule_from(before: State, member: Str, make_edit: fn(edit State), now: Moment) -> Text {
   var after = copy before, tx = saved_state.fake_tx(member, now)
   make_edit(edit after)
   saved_state.run_rules(before, after, edit tx)
@@ -124,6 +128,57 @@ test "only its owner can change a tank's schedule" {
   expect broken_rule("ann", state => put_task(edit state, "extra")) == ""
   expect broken_rule("sam", state => put_task(edit state, "extra"))
     == "only its owner can change a tank's schedule"
+}
+
+const past_is_fixed = "a task is only added or canceled, and only from today on"
+
+test "a task is never rewritten or removed, even as it's canceled" {
+  expect broken_rule("ann", state => state.tasks.remove(("reef", "second"))) == past_is_fixed
+
+  task = Task { ..daily_dose, canceled_on: if each(true, false) { time.date(noon) } else { none } }
+  for rewritten in [
+    Task { ..task, work: iron(1) },
+    Task { ..task, at: time.time_of_day(noon + 1h) },
+    Task { ..task, first_day: time.date(noon + 24h) },
+    Task { ..task, last_day: time.date(noon) },
+    Task { ..task, every_days: 2 },
+  ] {
+    expect broken_rule("ann", state => put_task(edit state, "second", rewritten)) == past_is_fixed
+  }
+}
+
+test "a task is canceled once, on the day that's recorded" {
+  for (moment, broken) in [(noon - 24h, past_is_fixed), (noon, ""), (noon + 24h, past_is_fixed)] {
+    task = Task { ..daily_dose, canceled_on: time.date(moment) }
+    expect broken_rule("ann", state => put_task(edit state, "second", task)) == broken
+  }
+
+  var canceled = sample()
+  put_task(edit canceled, "second", Task { ..daily_dose, canceled_on: time.date(noon) })
+  tomorrow = noon + 24h
+  for task in [daily_dose, Task { ..daily_dose, canceled_on: time.date(tomorrow) }] {
+    expect broken_rule_from(
+      canceled,
+      "ann",
+      state => put_task(edit state, "second", task),
+      tomorrow,
+    ) == past_is_fixed
+  }
+}
+
+test "a task can't be added for a day that's over at the tank" {
+  // At noon in UTC, it's already the next day in Auckland.
+  for (time_zone, broken) in [("UTC", ""), ("Pacific/Auckland", past_is_fixed)] {
+    var before = sample()
+    put_tank(edit before, "reef", "ann", time_zone)
+    expect broken_rule_from(before, "ann", state => put_task(edit state, "extra"), noon) == broken
+  }
+}
+
+test "a dose is only scheduled once its additive has a ceiling" {
+  task = Task { ..daily_dose, work: :dose(Dose { additive: "lime", amount: 1 }) }
+  expect broken_rule("ann", state => put_task(edit state, "extra", task))
+    == "a dose is only scheduled once its additive has a ceiling"
 }
 
 test "a tank has at most 1,000 tasks" {

@@ -41,6 +41,24 @@ pub fn Task.falls_on(self, day: Date) -> Bool {
   days_since_first >= 0 and days_since_first % @every_days == 0
 }
 
+// Whether a task may go from `earlier` to `later` today, where none means that there's no such
+// task. It may be added, or canceled from today on, and nothing else.
+pub fn may_change(earlier: Task?, later: Task?, today: Date) -> Bool {
+  // The rota of a day that's over is read from the task as it is now, and has to stay as it was.
+  claim every day: Date {
+    if result and day < today { slot_on(later, day) == slot_on(earlier, day) }
+  }
+
+  task = later else return false
+  original = earlier else return task.first_day >= today
+  original.canceled_on is none and task == Task { ..original, canceled_on: today }
+}
+
+// The time and the work that a task puts on a day's rota.
+spec fn slot_on(task: Task?, day: Date) -> (TimeOfDay, Work)? {
+  if task is some(found) and found.falls_on(day) { (found.at, found.work) } else { none }
+}
+
 pub type Status = upcoming | due | missed | done
 pub Status is Json
 
