@@ -70,12 +70,22 @@ pub fn Logbook.cleared_for(self, tank: Reader, day: Date, task_id: Str) -> Entry
   @entry(tank, try @cleared.get((tank.owner, day, task_id)))
 }
 
+// Whether there is one, for claims.
+pub spec fn Logbook.is_taken(self, tank_id: Str, day: Date, task_id: Str) -> Bool {
+  @cleared.row((tank_id, day, task_id)) is not none
+}
+
 fn Logbook.entry(self, tank: Reader, id: Str) -> Entry {
   @history.get((tank.owner, id)) else panic("a log is never removed")
 }
 
 pub fn Logbook.total(self, tank: Reader, day: Date, additive: Str) -> Amount {
   @totals.get((tank.owner, day, additive)) else 0
+}
+
+// The same, for claims, in thousandths.
+pub spec fn Logbook.used(self, tank_id: Str, day: Date, additive: Str) -> Int {
+  @totals.row((tank_id, day, additive))?.units else 0
 }
 
 // The newest come first, each with its id.

@@ -9,8 +9,8 @@ import ./access { Viewer }
 import ./clearance { Outcome }
 import ./logbook { Entry }
 import ./paging { Paging }
-import ./state { database, State }
-import ./timing { Work }
+import ./state { contents, database, State }
+import ./timing { Task, Work }
 
 pub fn add_routes(edit router: http.Router<Text>) {
   router.write("POST /tanks/:tank_id/logs", add)
@@ -41,13 +41,19 @@ type Key = Text where 1 <= it.size <= 200
 data Headers is http.Header { idempotency_key: Key }
 
 fn add(caller: SignedIn<Text>, tank_id: Str, headers: Headers, log: NewLog) -> Response {
+  // Only a 201 means "go ahead", and it's only sent once a cleared log has been saved.
+  claim if succeeds {
+    any saved_state.Database<State>.change<(Text, Entry)>(_, _) returned saved {
+      result.status == if saved.1.outcome is :cleared { 201 } else { 409 }
+    }
+  }
+
   // `database.write` would discard a refusal, which belongs in the history too.
   (id, entry) = database.change(caller, (state, tx) => {
     viewer = access.owner_or_sitter(state, access.writer(tx), tank_id)
     record_once(edit state, edit tx, viewer, headers.idempotency_key, log)
   })
 
-  // Only a 201 means "go ahead".
   http.json(if entry.outcome is :cleared { 201 } else { 409 }, json.encode(view(id, entry)))
 }
 
@@ -66,6 +72,13 @@ fn record_once(
       and if succeeds { result == first }
   }
 
+  claim if earlier is none {
+    match deserved(old state, viewer.tank_id(), log, (old tx).now) {
+      some(outcome) => succeeds and result.1.outcome == outcome
+      none => fails
+    }
+  }
+
   claim if succeeds {
     state.logbook.original(viewer.reader, (old tx).user_id, key) == result
   }
@@ -81,6 +94,13 @@ fn record_once(
 
 // Decides on the log, and adds it to the history whether or not it's cleared.
 fn record(edit state: State, edit tx: Tx, viewer: Viewer, key: Str, log: NewLog) -> (Text, Entry) {
+  spec outcome = deserved(old state, viewer.tank_id(), log, (old tx).now)
+  claim succeeds == (outcome is not none)
+  claim if succeeds { result.1.outcome == outcome }
+  claim if succeeds {
+    result.1.tank == viewer.tank_id() and result.1.task == log.task and result.1.day == log.day
+  }
+
   tank_id = viewer.tank_id()
   task = viewer.open(error.found(state.tasks.get((tank_id, log.task))))
   now = viewer.tank(state).local_time(tx.now)
@@ -107,6 +127,22 @@ fn record(edit state: State, edit tx: Tx, viewer: Viewer, key: Str, log: NewLog)
   id = tx.new_id()
   state.logbook.add(id, entry)
   (id, entry)
+}
+
+// The answer that a new log should get, read straight from the stored rows, or none if there's no
+// such task. It doesn't share `record`'s lookups or `decide`, so a slip in those can't change it.
+spec fn deserved(state: State, tank_id: Str, log: NewLog, moment: Moment) -> Outcome? {
+  task = contents(try state.tasks.row((tank_id, log.task)))
+  now = contents(try state.tanks.row(tank_id)).local_time(moment)
+  if log.day != now.date { return :not_today }
+  if state.logbook.is_taken(tank_id, now.date, log.task) { return :already_logged }
+  if not task.falls_on(now.date) { return :not_scheduled }
+  if task.status(now.date, now) is :upcoming { return :too_early }
+
+  :dose(dose) = task.work else return :cleared
+  ceiling = contents(try state.additives.row((tank_id, dose.additive))).daily_ceiling
+  used = state.logbook.used(tank_id, now.date, dose.additive)
+  if used + dose.amount.units <= ceiling.units { :cleared } else { :over_ceiling }
 }
 
 data History { logs: List<EntryView>, next: Text? }
