@@ -230,6 +230,23 @@ test "a cleared log is for its task's work, on the tank's local day" {
   }
 }
 
+test "a log is only cleared while its task is due" {
+  rule = "a log is only cleared while its task is due"
+  task = Task { ..daily_dose, work: iron(1) }
+  entry = Entry { ..entry_by("sam", "second"), work: iron(1) }
+  for (scheduled, broken) in [
+    (Task { ..task, at: time.time_of_day(noon + 60m) }, ""),
+    (Task { ..task, at: time.time_of_day(noon + 61m) }, rule),
+    (Task { ..task, canceled_on: time.date(noon) }, rule),
+    (Task { ..task, first_day: time.date(noon - 24h), every_days: 2 }, rule),
+  ] {
+    var before = sample()
+    put_task(edit before, "second", scheduled)
+    expect broken_rule_from(before, "sam", state => put_entry(edit state, "new", entry), noon)
+      == broken
+  }
+}
+
 test "only one log is stored for a member's key" {
   rule = "only one log is stored for a member's key"
   resent = Entry { ..refusal_of("sam"), key: "sam first" }
