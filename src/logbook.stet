@@ -1,4 +1,6 @@
 // Every log that has been answered, and what's worked out from those logs.
+part ledger
+
 import time { Date }
 import server/private_rows { Reader }
 import server/store

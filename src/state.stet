@@ -5,7 +5,7 @@ import server/private_rows { Private }
 import server/saved_state { Tx }
 import server/store
 import ./dosing { Additive }
-import ./logbook { Logbook }
+import ./logbook { Allowance, Logbook }
 import ./timing { Task }
 
 pub type Name = Text where 1 <= it.char_count() <= 80
@@ -253,8 +253,26 @@ pub State is saved_state.Stored {
       logbook.count_sent_by(tx.user_id) <= 100_000,
       message: "You can have at most 100,000 logs.",
     )
+
+    // These would read every log, so they're proved and never run. Only tests may skip the proof.
+    if not tx.skips_proof {
+      proved require if before.logbook.matches_history() { logbook.matches_history() }
+      proved require if before.logbook.matches_history() { after.adds_no_overdose(before) }
+    }
   }
 }
+
+// If a change alters what a day's cleared doses add up to, the sum ends up within the ceiling.
+spec fn State.adds_no_overdose(self, before: State) -> Bool {
+  every allowance: Allowance {
+    if @logbook.given(allowance) != before.logbook.given(allowance) {
+      @additives.row((allowance.0, allowance.2)) is some(additive)
+        and @logbook.given(allowance) <= contents(additive).daily_ceiling.units
+    }
+  }
+}
+
+pub proof fn new_logbook_matches_history() { claim State {}.logbook.matches_history() }
 
 fn is_private_to<T: Copy + Owned>(tank_id: Str, row: Private<T>?) -> Bool {
   if row is some(stored) { stored.owner == tank_id } else { true }
