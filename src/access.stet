@@ -13,6 +13,7 @@ pub check Asker { pub readonly id: Text, pub readonly now: Moment }
 
 pub fn asker(caller: http.SignedIn<Text>) -> Asker {
   claim result.id == caller.id
+  claim any Clock.now() returned now { result.now == now }
 
   Asker { id: caller.id, now: Clock.now() }
 }
@@ -28,14 +29,33 @@ pub fn writer(tx: Tx) -> Asker {
 // Someone who has been let in to one tank.
 pub check Viewer { pub readonly reader: Reader, member: Text, is_owner: Bool }
 
+// These are for claims. They read the rows themselves, so that a slip in the code can't change
+// them.
+
+pub spec fn owns(state: State, member: Str, tank_id: Str) -> Bool {
+  state.tanks.row(tank_id) is some(tank) and contents(tank).owner == member
+}
+
+// They don't own the tank, and have no open window there. If there's no such tank, that's everyone.
+pub spec fn is_outsider(state: State, member: Str, now: Moment, tank_id: Str) -> Bool {
+  is_in_window = state.visits.row((tank_id, member)) is some(visit)
+    and contents(visit).starts <= now
+    and now < contents(visit).ends
+  not owns(state, member, tank_id) and not is_in_window
+}
+
+// Each route under /tanks/ID claims that an outsider gets this. It's always the same, so it can't
+// give anything away.
+pub spec fn is_plain_404(refusal: error.Error) -> Bool { identical(refusal, error.not_found()) }
+
 // Returns none if the tank doesn't exist, or they may not see it now.
 pub fn admit(state: State, asker: Asker, tank_id: Str) -> Viewer? {
-  spec owns = state.tanks.row(tank_id) is some(tank) and contents(tank).owner == asker.id
-  spec is_in_window = state.visits.row((tank_id, asker.id)) is some(visit)
-    and contents(visit).starts <= asker.now
-    and asker.now < contents(visit).ends
-  claim (result is not none) == (owns or is_in_window)
-  claim if result is some(viewer) { viewer.reader.owner == tank_id and viewer.is_owner == owns }
+  claim (result is none) == is_outsider(state, asker.id, asker.now, tank_id)
+  claim if result is some(viewer) {
+    viewer.reader.owner == tank_id
+      and viewer.member == asker.id
+      and viewer.is_owner == owns(state, asker.id, tank_id)
+  }
 
   is_owner = state.is_owner(asker.id, tank_id)
   if not is_owner and not state.is_sitting(asker.id, tank_id, asker.now) { return none }

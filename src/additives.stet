@@ -35,6 +35,10 @@ fn set_ceiling(
   )
 
   database.write(request, caller, (state, tx) => {
+    claim if access.is_outsider(old state, (old tx).user_id, (old tx).now, tank_id) {
+      fails error.Error(e) and access.is_plain_404(e)
+    }
+
     viewer = access.owner(state, access.writer(tx), tank_id)
     if state.additives.get((tank_id, name)) is some(stored)
         and viewer.open(stored).unit != new.unit {
@@ -52,6 +56,10 @@ data AdditiveList is Json { additives: List<AdditiveView> }
 fn list(caller: SignedIn<Text>, request: Request, tank_id: Str) -> AdditiveList {
   asker = access.asker(caller)
   database.read(request, state => {
+    claim if access.is_outsider(state, asker.id, asker.now, tank_id) {
+      fails error.Error(e) and access.is_plain_404(e)
+    }
+
     viewer = access.owner_or_sitter(state, asker, tank_id)
     rows = state.additives.all().under(tank_id).to_list()
     AdditiveList { additives: rows.map(((key, stored)) => view(key.1, viewer.open(stored))) }

@@ -50,6 +50,10 @@ fn add(caller: SignedIn<Text>, tank_id: Str, headers: Headers, log: NewLog) -> R
 
   // `database.write` would discard a refusal, which belongs in the history too.
   (id, entry) = database.change(caller, (state, tx) => {
+    claim if access.is_outsider(old state, (old tx).user_id, (old tx).now, tank_id) {
+      fails error.Error(e) and access.is_plain_404(e)
+    }
+
     viewer = access.owner_or_sitter(state, access.writer(tx), tank_id)
     record_once(edit state, edit tx, viewer, headers.idempotency_key, log)
   })
@@ -152,6 +156,11 @@ History is Json { writes_null = true }
 fn list(caller: SignedIn<Text>, request: Request, tank_id: Str, paging: Paging) -> History {
   asker = access.asker(caller)
   database.read(request, state => {
+    claim succeeds == access.owns(state, asker.id, tank_id)
+    claim if access.is_outsider(state, asker.id, asker.now, tank_id) {
+      fails error.Error(e) and access.is_plain_404(e)
+    }
+
     viewer = access.owner(state, asker, tank_id)
     page = state.logbook.page(viewer.reader, paging.from, paging.limit)
     History { logs: page.items.map(((id, entry)) => view(id, entry)), next: page.next }

@@ -1,4 +1,5 @@
 // The route that shows a tank's day: what's due, what's to come, and what was done or missed.
+import error
 import json { Json }
 import time { Date, TimeOfDay }
 import zone { LocalTime }
@@ -32,6 +33,10 @@ data Rota is Json { day: Date, tasks: List<Item>, additives: List<Total> }
 fn show(caller: SignedIn<Text>, request: Request, tank_id: Str, wanted: Wanted) -> Rota {
   asker = access.asker(caller)
   database.read(request, state => {
+    claim if access.is_outsider(state, asker.id, asker.now, tank_id) {
+      fails error.Error(e) and access.is_plain_404(e)
+    }
+
     viewer = access.owner_or_sitter(state, asker, tank_id)
     now = viewer.tank(state).local_time(asker.now)
     day = wanted.day else now.date

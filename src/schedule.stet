@@ -45,6 +45,10 @@ fn add(caller: SignedIn<Text>, request: Request, tank_id: Str, new: NewTask) -> 
   }
 
   database.write(request, caller, (state, tx) => {
+    claim if access.is_outsider(old state, (old tx).user_id, (old tx).now, tank_id) {
+      fails error.Error(e) and access.is_plain_404(e)
+    }
+
     tank = access.owner(state, access.writer(tx), tank_id).tank(state)
 
     // Otherwise the rota would show days as missed on which nobody was asked to do anything.
@@ -65,6 +69,10 @@ fn add(caller: SignedIn<Text>, request: Request, tank_id: Str, new: NewTask) -> 
 
 fn cancel(caller: SignedIn<Text>, request: Request, tank_id: Str, task_id: Str) -> Response {
   database.write(request, caller, (state, tx) => {
+    claim if access.is_outsider(old state, (old tx).user_id, (old tx).now, tank_id) {
+      fails error.Error(e) and access.is_plain_404(e)
+    }
+
     viewer = access.owner(state, access.writer(tx), tank_id)
     task = viewer.open(error.found(state.tasks.get((tank_id, task_id))))
     if task.canceled_on is none {
@@ -82,6 +90,11 @@ data TaskList is Json { tasks: List<TaskView> }
 fn list(caller: SignedIn<Text>, request: Request, tank_id: Str) -> TaskList {
   asker = access.asker(caller)
   database.read(request, state => {
+    claim succeeds == access.owns(state, asker.id, tank_id)
+    claim if access.is_outsider(state, asker.id, asker.now, tank_id) {
+      fails error.Error(e) and access.is_plain_404(e)
+    }
+
     viewer = access.owner(state, asker, tank_id)
     rows = state.tasks.all().under(tank_id).to_list()
     TaskList { tasks: rows.map(((key, stored)) => view(key.1, viewer.open(stored))) }

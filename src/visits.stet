@@ -40,6 +40,10 @@ fn set_window(
 ) -> Response {
   error.check(window.starts < window.ends, "A window has to end after it starts.")
   database.write(request, caller, (state, tx) => {
+    claim if access.is_outsider(old state, (old tx).user_id, (old tx).now, tank_id) {
+      fails error.Error(e) and access.is_plain_404(e)
+    }
+
     _ = access.owner(state, access.writer(tx), tank_id)
     sitter = member_named(tx, name)
     error.check(sitter.id != tx.user_id, "An owner doesn't need a window.")
@@ -52,6 +56,10 @@ fn set_window(
 
 fn revoke(caller: SignedIn<Text>, request: Request, tank_id: Str, name: Str) -> Response {
   database.write(request, caller, (state, tx) => {
+    claim if access.is_outsider(old state, (old tx).user_id, (old tx).now, tank_id) {
+      fails error.Error(e) and access.is_plain_404(e)
+    }
+
     _ = access.owner(state, access.writer(tx), tank_id)
     sitter = member_named(tx, name)
 
@@ -70,6 +78,11 @@ data SitterList is Json { sitters: List<SitterView> }
 fn list_sitters(caller: SignedIn<Text>, request: Request, tank_id: Str) -> SitterList {
   asker = access.asker(caller)
   database.read(request, state => {
+    claim succeeds == access.owns(state, asker.id, tank_id)
+    claim if access.is_outsider(state, asker.id, asker.now, tank_id) {
+      fails error.Error(e) and access.is_plain_404(e)
+    }
+
     viewer = access.owner(state, asker, tank_id)
     visits = state.visits.all().under(tank_id).values()
     SitterList { sitters: visits.map(stored => view(viewer.open(stored))) }
@@ -83,6 +96,10 @@ OpenVisits is Json { writes_null = true }
 fn list_open(caller: SignedIn<Text>, request: Request, paging: Paging) -> OpenVisits {
   asker = access.asker(caller)
   database.read(request, state => {
+    claim every visit in result.visits {
+      not access.is_outsider(state, asker.id, asker.now, visit.tank.id)
+    }
+
     rows = state.visits.all_with_key(it => it.sitter, asker.id)
     page = rows.page(paging.from, paging.limit, ((tank_id, _), stored) => {
       viewer = try access.admit(state, asker, tank_id)
