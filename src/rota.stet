@@ -7,7 +7,7 @@ import server/http { Request, SignedIn }
 import server/verbs { Verbs }
 import ./access { Viewer }
 import ./dosing { Amount, Usage }
-import ./state { database, State }
+import ./state { contents, database, State }
 import ./timing { Status, Work }
 
 pub fn add_routes(edit router: http.Router<Text>) { router.read("GET /tanks/:tank_id/rota", show) }
@@ -46,8 +46,29 @@ fn show(caller: SignedIn<Text>, request: Request, tank_id: Str, wanted: Wanted) 
 }
 
 fn items_on(state: State, viewer: Viewer, day: Date, now: LocalTime) -> List<Item> {
+  // What the rota shows as done is just what someone was cleared for.
+  claim every item in result {
+    (item.status is :done) == state.logbook.is_taken(viewer.tank_id(), day, item.task)
+  }
+
+  // No task that falls on the day is left off.
+  claim every id: Text {
+    if state.tasks.row((viewer.tank_id(), id)) is some(task) and contents(task).falls_on(day) {
+      any item in result { item.task == id }
+    }
+  }
+
   var items = List<Item>()
   for row in state.tasks.all().under(viewer.tank_id()) {
+    invariant every seen: Text {
+      key = (viewer.tank_id(), seen)
+      if state.tasks.row(key) is some(stored)
+          and contents(stored).falls_on(day)
+          and not _rest.rows_left().has(key) {
+        any listed in items { listed.task == seen }
+      }
+    }
+
     (_, id) = row.key()
     task = viewer.open(row.value())
     item = Item { task: id, at: task.at, work: task.work, status: task.status(day, now) }
