@@ -1,116 +1,121 @@
-// Compares the server's answers with a slow, plain reading of the rules, which shares no code with
-// it.
-import time
-import server/scenarios { kill, start, wait }
-import ./main { with_server }
-import ./scenes { add_tank, add_task, dose, grant, put_ceiling, send_log, sign_up, wait_until }
+// A slow, plain reading of the rules for one tank, which shares no code with the server, and
+// doesn't use the time zone database. agreement.tests compares the two.
+//
+// A time is a count of half hours since a Saturday began in UTC, and a day counts from that
+// Saturday. An amount is in thousandths.
 
-type Person = Int where 0 <= it <= 2  // The owner, and then two sitters.
-type TaskNumber = Int where 0 <= it <= 3
-type KeyNumber = Int where 0 <= it <= 7
-type Ceiling = Int where 0 <= it <= 8
-type Hours = Int where 1 <= it <= 20
+pub type Person = ann | sam | tia
+pub type Additive = iron | lime
 
-data Sent { person: Person, task: TaskNumber, key: KeyNumber, day: Int }
+// On that Sunday, Havana skips or repeats the hour after midnight. Kolkata's clocks never change.
+pub type Place = havana_in_march | havana_in_november | kolkata
 
-type Step =
-  | log(Person, TaskNumber, KeyNumber)
-  | resend(u8)
-  | pass(Hours)
-  | set_ceiling(Ceiling)
-  | give_window(Hours)
-  | crash
+pub data Window { starts: Int, ends: Int }
 
-const midnight = Moment.from_seconds(1_803_895_200)  // 2027-03-01T10:00:00Z
-
-// Each task's local hour, and its dose of iron.
-const hours = [0, 9, 9, 20]
-const amounts = [1, 2, 3, 2]
-
-// `hour` counts from the tank's midnight on 1 March. The first sitter's window never closes.
-data Model {
-  hour: Int = 9,
-  ceiling: Int = 5,
-  second_window_ends: Int = 0,
-  answers: List<(Sent, Text)> = [],
+// It's a feeding if it has no dose.
+pub data Task {
+  dose: (Additive, Int)?,
+  at: Int,
+  first_day: Int,
+  last_day: Int?,
+  every_days: Int,
+  canceled_on: Int? = none,
 }
 
-fn Model.answer(edit self, sent: Sent) -> Text {
-  if sent.person == 2 and @hour >= @second_window_ends { return "404" }
-  for (earlier, outcome) in @answers {
-    if earlier.person == sent.person and earlier.key == sent.key {
-      return if earlier == sent { outcome } else { "422" }
+// `task` is a position in the tank's list.
+pub data Sent { person: Person, task: Int, key: Int, day: Int }
+pub data Log { sent: Sent, outcome: Text }
+
+pub data Tank {
+  owner: Person,
+  place: Place,
+  now: Int,
+  windows: Map<Person, Window> = Map(),
+  ceilings: Map<Additive, Int> = Map(),
+  tasks: List<Task> = [],
+  logs: List<Log> = [],
+}
+
+fn Tank.wall_clock(self, time: Int) -> Int {
+  have_clocks_changed = time >= 58
+  time + match @place {
+    :havana_in_march => if have_clocks_changed { -8 } else { -10 }
+    :havana_in_november => if have_clocks_changed { -10 } else { -8 }
+    :kolkata => 11
+  }
+}
+
+pub fn Tank.day_at(self, time: Int) -> Int { @wall_clock(time).floor_div(48) }
+
+pub fn Tank.today(self) -> Int { @day_at(@now) }
+
+pub fn Tank.lets_in(self, person: Person) -> Bool {
+  person == @owner or (@windows.get(person) is some(window) and window.starts <= @now < window.ends)
+}
+
+// The status that this person gets from a route that gives the owner `status`.
+pub fn Tank.owner_only(self, person: Person, status: Int) -> Int {
+  if person == @owner { status } else if @lets_in(person) { 403 } else { 404 }
+}
+
+pub fn Tank.rota_status(self, person: Person, day: Int) -> Int {
+  if @lets_in(person) and @windows.get(person) is some(window) {
+    for time in window.starts..window.ends {
+      if @day_at(time) == day { return 200 }
     }
   }
 
-  given = @answers.filter(((earlier, outcome)) => outcome == "cleared" and earlier.day == sent.day)
-  outcome: Text = if sent.day != @hour / 24 {
-    "not_today"
-  } else if given.any(((earlier, _)) => earlier.task == sent.task) {
-    "already_logged"
-  } else if @hour % 24 + 1 < hours[sent.task] {
-    "too_early"
-  } else if given.sum(((earlier, _)) => amounts[earlier.task]) + amounts[sent.task] > @ceiling {
-    "over_ceiling"
-  } else {
-    "cleared"
-  }
-
-  @answers.push((sent, outcome))
-  outcome
+  @owner_only(person, 200)
 }
 
-test "every log gets the answer that the model gives" (steps: List<Step>) with scenarios {
-  set_time_limit(120s)
-  with_server(() => {
-    // That's 09:00 in Honolulu, whose clocks never change.
-    began = "2027-03-01T19:00:00Z"
-    people = [sign_up("ann"), sign_up("sam"), sign_up("tia")]
-    wait_until(began)
-    tank = add_tank(people[0], time_zone: "Pacific/Honolulu")
-    _ = grant(people[0], tank, "sam", began, "9999-01-01T00:00:00Z")
-    _ = put_ceiling(people[0], tank, "iron", "5")
-    ids = List.filled_by(4, i => {
-      add_task(people[0], tank, dose("iron", "{amounts[i]}"), "{hours[i].zero_pad(2)}:00")
-    })
+fn Task.falls_on(self, day: Int) -> Bool {
+  var turn = @first_day
+  while turn < day { turn += @every_days }
+  turn == day and day <= (@last_day else day) and day < (@canceled_on else (day + 1))
+}
 
-    var model = Model {}, all_sent = List<Sent>()
-    for step in steps {
-      match step {
-        :log(person, task, key) => all_sent.push(Sent { person, task, key, day: model.hour / 24 })
-        :resend(n) => {
-          if all_sent.is_empty() { continue }
-          all_sent.push(all_sent[Int(n) % all_sent.size])
-        }
-        :pass(n) => {
-          wait(1h * n, jumps: 1)
-          model.hour += n
-        }
-        :set_ceiling(ceiling) => {
-          _ = put_ceiling(people[0], tank, "iron", "{ceiling}")
-          model.ceiling = ceiling
-        }
-        :give_window(n) => {
-          model.second_window_ends = model.hour + n
-          _ = grant(people[0], tank, "tia", began, "{midnight + 1h * model.second_window_ends}")
-        }
-        :crash => {
-          kill()
-          start([])
-        }
-      }
+// Returns the position of the log that was cleared.
+pub fn Tank.find_cleared(self, task: Int, day: Int) -> Int? {
+  @logs.find_where(
+    log => log.outcome == "cleared" and log.sent.task == task and log.sent.day == day
+  )
+}
 
-      if step is not :log(_, _, _) | :resend(_) { continue }
-      sent = all_sent[all_sent.size - 1]
-      day = time.date(midnight + 24h * sent.day)
-      reply = send_log(people[sent.person], tank, ids[sent.task], "{day}", "{sent.key}")
-      answer = if reply.status() is 201 | 409 {
-        reply.text_at("outcome")
-      } else {
-        "{reply.status()}"
-      }
+pub fn Tank.used(self, additive: Additive, day: Int) -> Int {
+  cleared = @logs.filter(log => log.outcome == "cleared" and log.sent.day == day)
+  doses = cleared.filter_map(log => @tasks[log.sent.task].dose)
+  doses.filter(dose => dose.0 == additive).sum(dose => dose.1)
+}
 
-      expect answer == model.answer(sent)
-    }
-  })
+// Returns none if the task isn't on that day's rota.
+pub fn Tank.task_status(self, task: Int, day: Int) -> Text? {
+  if @find_cleared(task, day) is not none { return "done" }
+  if not @tasks[task].falls_on(day) { return none }
+  if day < @today() { return "missed" }
+  if day == @today() and @wall_clock(@now) % 48 + 2 >= @tasks[task].at { "due" } else { "upcoming" }
+}
+
+fn Tank.outcome(self, sent: Sent) -> Text {
+  if sent.day != @today() { return "not_today" }
+  status = @task_status(sent.task, sent.day) else return "not_scheduled"
+  if status == "done" { return "already_logged" }
+  if status == "upcoming" { return "too_early" }
+
+  (additive, amount) = @tasks[sent.task].dose else return "cleared"
+  ceiling = @ceilings.get(additive) else panic("a scheduled dose has a ceiling")
+  if @used(additive, sent.day) + amount > ceiling { "over_ceiling" } else { "cleared" }
+}
+
+// A log's position in the history, or the status of a failure that isn't stored.
+pub type Answer = stored(Int) | failed(Int)
+
+pub fn Tank.answer(edit self, sent: Sent) -> Answer {
+  if not @lets_in(sent.person) { return :failed(404) }
+  if @logs.find_where(log => log.sent.person == sent.person and log.sent.key == sent.key)
+      is some(at) {
+    return if @logs[at].sent == sent { :stored(at) } else { :failed(422) }
+  }
+
+  @logs.push(Log { sent, outcome: @outcome(sent) })
+  :stored(@logs.size - 1)
 }

@@ -1,0 +1,292 @@
+// Takes the same steps on the server and in model.tests, at two tanks, and compares every status,
+// log, rota and history. Times, days and amounts are in the model's units.
+import json
+import time
+import server/scenarios { TestClient, kill, power_loss, start, wait }
+import ./main { with_server }
+import ./model { Additive, Person, Place, Sent, Task, Window }
+import ./scenes {
+  add_tank, dose, feeding, grant, log_in, put_ceiling, send_log, sign_up, task_json,
+}
+
+type Month = march | november
+type Which = reef | pond
+
+type KeyNumber = Int where 0 <= it <= 99
+type HalfHours = Int where 1 <= it <= 40
+type TimeOfDay = Int where 0 <= it < 48
+type Offset = Int where -2 <= it <= 2  // From now or today.
+type WindowLength = Int where 1 <= it <= 200
+type Days = Int where 1 <= it <= 3
+
+// Sums of these often reach a ceiling exactly, or pass it by a thousandth.
+const amounts = [1, 100, 200, 201, 1_000]
+const ceilings = [0, 200, 300, 301, 1_300]
+type Level = Int where 0 <= it <= 4
+
+data Plan {
+  dose: (Additive, Level)?,
+  at: TimeOfDay,
+  starts: Offset = 0,
+  lasts: Days? = none,
+  every_days: Days = 1,
+}
+
+type Action =
+  | log(task: u8, key: KeyNumber, day: Offset)
+  | resend(u8)
+  | read_rota(Offset)
+  | schedule(Plan)
+  | cancel(u8)
+  | set_ceiling(Additive, Level)
+  | give_window(Person, starts: Offset, length: WindowLength)
+  | end_window(Person)
+
+type Step =
+  | by_owner(Which, Action)
+  | by_anyone(Which, Person, Action)
+  | pass(HalfHours)
+  | crash
+  | cut_power
+
+// A tank on the server, and its model. `task_ids` and `answers` are what the server sent for each
+// of the model's tasks and logs, and `sent` also has the logs that weren't stored.
+data Pair {
+  path: Text,
+  saturday: Moment,
+  model: model.Tank,
+  task_ids: List<Text> = [],
+  answers: List<Text> = [],
+  sent: List<Sent> = [],
+}
+
+fn Pair.moment(self, half_hours: Int) -> Moment { @saturday + 30m * half_hours }
+fn Pair.date(self, day: Int) -> Text { "{time.date(@saturday + 24h * day)}" }
+fn decimal(amount: Int) -> Text { "{amount / 1_000}.{(amount % 1_000).zero_pad(3)}" }
+
+fn clock(task: Task) -> Text {
+  "{(task.at / 2).zero_pad(2)}:{(task.at % 2 * 30).zero_pad(2)}:00"
+}
+
+fn work(task: Task) -> Text {
+  if task.dose is some((additive, amount)) {
+    dose(additive.name, decimal(amount))
+  } else {
+    feeding()
+  }
+}
+
+fn Pair.act(edit self, clients: [TestClient], person: Person, action: Action) {
+  client = clients[Int(person)]
+  match action {
+    :log(task, key, day) => @log(clients, Sent {
+      person,
+      task: Int(task) % @task_ids.size,
+      key,
+      day: @model.today() + day,
+    })
+    :resend(n) => if not @sent.is_empty() { @log(clients, @sent[Int(n) % @sent.size]) }
+    :read_rota(day) => @compare_rota(clients, person, @model.today() + day)
+    :schedule(plan) => @schedule(client, person, plan)
+    :cancel(n) => {
+      task = Int(n) % @task_ids.size
+      status = client.delete("{@path}/tasks/{@task_ids[task]}").status()
+      expect status == @model.owner_only(person, 204)
+      if status == 204 and @model.tasks[task].canceled_on is none {
+        @model.tasks[task].canceled_on = @model.today()
+      }
+    }
+    :set_ceiling(additive, level) => {
+      status = put_ceiling(client, @path, additive.name, decimal(ceilings[level])).status()
+      expect status == @model.owner_only(person, 200)
+      if status == 200 { @model.ceilings[additive] = ceilings[level] }
+    }
+    :give_window(sitter, starts, length) => {
+      window = Window { starts: @model.now + starts, ends: @model.now + starts + length }
+      status = grant(
+        client,
+        @path,
+        sitter.name,
+        "{@moment(window.starts)}",
+        "{@moment(window.ends)}",
+      ).status()
+      expect status == @model.owner_only(person, if sitter == person { 400 } else { 200 })
+      if status == 200 { @model.windows[sitter] = window }
+    }
+    :end_window(sitter) => {
+      status = client.delete("{@path}/sitters/{sitter.name}").status()
+      expect status == @model.owner_only(person, if @model.windows.has(sitter) { 204 } else { 404 })
+      if status == 204 { _ = @model.windows.swap_remove(sitter) }
+    }
+  }
+}
+
+fn Pair.schedule(edit self, client: TestClient, person: Person, plan: Plan) {
+  first_day = @model.today() + plan.starts
+  task = Task {
+    dose: plan.dose.map(((additive, level)) => (additive, amounts[level])),
+    at: plan.at,
+    first_day,
+    last_day: plan.lasts.map(days => first_day + days - 1),
+    every_days: plan.every_days,
+  }
+
+  var more = ",\"every_days\":{task.every_days}"
+  if task.last_day is some(last) { more.add(",\"last_day\":\"{@date(last)}\"") }
+  reply = client.post("{@path}/tasks", task_json(work(task), clock(task), @date(first_day), more))
+
+  lacks_ceiling = task.dose is some((additive, _)) and not @model.ceilings.has(additive)
+  expect reply.status()
+    == @model.owner_only(person, if plan.starts < 0 or lacks_ceiling { 409 } else { 201 })
+  if reply.status() != 201 { return }
+  @model.tasks.push(task)
+  @task_ids.push(reply.text_at("id"))
+}
+
+fn Pair.log(edit self, clients: [TestClient], sent: Sent) {
+  @sent.push(sent)
+  reply =
+    send_log(clients[Int(sent.person)], @path, @task_ids[sent.task], @date(sent.day), "{sent.key}")
+  position = match @model.answer(sent) {
+    :stored(at) => at
+    :failed(status) => {
+      expect reply.status() == status and not reply.contains("outcome")
+      return
+    }
+  }
+
+  outcome = @model.logs[position].outcome
+  expect reply.text_at("outcome") == outcome
+  expect reply.status() == if outcome == "cleared" { 201 } else { 409 }
+  if @answers.get(position) is some(original) {
+    expect reply.body == original
+    return
+  }
+
+  expect reply.text_at("task") == @task_ids[sent.task] and reply.text_at("day") == @date(sent.day)
+  expect reply.text_at("by") == sent.person.name
+  expect reply.json_at("work") == work(@model.tasks[sent.task])
+  expect time.parse(reply.text_at("logged_at")) is some(logged_at)
+    and @moment(@model.now) <= logged_at <= Clock.now()
+  @answers.push(reply.body)
+}
+
+// Returns a task's JSON on that day's rota, if it's there.
+fn Pair.rota_item(self, number: Int, day: Int) -> Text? {
+  (task, status) = (@model.tasks[number], try @model.task_status(number, day))
+  var fields = "\"task\":\"{@task_ids[number]}\",\"at\":\"{clock(task)}\",\"work\":{work(task)}"
+  fields.add(",\"status\":\"{status}\"")
+  if @model.find_cleared(number, day) is some(position) {
+    answer = json.parse(@answers[position])
+    for name in ["by", "logged_at"] { fields.add(",\"{name}\":\"{answer.at(name).text()}\"") }
+  }
+
+  "\{{fields}}"
+}
+
+fn Pair.compare_rota(self, clients: [TestClient], person: Person, day: Int) {
+  query: Text = if day == @model.today() { "" } else { "?day={@date(day)}" }
+  rota = clients[Int(person)].get("{@path}/rota{query}")
+  expect rota.status() == @model.rota_status(person, day)
+  if rota.status() != 200 { return }
+
+  numbers = List.filled_by(@task_ids.size, i => i).sorted_by(i => @model.tasks[i].at)
+  items = numbers.filter_map(number => @rota_item(number, day))
+  totals = Additive.all.filter_map(additive => {
+    (used, ceiling) =
+      (decimal(@model.used(additive, day)), decimal(try @model.ceilings.get(additive)))
+    "\{\"name\":\"{additive.name}\",\"unit\":\"ml\",\"used\":{used},\"daily_ceiling\":{ceiling}}"
+  })
+
+  expect rota.text_at("day") == @date(day)
+  expect rota.json_at("tasks") == "[{items.join(",")}]"
+  expect rota.json_at("additives") == "[{totals.join(",")}]"
+}
+
+fn Pair.compare_history(self, owner: TestClient) {
+  var listed = List<Text>(), cursor = ""
+  loop {
+    page = owner.get("{@path}/logs?limit=7&from={cursor}")
+    for i in 0..page.int_at("logs.size") { listed.push(page.json_at("logs.{i}")) }
+    if page.json_at("next") == "null" { break }
+    cursor = page.text_at("next")
+  }
+
+  expect listed == @answers.reversed()
+}
+
+// Each owner begins with these, so that a few more steps can reach a refusal.
+const opening: List<Action> = [
+  :set_ceiling(:iron, 2),
+  :give_window(:sam, 0, 200),
+  :schedule(Plan { dose: (:iron, 1), at: 0 }),
+  :schedule(Plan { dose: (:iron, 2), at: 18 }),
+  :schedule(Plan { dose: (:iron, 3), at: 18 }),
+  :schedule(Plan { dose: none, at: 4, every_days: 2 }),
+  :schedule(Plan { dose: none, at: 47 }),
+]
+
+fn skip_to(moment: Moment) {
+  wait(Duration.from_ms(moment.ms() - Clock.now().ms()), jumps: 1)
+}
+
+// Returns the two tanks as they end up.
+fn play(month: Month, steps: [Step]) -> List<Pair> {
+  (date, havana) = match month {
+    :march => ("2027-03-13T00:00:00Z", Place.havana_in_march)
+    :november => ("2027-11-06T00:00:00Z", Place.havana_in_november)
+  }
+
+  saturday = time.parse(date) else panic("that's a timestamp")
+  var now = 28, signed_in_at = now, pairs = List<Pair>()
+  skip_to(saturday + 30m * now)
+  var clients = Person.all.map(person => sign_up(person.name))
+  for (owner, place, time_zone) in [
+    (Person.ann, havana, "America/Havana"),
+    (Person.tia, Place.kolkata, "Asia/Kolkata"),
+  ] {
+    path = add_tank(clients[Int(owner)], time_zone: time_zone)
+    var pair = Pair { path, saturday, model: model.Tank { owner, place, now } }
+    for action in opening { pair.act(clients, owner, action) }
+    pairs.push(pair)
+  }
+
+  for step in steps {
+    match step {
+      :by_owner(which, action) =>
+        pairs[Int(which)].act(clients, pairs[Int(which)].model.owner, action)
+      :by_anyone(which, person, action) => pairs[Int(which)].act(clients, person, action)
+      :pass(half_hours) => {
+        now += half_hours
+        skip_to(saturday + 30m * now)
+        for edit pair in pairs { pair.model.now = now }
+      }
+      :crash | :cut_power => {
+        if step is :crash { kill() } else { power_loss() }
+        start([])
+      }
+    }
+
+    // A token only lasts 30 days.
+    if now - signed_in_at > 48 * 20 {
+      clients = Person.all.map(person => log_in(person.name))
+      signed_in_at = now
+    }
+
+    for pair in pairs {
+      pair.compare_rota(clients, pair.model.owner, pair.model.today())
+    }
+  }
+
+  for pair in pairs {
+    pair.compare_history(clients[Int(pair.model.owner)])
+    for day in -1..=pair.model.today() + 3 { pair.compare_rota(clients, pair.model.owner, day) }
+  }
+
+  pairs
+}
+
+test "the server agrees with the model" (month: Month, steps: List<Step>) with scenarios {
+  set_time_limit(5m)
+  with_server(() => { _ = play(month, steps) })
+}
