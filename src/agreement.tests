@@ -1,15 +1,17 @@
 // Takes the same steps on the server and in model.tests, at two tanks, and compares every status,
 // log, rota and history. Times, days and amounts are in the model's units.
 import json
+import random
 import time
 import server/scenarios { TestClient, kill, power_loss, start, wait }
+import ./clearance
 import ./main { with_server }
 import ./model { Additive, Person, Place, Sent, Task, Window }
 import ./scenes {
   add_tank, dose, feeding, grant, log_in, put_ceiling, send_log, sign_up, task_json,
 }
 
-type Month = march | november
+type Month = march | october
 type Which = reef | pond
 
 type KeyNumber = Int where 0 <= it <= 99
@@ -37,7 +39,7 @@ type Action =
   | resend(u8)
   | read_rota(Offset)
   | schedule(Plan)
-  | cancel(u8)
+  | cancel(u8)  // It counts back from the newest task.
   | set_ceiling(Additive, Level)
   | give_window(Person, starts: Offset, length: WindowLength)
   | end_window(Person)
@@ -89,7 +91,7 @@ fn Pair.act(edit self, clients: [TestClient], person: Person, action: Action) {
     :read_rota(day) => @compare_rota(clients, person, @model.today() + day)
     :schedule(plan) => @schedule(client, person, plan)
     :cancel(n) => {
-      task = Int(n) % @task_ids.size
+      task = @task_ids.size - 1 - Int(n) % @task_ids.size
       status = client.delete("{@path}/tasks/{@task_ids[task]}").status()
       expect status == @model.owner_only(person, 204)
       if status == 204 and @model.tasks[task].canceled_on is none {
@@ -232,9 +234,9 @@ fn skip_to(moment: Moment) {
 
 // Returns the two tanks as they end up.
 fn play(month: Month, steps: [Step]) -> List<Pair> {
-  (date, havana) = match month {
-    :march => ("2027-03-13T00:00:00Z", Place.havana_in_march)
-    :november => ("2027-11-06T00:00:00Z", Place.havana_in_november)
+  (date, azores) = match month {
+    :march => ("2027-03-27T00:00:00Z", Place.azores_in_march)
+    :october => ("2027-10-30T00:00:00Z", Place.azores_in_october)
   }
 
   saturday = time.parse(date) else panic("that's a timestamp")
@@ -242,7 +244,7 @@ fn play(month: Month, steps: [Step]) -> List<Pair> {
   skip_to(saturday + 30m * now)
   var clients = Person.all.map(person => sign_up(person.name))
   for (owner, place, time_zone) in [
-    (Person.ann, havana, "America/Havana"),
+    (Person.ann, azores, "Atlantic/Azores"),
     (Person.tia, Place.kolkata, "Asia/Kolkata"),
   ] {
     path = add_tank(clients[Int(owner)], time_zone: time_zone)
@@ -289,4 +291,69 @@ fn play(month: Month, steps: [Step]) -> List<Pair> {
 test "the server agrees with the model" (month: Month, steps: List<Step>) with scenarios {
   set_time_limit(5m)
   with_server(() => { _ = play(month, steps) })
+}
+
+test "they agree at each half hour of the day that the clocks change" with scenarios {
+  // Sam keeps trying two doses that don't both fit, and the feeding at 23:30.
+  var steps = List<Step>()
+  for key in 0..80 {
+    task = u8([1, 2, 4][key % 3])
+    steps.extend([:by_anyone(:reef, :sam, :log(task, key, 0)), :pass(1)])
+  }
+
+  month = each(Month.all)
+  with_server(() => { _ = play(month, steps) })
+}
+
+// Generated lists are mostly short. These steps are weighted so that a long run stays busy.
+fn likely_step(edit rng: random.Rng) -> Step {
+  (which, person) = (Which.all[rng.below(2)], Person.all[rng.below(3)])
+  (additive, level) = (Additive.all[rng.below(2)], Level(rng.below(5)))
+  (number, offset) = (u8(rng.below(256)), Offset(rng.below(5) - 2))
+  opening_dose = u8(rng.below(3))
+  plan = Plan {
+    dose: if rng.below(4) == 0 { none } else { (additive, level) },
+    at: rng.below(48),
+    starts: offset,
+    lasts: Days.of(rng.below(6)),
+    every_days: 1 + rng.below(3),
+  }
+
+  action: Action = match rng.below(100) {
+    0..=9 => return :pass(1 + rng.below(12))
+    10 => return :crash
+    11 => return :cut_power
+    12..=29 => return :by_anyone(which, person, :log(opening_dose, rng.below(100), 0))
+    30..=51 => return :by_anyone(which, person, :log(number, rng.below(100), 0))
+    52..=55 => return :by_anyone(which, person, :log(number, rng.below(100), offset))
+    56..=65 => return :by_anyone(which, person, :read_rota(offset))
+    66..=74 => :resend(number)
+    75..=82 => :schedule(plan)
+    83..=85 => :cancel(number % 2)  // This spares the opening doses, which press on the ceiling.
+    86..=91 => :set_ceiling(additive, level)
+    92..=97 => :give_window(Person.all[rng.below(3)], offset, 1 + rng.below(120))
+    else => :end_window(Person.all[rng.below(3)])
+  }
+
+  if rng.below(4) == 0 { :by_anyone(which, person, action) } else { :by_owner(which, action) }
+}
+
+fn play_busy_days(month: Month, seed: Int) -> List<Pair> {
+  var rng = random.new(seed)
+  play(month, List.filled_by(300, _ => likely_step(edit rng)))
+}
+
+test "they agree through several busy days" (month: Month, seed: Int) with scenarios {
+  set_time_limit(5m)
+  with_server(() => { _ = play_busy_days(month, seed) })
+}
+
+test "those days go past the change of clocks, and reach every outcome" with scenarios {
+  month = each(Month.all)
+  with_server(() => {
+    for pair in play_busy_days(month, 1) {
+      expect pair.model.today() >= 3
+      expect Set.of(pair.model.logs.map(log => log.outcome)).size == clearance.Outcome.all.size
+    }
+  })
 }

@@ -7,8 +7,8 @@
 pub type Person = ann | sam | tia
 pub type Additive = iron | lime
 
-// On that Sunday, Havana skips or repeats the hour after midnight. Kolkata's clocks never change.
-pub type Place = havana_in_march | havana_in_november | kolkata
+// On that Sunday, the Azores skip or repeat the hour after midnight. Kolkata's clocks never change.
+pub type Place = azores_in_march | azores_in_october | kolkata
 
 pub data Window { starts: Int, ends: Int }
 
@@ -37,10 +37,10 @@ pub data Tank {
 }
 
 fn Tank.wall_clock(self, time: Int) -> Int {
-  have_clocks_changed = time >= 58
+  have_clocks_changed = time >= 50  // 01:00 UTC on Sunday
   time + match @place {
-    :havana_in_march => if have_clocks_changed { -8 } else { -10 }
-    :havana_in_november => if have_clocks_changed { -10 } else { -8 }
+    :azores_in_march => if have_clocks_changed { 0 } else { -2 }
+    :azores_in_october => if have_clocks_changed { -2 } else { 0 }
     :kolkata => 11
   }
 }
