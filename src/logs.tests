@@ -2,7 +2,7 @@ import tasks
 import server/scenarios { TestClient, kill, power_loss, start }
 import ./main { with_server }
 import ./scenes {
-  add_sitter, add_tank, add_task, dose, feeding, put_ceiling, send_log, sign_up, statuses,
+  add_sitter, add_tank, add_task, dose, feeding, log_in, put_ceiling, send_log, sign_up, statuses,
   wait_until,
 }
 
@@ -234,5 +234,67 @@ test "when three doses are logged at once and two fit, exactly two are cleared" 
       () => tasks.map_index(3, i => send_log(people[i], tank, doses[i]).status()),
     )
     expect answers.sorted() == [201, 201, 409]
+  })
+}
+
+test "a log that races the owner's change falls wholly before it or wholly after" {
+  refusal = each("not_found", "not_scheduled", "over_ceiling")
+  with_server(() => {
+    Household { ann, sam, tank, .. } = household()
+    _ = put_ceiling(ann, tank, "iron", "5")
+    task = add_task(ann, tank, dose("iron", "3"), "09:00")
+    replies = simulate(only: [], () => tasks.map_index(2, i => {
+      if i == 0 { return send_log(sam, tank, task) }
+      change = match refusal {
+        "not_found" => ann.delete("{tank}/sitters/sam")
+        "not_scheduled" => ann.delete("{tank}/tasks/{task}")
+        else => put_ceiling(ann, tank, "iron", "0")
+      }
+
+      expect change.status() == if refusal == "over_ceiling" { 200 } else { 204 }
+      ann.get("{tank}/rota")
+    }))
+
+    // Once Ann has her answer, nobody is cleared whom she can't already see.
+    (answer, rota) = (replies[0], replies[1])
+    expect answer.status() == 201 or answer.contains(refusal)
+    expect rota.json_at("additives.0.used")
+      == if answer.status() == 201 { "3.000" } else { "0.000" }
+  })
+}
+
+test "whatever fails, the day's total is just the doses that were cleared" {
+  with_server(() => {
+    Household { ann, sam, tia, tank } = household()
+    _ = put_ceiling(ann, tank, "iron", "5")
+    people = [ann, sam, tia]
+    doses = people.map(_ => add_task(ann, tank, dose("iron", "2"), "09:00"))
+    replies = simulate(() => tasks.map_index(3, i => send_log(people[i], tank, doses[i], key: "1")))
+
+    retries = List.filled_by(3, i => send_log(people[i], tank, doses[i], key: "1"))
+    for i, reply in replies {
+      if reply.end is :status(201) | :status(409) { expect reply.body == retries[i].body }
+    }
+
+    expect retries.map(reply => reply.status()).sorted() == [201, 201, 409]
+    expect ann.get("{tank}/rota").json_at("additives.0.used") == "4.000"
+    expect ann.get("{tank}/logs").int_at("logs.size") == 3
+  })
+}
+
+test "a key of up to 200 bytes outlasts its sender's token" {
+  with_server(() => {
+    Household { ann, tank, .. } = household()
+    task = add_task(ann, tank, feeding(), "09:00")
+    key = "k".repeat(200)
+    expect send_log(ann, tank, task, key: key + "k").status() == 400
+    first = send_log(ann, tank, task, key: key)
+    expect first.status() == 201
+
+    wait_until("2027-03-31T09:00:00Z")
+    expect send_log(ann, tank, task, key: key).body == first.body
+    wait_until("2027-03-31T09:01:00Z")
+    expect send_log(ann, tank, task, key: key).status() == 401
+    expect send_log(log_in("ann"), tank, task, key: key).body == first.body
   })
 }

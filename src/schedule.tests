@@ -1,4 +1,4 @@
-import server/scenarios
+import server/scenarios { power_loss, start }
 import ./main { with_server }
 import ./scenes {
   add_sitter, add_tank, add_task, dose, feeding, put_ceiling, sign_up, task_json, wait_until,
@@ -60,5 +60,21 @@ test "a task's days are in order, and haven't yet passed at the tank" {
     never_again = task_json(feeding(), "08:00", more: `,"every_days":0`)
     expect ann.post("{in_london}/tasks", never_again).status() == 400
     expect ann.post("{in_london}/tasks", task_json(feeding(), "25:00")).status() == 400
+  })
+}
+
+// A second copy would be a task of its own, and the fish would be fed twice.
+test "a task that's resent with its key is scheduled once" {
+  with_server(() => {
+    ann = sign_up("ann")
+    tank = add_tank(ann)
+    with_key = ann.with_header("idempotency-key", "breakfast")
+    first = add_task(with_key, tank, feeding(), "08:00")
+
+    power_loss()
+    start([])
+    wait_until("2027-03-02T08:00:00Z")
+    expect add_task(with_key, tank, feeding(), "08:00") == first
+    expect ann.get("{tank}/tasks").int_at("tasks.size") == 1
   })
 }
