@@ -80,6 +80,10 @@ test "a tank belongs to the member who added it" {
   expect broken_rule("bo", state => put_tank(edit state, "pond", "bo")) == ""
   expect broken_rule("bo", state => put_tank(edit state, "pond", "ann"))
     == "a tank belongs to the member who added it"
+
+  misfiled = Private("reef", Tank { owner: "bo", name: "Pond", time_zone: "UTC" })
+  expect broken_rule("bo", state => state.tanks.put("pond", misfiled))
+    == "a tank belongs to the member who added it"
 }
 
 test "a member has at most 100 tanks" {
@@ -96,8 +100,12 @@ test "only its owner can change a tank's sitters" {
 }
 
 test "a row is private to the tank that it's filed under" {
-  expect broken_rule("ann", state => put_visit(edit state, "tia", private_to: "pond"))
-    == "a row is private to the tank that it's filed under"
+  rule = "a row is private to the tank that it's filed under"
+  (lime, task) =
+    (Private("pond", Additive { unit: "ml", daily_ceiling: 5 }), Private("pond", daily_dose))
+  expect broken_rule("ann", state => put_visit(edit state, "tia", private_to: "pond")) == rule
+  expect broken_rule("ann", state => state.additives.put(("reef", "lime"), lime)) == rule
+  expect broken_rule("ann", state => state.tasks.put(("reef", "extra"), task)) == rule
 }
 
 test "a tank has at most 100 sitters" {
@@ -201,6 +209,9 @@ test "a log is the caller's, who is the tank's owner or a sitter in their window
   expect broken_rule("ann", state => put_entry(edit state, "new", refusal_of("ann"))) == ""
   expect broken_rule("sam", state => put_entry(edit state, "new", refusal_of("ann"))) == rule
   expect broken_rule("bo", state => put_entry(edit state, "new", refusal_of("bo"))) == rule
+
+  backdated = Entry { ..refusal_of("sam"), logged_at: noon - 1m }
+  expect broken_rule("sam", state => put_entry(edit state, "new", backdated)) == rule
 
   for (now, broken) in [(noon - 61m, rule), (noon - 1h, ""), (noon + 59m, ""), (noon + 1h, rule)] {
     entry = Entry { ..refusal_of("sam"), logged_at: now }
