@@ -24,7 +24,8 @@
 - A sitter has one window at each tank, and a new one replaces it. They needn't accept it.
 - Outside their window, even before it opens, a sitter gets the same 404 as for a tank that doesn't
   exist. Inside it, they can see the rota only for the days that it touches.
-- Windows and days go by the server's clock, so setting that back can reopen a window.
+- Windows and days go by the server's clock, so setting that back can reopen either.
+- Time zone rules are built into the program, so it has to be rebuilt if a country changes its own.
 - A tank's name and time zone, and an additive's unit, never change. Tanks, additives and accounts
   can't be deleted. A ceiling of 0 stops an additive.
 - An additive's name is 1 to 40 lower-case letters, digits or hyphens. Amounts are exact, with at

@@ -62,20 +62,39 @@ in place of an `outcome`, and isn't stored.
 
 ## What's proved, and what's only tested
 
-These are proved for every route, and the store also checks them on every change:
+**Proved for every route,** including any that's added later. The store also checks these on every
+change:
 - No cleared dose takes the sum of everyone's doses for that day past the tank's ceiling.
 - At most one log is cleared for a task on a day, and at most one is stored for a sender's key.
+- A log is only cleared while its task is due, and for that task's work.
 - A log is only stored for the tank's owner or a sitter in their window, and is never changed or removed.
 - Only its owner can change a tank's ceilings, schedule or sitters.
+- A task is only added or canceled, from today on, so a day that's over keeps the tasks that it had.
+  A dose is only added once it has a ceiling.
 
-These are proved of the functions that decide:
-- A resent log finds its original entry, and changes nothing.
-- A tank's rows can only be opened for its owner, or for a sitter whose window includes the time of
-  the request. Reading that time from the clock is only tested, as is hiding ids and counts.
-- A task is cleared exactly when it's due, fits the ceiling and hasn't been logged. Looking up those
-  facts is only tested, against a plain model.
+It's also proved that every route keeps the stored totals, clearances and keys in step with the whole
+history. That starts from an empty store, and nothing rechecks old rows at run time.
 
-These are only tested: finding the tank's local day, including when the clocks change; which days a
-task repeats on; the rota; what a sitter in their window may not read; turning an entry into a
-reply; and that answers outlast crashes, power cuts and disk faults. Quotas are checked at run time.
-The proofs trust the library's store and sign-in.
+**Proved of today's routes,** or of the functions that they call:
+- A new log for a task that's due, fits the ceiling and hasn't been done is cleared, going by the
+  stored rows. Any other is refused, with its true reason. A resent log finds its original entry, and
+  changes nothing. The status is 201 for a saved entry that's cleared, and 409 for one that isn't.
+- A task falls on its first day and every `every_days` after it, until it ends or is canceled, and on
+  no other day. It's due from an hour before its time until that day ends.
+- A day's rota has every task that falls on it, and one is shown as done exactly if it was cleared.
+- Each route under `/tanks/ID` gives the same 404 to a well-formed request from anyone but the owner
+  or a sitter in their window, whatever the tank holds and whether or not it exists. `/visits` lists
+  only tanks that the caller may see now.
+- Only the owner can list a tank's history, schedule or sitters.
+
+**Where the proofs stop.** They trust the library's store, sign-in and time zones, and the server's
+clock. They cover requests that finish, so they don't rule out a panic or a failed save, which gets a
+5xx. Quotas are checked at run time, and can refuse a log that would otherwise be cleared.
+
+**Only tested:**
+- Finding the tank's local day, including when the clocks change.
+- Passing a request's fields on, and writing a reply's body, including the history's pages and the
+  rest of the rota. These are compared with a plain model, at two tanks.
+- That a sitter in their window learns nothing about other days, and that one outside it learns
+  nothing from ids, cursors or the other routes.
+- Requests that overlap, and that answers outlast crashes, power cuts and disk faults.
