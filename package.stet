@@ -7,3 +7,5 @@ limits src/main.stet
   // `including` lets an operator link a subfolder to another disk, which they name in MORE_DATA.
   may edit ($DATA or data) including $MORE_DATA
   nobody may use saved_state.Tx.skip_proof
+  // These discard a change without failing it, so a sitter could get 201 for an unsaved log.
+  nobody may use saved_state.Tx.rollback, saved_state.Tx.dry_run

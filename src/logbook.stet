@@ -63,9 +63,9 @@ pub fn Logbook.sent_with(self, tank: Reader, member: Str, key: Str) -> (Text, En
 }
 
 // The same, for claims.
-pub spec fn Logbook.original(self, tank: Reader, member: Str, key: Str) -> (Text, Entry)? {
-  id = try @receipts.row((member, tank.owner, key))
-  (id, try @history.row((tank.owner, id)))
+pub spec fn Logbook.original(self, tank_id: Str, member: Str, key: Str) -> (Text, Entry)? {
+  id = try @receipts.row((member, tank_id, key))
+  (id, try @history.row((tank_id, id)))
 }
 
 pub fn Logbook.cleared_for(self, tank: Reader, day: Date, task_id: Str) -> Entry? {

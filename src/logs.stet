@@ -54,6 +54,26 @@ fn add(caller: SignedIn<Text>, tank_id: Str, headers: Headers, log: NewLog) -> R
       fails error.Error(e) and access.is_plain_404(e)
     }
 
+    // For everyone else, a resent log gets its original entry, and a new one what it deserves.
+    claim if not access.is_outsider(old state, (old tx).user_id, (old tx).now, tank_id) {
+      match (old state).logbook.original(tank_id, (old tx).user_id, headers.idempotency_key) {
+        some(first) => identical(state, old state)
+          and succeeds == (first.1.task == log.task and first.1.day == log.day)
+          and if succeeds { result == first }
+        none => match deserved(old state, tank_id, log, (old tx).now) {
+          some(outcome) => succeeds and result.1.outcome == outcome
+          none => fails
+        }
+      }
+    }
+
+    // Nobody is answered with an entry that isn't in the history, or is for some other log.
+    claim if succeeds {
+      state.logbook.original(tank_id, (old tx).user_id, headers.idempotency_key) == result
+        and result.1.task == log.task
+        and result.1.day == log.day
+    }
+
     viewer = access.owner_or_sitter(state, access.writer(tx), tank_id)
     record_once(edit state, edit tx, viewer, headers.idempotency_key, log)
   })
@@ -69,24 +89,6 @@ fn record_once(
   key: Str,
   log: NewLog,
 ) -> (Text, Entry) {
-  spec earlier = (old state).logbook.original(viewer.reader, (old tx).user_id, key)
-  claim if earlier is some(first) {
-    identical(state, old state)
-      and succeeds == (first.1.task == log.task and first.1.day == log.day)
-      and if succeeds { result == first }
-  }
-
-  claim if earlier is none {
-    match deserved(old state, viewer.tank_id(), log, (old tx).now) {
-      some(outcome) => succeeds and result.1.outcome == outcome
-      none => fails
-    }
-  }
-
-  claim if succeeds {
-    state.logbook.original(viewer.reader, (old tx).user_id, key) == result
-  }
-
   (id, entry) = state.logbook.sent_with(viewer.reader, tx.user_id, key)
     else return record(edit state, edit tx, viewer, key, log)
   if entry.task != log.task or entry.day != log.day {
