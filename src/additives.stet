@@ -6,7 +6,7 @@ import server/private_rows { Private }
 import server/verbs { Verbs }
 import ./access
 import ./dosing { Additive, AdditiveName, Amount, Unit }
-import ./state { database }
+import ./state { contents, database }
 
 pub fn add_routes(edit router: http.Router<Text>) {
   router.write("PUT /tanks/:tank_id/additives/:name", set_ceiling)
@@ -37,6 +37,12 @@ fn set_ceiling(
   database.write(request, caller, (state, tx) => {
     claim if access.is_outsider(old state, (old tx).user_id, (old tx).now, tank_id) {
       fails error.Error(e) and access.is_plain_404(e)
+    }
+
+    // The ceiling that doses are held to is the one that the owner last set.
+    claim if succeeds {
+      state.additives.row((tank_id, name)) is some(saved)
+        and contents(saved).daily_ceiling == new.daily_ceiling
     }
 
     viewer = access.owner(state, access.writer(tx), tank_id)

@@ -6,7 +6,7 @@ import server/http { Created, Reply, Request, Response, SignedIn }
 import server/private_rows { Private }
 import server/verbs { Verbs }
 import ./access
-import ./state { database }
+import ./state { contents, database }
 import ./timing { Interval, Task, Work }
 
 pub fn add_routes(edit router: http.Router<Text>) {
@@ -49,6 +49,16 @@ fn add(caller: SignedIn<Text>, request: Request, tank_id: Str, new: NewTask) -> 
       fails error.Error(e) and access.is_plain_404(e)
     }
 
+    // There's one more task, and it's the one that the owner asked for.
+    claim if succeeds {
+      any added: Text {
+        (old state).tasks.row((tank_id, added)) is none
+          and state.tasks.differs_only_at((old state).tasks, (tank_id, added))
+          and state.tasks.row((tank_id, added)) is some(saved)
+          and contents(saved) == Task { work, at, first_day, last_day, every_days }
+      }
+    }
+
     tank = access.owner(state, access.writer(tx), tank_id).tank(state)
 
     // Otherwise the rota would show days as missed on which nobody was asked to do anything.
@@ -71,6 +81,11 @@ fn cancel(caller: SignedIn<Text>, request: Request, tank_id: Str, task_id: Str) 
   database.write(request, caller, (state, tx) => {
     claim if access.is_outsider(old state, (old tx).user_id, (old tx).now, tank_id) {
       fails error.Error(e) and access.is_plain_404(e)
+    }
+
+    // `State.rules` says from which day.
+    claim if succeeds {
+      state.tasks.row((tank_id, task_id)) is some(saved) and contents(saved).canceled_on is not none
     }
 
     viewer = access.owner(state, access.writer(tx), tank_id)

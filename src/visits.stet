@@ -8,7 +8,7 @@ import server/saved_state { Tx }
 import server/verbs { Verbs }
 import ./access
 import ./paging { Paging }
-import ./state { database, Visit }
+import ./state { contents, database, Visit }
 import ./tanks { TankView }
 
 pub fn add_routes(edit router: http.Router<Text>) {
@@ -44,6 +44,14 @@ fn set_window(
       fails error.Error(e) and access.is_plain_404(e)
     }
 
+    // The sitter gets just the window that the owner asked for.
+    claim if succeeds {
+      (old tx).members.by_name(name) is some(named)
+        and state.visits.row((tank_id, named.id)) is some(stored)
+        and contents(stored).starts == window.starts
+        and contents(stored).ends == window.ends
+    }
+
     _ = access.owner(state, access.writer(tx), tank_id)
     sitter = member_named(tx, name)
     error.check(sitter.id != tx.user_id, "An owner doesn't need a window.")
@@ -58,6 +66,12 @@ fn revoke(caller: SignedIn<Text>, request: Request, tank_id: Str, name: Str) -> 
   database.write(request, caller, (state, tx) => {
     claim if access.is_outsider(old state, (old tx).user_id, (old tx).now, tank_id) {
       fails error.Error(e) and access.is_plain_404(e)
+    }
+
+    // An owner who's told that a sitter is shut out can rely on it.
+    claim if succeeds {
+      (old tx).members.by_name(name) is some(named)
+        and state.visits.row((tank_id, named.id)) is none
     }
 
     _ = access.owner(state, access.writer(tx), tank_id)
