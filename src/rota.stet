@@ -45,26 +45,43 @@ fn show(caller: SignedIn<Text>, request: Request, tank_id: Str, wanted: Wanted) 
   })
 }
 
+// A task that was done stays on that day's rota, even if it's canceled afterward.
+spec fn is_on_rota(state: State, tank_id: Str, day: Date, task_id: Str) -> Bool {
+  state.tasks.row((tank_id, task_id)) is some(task)
+    and (contents(task).falls_on(day) or state.logbook.is_taken(tank_id, day, task_id))
+}
+
+spec fn Item.is_true_to(self, state: State, tank_id: Str, day: Date, now: LocalTime) -> Bool {
+  stored = state.tasks.row((tank_id, @task)) else return false
+  task = contents(stored)
+  is_on_rota(state, tank_id, day, @task)
+    and @at == task.at
+    and @work == task.work
+    and (@status is :done or @status == task.status(day, now))
+}
+
 fn items_on(state: State, viewer: Viewer, day: Date, now: LocalTime) -> List<Item> {
   // What the rota shows as done is just what someone was cleared for.
   claim every item in result {
     (item.status is :done) == state.logbook.is_taken(viewer.tank_id(), day, item.task)
   }
 
-  // No task that falls on the day is left off.
+  // No task is left off.
   claim every id: Text {
-    if state.tasks.row((viewer.tank_id(), id)) is some(task) and contents(task).falls_on(day) {
+    if is_on_rota(state, viewer.tank_id(), day, id) {
       any item in result { item.task == id }
     }
   }
 
+  // Nothing else is on it, and a sitter reads the time and the work that the owner scheduled.
+  claim every item in result { item.is_true_to(state, viewer.tank_id(), day, now) }
+
   var items = List<Item>()
   for row in state.tasks.all().under(viewer.tank_id()) {
+    invariant every listed in items { listed.is_true_to(state, viewer.tank_id(), day, now) }
     invariant every seen: Text {
-      key = (viewer.tank_id(), seen)
-      if state.tasks.row(key) is some(stored)
-          and contents(stored).falls_on(day)
-          and not _rest.rows_left().has(key) {
+      if is_on_rota(state, viewer.tank_id(), day, seen)
+          and not _rest.rows_left().has((viewer.tank_id(), seen)) {
         any listed in items { listed.task == seen }
       }
     }
