@@ -1,5 +1,5 @@
 import tasks
-import server/scenarios { TestClient, kill, power_loss, start }
+import server/scenarios { TestClient, kill, move_clock, power_loss, set_disk_fault, start }
 import ./main { with_server }
 import ./scenes {
   add_sitter, add_tank, add_task, dose, feeding, log_in, put_ceiling, send_log, sign_up, statuses,
@@ -296,5 +296,46 @@ test "a key of up to 200 bytes outlasts its sender's token" {
     wait_until("2027-03-31T09:01:00Z")
     expect send_log(ann, tank, task, key: key).status() == 401
     expect send_log(log_in("ann"), tank, task, key: key).body == first.body
+  })
+}
+
+test "a log that begins inside the window and ends after it is refused" {
+  with_server(() => {
+    Household { ann, sam, tank, .. } = household()
+    task = add_task(ann, tank, feeding(), "09:00")
+    wait_until("2027-03-07T23:59:55Z")
+    expect send_log(sam.with_slow_body(10s), tank, task, "2027-03-07").status() == 404
+    expect ann.get("{tank}/logs").int_at("logs.size") == 0
+  })
+}
+
+test "a full disk clears nobody, and a resent log still gets its answer" {
+  with_server(() => {
+    Household { ann, sam, tank, .. } = household()
+    (done, next) =
+      (add_task(ann, tank, feeding(), "08:00"), add_task(ann, tank, feeding(), "09:00"))
+    first = send_log(sam, tank, done, key: "1")
+
+    set_disk_fault(:full)
+    expect send_log(sam, tank, next, key: "2").status() == 507
+    expect send_log(sam, tank, done, key: "1").body == first.body
+    expect statuses(sam.get("{tank}/rota")) == ["done", "due"]
+    set_disk_fault(:ok)
+  })
+}
+
+test "setting the clock back into yesterday clears no dose twice, and none past the ceiling" {
+  with_server(() => {
+    Household { ann, sam, tia, tank } = household()
+    _ = put_ceiling(ann, tank, "iron", "5")
+    first = add_task(ann, tank, dose("iron", "3"), "00:00")
+    second = add_task(ann, tank, dose("iron", "3"), "00:00")
+    expect send_log(sam, tank, first).status() == 201
+    wait_until("2027-03-02T00:01:00Z")
+    expect send_log(sam, tank, first, "2027-03-02").status() == 201
+
+    move_clock(-5m)
+    expect send_log(tia, tank, first).text_at("outcome") == "already_logged"
+    expect send_log(tia, tank, second).text_at("outcome") == "over_ceiling"
   })
 }

@@ -76,6 +76,25 @@ test "a tank keeps its owner and its time zone" {
   expect broken_rule("ann", state => state.tanks.remove("reef")) == rule
 }
 
+// A day that came round again could have its missed tasks cleared, and one that was skipped would
+// lose them all. This tries each new release of the time zone database.
+test "no change of clocks in the next 50 years reopens a day or skips one" {
+  var changes = 0
+  for time_zone in tzdata.names() {
+    tank = Tank { owner: "ann", name: "Reef", time_zone }
+    clocks = tzdata.load(time_zone) else panic("that name came from the database")
+    var after = noon
+    while clocks.next_change(after) is some(change) and change < noon + 24h * 366 * 50 {
+      (earlier, later) = (tank.local_time(change - 1ms).date, tank.local_time(change).date)
+      expect 0 <= time.days_between(earlier, later) <= 1
+      after = change
+      changes += 1
+    }
+  }
+
+  expect changes > 10_000
+}
+
 test "a tank belongs to the member who added it" {
   expect broken_rule("bo", state => put_tank(edit state, "pond", "bo")) == ""
   expect broken_rule("bo", state => put_tank(edit state, "pond", "ann"))
