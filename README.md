@@ -10,7 +10,8 @@ what's due, logs a task, and does it **only if the answer is 201**.
     tmp/main
 
 It listens on 127.0.0.1:8080 and keeps its data in data/. `HOST`, `PORT` and `DATA` change those.
-In another shell:
+Anyone who can reach it may sign up and fill its memory, so read the first question in NOTES.md
+before you make it public. In another shell:
 
 ```sh
 url=127.0.0.1:8080
@@ -60,6 +61,8 @@ the same one again if no answer comes, or a 5xx. The answer is 201 with the `out
 stays the answer for its key, so use a new key to try again later. Any other failure has an `error`
 in place of an `outcome`, and isn't stored.
 
+**Send a key with a new task too,** or resending it schedules a second one.
+
 ## What's proved, and what's only tested
 
 **Proved for every route,** including any that's added later. The store also checks these on every
@@ -79,22 +82,26 @@ history. That starts from an empty store, and nothing rechecks old rows at run t
 - A new log for a task that's due, fits the ceiling and hasn't been done is cleared, going by the
   stored rows. Any other is refused, with its true reason. A resent log finds its original entry, and
   changes nothing. The status is 201 for a saved entry that's cleared, and 409 for one that isn't.
+- If an owner's change succeeds, the window, ceiling or task is stored as they sent it, the sitter's
+  window is gone, or the task is canceled. That an owner's valid change succeeds is only tested.
 - A task falls on its first day and every `every_days` after it, until it ends or is canceled, and on
-  no other day. It's due from an hour before its time until that day ends.
-- A day's rota has every task that falls on it, and one is shown as done exactly if it was cleared.
+  no other day. It's due only on that day, from an hour before its time.
+- A day's rota has just the tasks that fall on it or were cleared on it, each with its own time, work
+  and status. One is shown as done exactly if it was cleared.
 - Each route under `/tanks/ID` gives the same 404 to a well-formed request from anyone but the owner
   or a sitter in their window, whatever the tank holds and whether or not it exists. `/visits` lists
   only tanks that the caller may see now.
 - Only the owner can list a tank's history, schedule or sitters.
 
 **Where the proofs stop.** They trust the library's store, sign-in and time zones, and the server's
-clock. They cover requests that finish, so they don't rule out a panic or a failed save, which gets a
-5xx. Quotas are checked at run time, and can refuse a log that would otherwise be cleared.
+clock, which mustn't be set back. They cover requests that finish, so they don't rule out a panic or
+a failed save, which gets a 5xx. Quotas are checked at run time, and can refuse a log that would
+otherwise be cleared.
 
 **Only tested:**
 - Finding the tank's local day, including when the clocks change.
-- Passing a request's fields on, and writing a reply's body, including the history's pages and the
-  rest of the rota. These are compared with a plain model, at two tanks.
+- Reading a request, and writing a reply's body, including the history's pages, and the rota's day,
+  order, names and totals. These are compared with a plain model, at two tanks.
 - That a sitter in their window learns nothing about other days, and that one outside it learns
   nothing from ids, cursors or the other routes.
 - Requests that overlap, and that answers outlast crashes, power cuts and disk faults.
