@@ -43,6 +43,7 @@ fn set_ceiling(
     claim if succeeds {
       state.additives.row((tank_id, name)) is some(saved)
         and contents(saved).daily_ceiling == new.daily_ceiling
+        and contents(saved).unit == new.unit
     }
 
     viewer = access.owner(state, access.writer(tx), tank_id)
