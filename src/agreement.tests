@@ -222,7 +222,7 @@ const opening: List<Action> = [
   :set_ceiling(:iron, 2),
   :give_window(:sam, 0, 200),
   :schedule(Plan { dose: (:iron, 1), at: 0 }),
-  :schedule(Plan { dose: (:iron, 2), at: 18 }),
+  :schedule(Plan { dose: (:iron, 2), at: 17 }),
   :schedule(Plan { dose: (:iron, 3), at: 18 }),
   :schedule(Plan { dose: none, at: 4, every_days: 2 }),
   :schedule(Plan { dose: none, at: 47 }),

@@ -163,7 +163,7 @@ test "everyone's doses count toward one ceiling, which may be reached exactly" {
   with_server(() => {
     Household { ann, sam, tia, tank } = household()
     for additive in ["iron", "lime"] { _ = put_ceiling(ann, tank, additive, "0.3") }
-    for (sender, work, outcome) in [
+    for minute, (sender, work, outcome) in [
       (ann, dose("iron", "0.1"), "cleared"),
       (sam, dose("iron", "0.201"), "over_ceiling"),
       (tia, dose("iron", "0.2"), "cleared"),
@@ -171,7 +171,7 @@ test "everyone's doses count toward one ceiling, which may be reached exactly" {
       (sam, dose("lime", "0.25"), "cleared"),
       (sam, feeding(), "cleared"),
     ] {
-      expect send_log(sender, tank, add_task(ann, tank, work, "09:00")).text_at("outcome")
+      expect send_log(sender, tank, add_task(ann, tank, work, "09:0{minute}")).text_at("outcome")
         == outcome
     }
 
@@ -212,7 +212,7 @@ test "a total starts again at the tank's midnight, even on a day of 25 hours" {
     tank = add_tank(ann, time_zone: "America/New_York")
     _ = put_ceiling(ann, tank, "iron", "5")
     first = add_task(ann, tank, dose("iron", "3"), "00:00", "2027-11-07")
-    second = add_task(ann, tank, dose("iron", "3"), "00:00", "2027-11-07")
+    second = add_task(ann, tank, dose("iron", "3"), "00:01", "2027-11-07")
     expect send_log(ann, tank, first, "2027-11-07").status() == 201
 
     wait_until("2027-11-08T04:59:59Z")
@@ -228,7 +228,7 @@ test "when three doses are logged at once and two fit, exactly two are cleared" 
     Household { ann, sam, tia, tank } = household()
     _ = put_ceiling(ann, tank, "iron", "5")
     people = [ann, sam, tia]
-    doses = people.map(_ => add_task(ann, tank, dose("iron", "2"), "09:00"))
+    doses = ["07:00", "08:00", "09:00"].map(at => add_task(ann, tank, dose("iron", "2"), at))
     answers = simulate(
       only: [],
       () => tasks.map_index(3, i => send_log(people[i], tank, doses[i]).status()),
@@ -268,7 +268,7 @@ test "whatever fails, the day's total is just the doses that were cleared" {
     Household { ann, sam, tia, tank } = household()
     _ = put_ceiling(ann, tank, "iron", "5")
     people = [ann, sam, tia]
-    doses = people.map(_ => add_task(ann, tank, dose("iron", "2"), "09:00"))
+    doses = ["07:00", "08:00", "09:00"].map(at => add_task(ann, tank, dose("iron", "2"), at))
     replies = simulate(() => tasks.map_index(3, i => send_log(people[i], tank, doses[i], key: "1")))
 
     retries = List.filled_by(3, i => send_log(people[i], tank, doses[i], key: "1"))
@@ -329,7 +329,7 @@ test "setting the clock back into yesterday clears no dose twice, and none past 
     Household { ann, sam, tia, tank } = household()
     _ = put_ceiling(ann, tank, "iron", "5")
     first = add_task(ann, tank, dose("iron", "3"), "00:00")
-    second = add_task(ann, tank, dose("iron", "3"), "00:00")
+    second = add_task(ann, tank, dose("iron", "3"), "00:01")
     expect send_log(sam, tank, first).status() == 201
     wait_until("2027-03-02T00:01:00Z")
     expect send_log(sam, tank, first, "2027-03-02").status() == 201

@@ -42,7 +42,7 @@ fn zone_at_noon(now: Moment) -> Text {
 }
 
 // Half of the tasks are the longest feedings, and half are the largest doses, five for each
-// additive.
+// additive. They're a second apart, from midnight.
 fn task_json(number: Int, today: time.Date) -> Text {
   work = if number % 2 == 0 {
     json.object().put("type", "feed").put("food", "🦐".repeat(200))
@@ -51,7 +51,8 @@ fn task_json(number: Int, today: time.Date) -> Text {
     json.object().put("type", "dose").put("additive", additive).put("amount", 1_000_000)
   }
 
-  json.object().object("work", work).put("at", "00:00").put("first_day", "{today}").finish()
+  at = time.TimeOfDay.from_ms_since_midnight(number * 1_000)
+  json.object().object("work", work).put("at", "{at}").put("first_day", "{today}").finish()
 }
 
 fn main() {
