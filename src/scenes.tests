@@ -41,7 +41,7 @@ pub fn put_ceiling(owner: TestClient, tank: Str, additive: Str, ceiling: Str) ->
   owner.put("{tank}/additives/{additive}", `{"unit":"ml","daily_ceiling":` + ceiling + "}")
 }
 
-pub fn feeding() -> Text { `{"type":"feed","food":"flakes"}` }
+pub fn feeding(food: Str = "flakes") -> Text { `{"type":"feed","food":` + json.quote(food) + "}" }
 
 pub fn dose(additive: Str, amount: Str) -> Text {
   `{"type":"dose","additive":` + json.quote(additive) + `,"amount":` + amount + "}"

@@ -1,0 +1,115 @@
+// Twins are tasks with the same time, and the same additive or the same food. The tank should get
+// such a dose or feeding once, so no rota may gain a second.
+import time
+import server/scenarios { Reply, TestClient, move_clock }
+import ./main { with_server }
+import ./scenes {
+  add_tank, add_task, dose, feeding, grant, put_ceiling, send_log, sign_up, statuses, task_json,
+}
+
+with scenarios
+
+const today = "2027-01-06"
+
+// Ann's tank, which Sam and Tom both sit for. It's noon on 6 January.
+data Reef { ann: TestClient, sam: TestClient, tom: TestClient, path: Text }
+
+fn set_up_reef() -> Reef {
+  noon = time.parse("{today}T12:00:00Z") else panic("that's a timestamp")
+  move_clock(noon - Clock.now())
+  (ann, sam, tom) = (sign_up("ann"), sign_up("sam"), sign_up("tom"))
+  path = add_tank(ann)
+  for additive in ["iron", "potassium"] { _ = put_ceiling(ann, path, additive, "5") }
+  for name in ["sam", "tom"] {
+    _ = grant(ann, path, name, "2027-01-06T00:00:00Z", "2027-01-20T00:00:00Z")
+  }
+
+  Reef { ann, sam, tom, path }
+}
+
+fn Reef.schedule(self, work: Str, at: Str, first_day: Str = today, more: Str = "") -> Reply {
+  @ann.post("{@path}/tasks", task_json(work, at, first_day, more))
+}
+
+fn Reef.feed_every(self, days: Int, first_day: Str, more: Str = "") -> Reply {
+  @schedule(feeding(), "18:00", first_day, ",\"every_days\":{days}{more}")
+}
+
+fn expect_twin(reply: Reply, twin_id: Str) {
+  expect reply.status() == 409 and reply.text_at("error") == "already_scheduled"
+  expect reply.text_at("message").contains(twin_id)
+}
+
+test "a dose that was given and then canceled can only be replaced from tomorrow" {
+  with_server(() => {
+    reef = set_up_reef()
+    given = reef.schedule(dose("iron", "2"), "08:00").text_at("id")
+    expect send_log(reef.sam, reef.path, given, today).status() == 201
+    expect reef.ann.delete("{reef.path}/tasks/{given}").status() == 204
+
+    expect_twin(reef.schedule(dose("iron", "3"), "08:00"), given)
+    expect reef.schedule(dose("iron", "3"), "08:00", "2027-01-07").status() == 201
+    rota = reef.ann.get("{reef.path}/rota")
+    expect statuses(rota) == ["done"] and rota.json_at("additives.0.used") == "2.000"
+  })
+}
+
+test "a dose that was canceled before anyone gave it can be replaced today" {
+  with_server(() => {
+    reef = set_up_reef()
+    canceled = reef.schedule(dose("iron", "2"), "08:00").text_at("id")
+    expect reef.ann.delete("{reef.path}/tasks/{canceled}").status() == 204
+
+    added = reef.schedule(dose("iron", "3"), "08:00")
+    expect added.status() == 201
+    expect send_log(reef.sam, reef.path, canceled, today).text_at("outcome") == "not_scheduled"
+    expect send_log(reef.tom, reef.path, added.text_at("id"), today).text_at("outcome") == "cleared"
+  })
+}
+
+test "a feeding that's sent twice is scheduled once, with or without its key" {
+  with_server(() => {
+    reef = set_up_reef()
+    keyed = Reef { ..reef, ann: reef.ann.with_header("idempotency-key", "breakfast") }
+    (first, again) = (keyed.schedule(feeding(), "08:00"), keyed.schedule(feeding(), "08:00"))
+    expect first.status() == 201 and again.status() == 201 and again.body == first.body
+    for at in ["08:00", "08:00:00"] {
+      expect_twin(reef.schedule(feeding(), at), first.text_at("id"))
+    }
+
+    expect reef.ann.get("{reef.path}/tasks").int_at("tasks.size") == 1
+
+    for (work, at) in [
+      (feeding("pellets"), "08:00"),
+      (feeding(), "08:01"),
+      (dose("iron", "1"), "08:00"),
+      (dose("potassium", "1"), "08:00"),
+      (feeding("Flakes"), "08:00"),
+      (feeding("iron"), "08:00"),
+    ] {
+      expect reef.schedule(work, at).status() == 201
+    }
+  })
+}
+
+test "twins are fine unless they fall on the same day" {
+  with_server(() => {
+    reef = set_up_reef()
+    first = reef.feed_every(4, "2027-01-07").text_at("id")
+    expect reef.feed_every(6, "2027-01-08").status() == 201
+
+    // These would meet the first on 15 January.
+    expect_twin(reef.feed_every(6, "2027-01-09"), first)
+    expect_twin(reef.feed_every(6, "2027-01-09", `,"last_day":"2027-01-15"`), first)
+    expect reef.feed_every(6, "2027-01-09", `,"last_day":"2027-01-14"`).status() == 201
+  })
+}
+
+test "twins are refused even if they first meet after 133,225 days" {
+  with_server(() => {
+    reef = set_up_reef()
+    first = reef.feed_every(365, "2027-01-07").text_at("id")
+    expect_twin(reef.feed_every(366, "2027-01-08"), first)
+    expect reef.feed_every(1, "2027-01-05").text_at("error") == "day_is_over"
+  })
+}
