@@ -1,7 +1,8 @@
 // Feedings and doses that repeat. Every date and time here is the tank's local one.
 import json { Json }
-import time { Date, TimeOfDay }
+import time { Date, DayNumber, TimeOfDay }
 import zone { LocalTime }
+import ./cycle { Cycle }
 import ./dosing { Dose }
 
 pub type Food = Text where 1 <= it.char_count() <= 200
@@ -39,6 +40,27 @@ pub fn Task.falls_on(self, day: Date) -> Bool {
   if @last_day is some(last) and day > last { return false }
   days_since_first = time.days_between(@first_day, day)
   days_since_first >= 0 and days_since_first % @every_days == 0
+}
+
+// Whether there's any day on which both fall, however far off.
+pub fn Task.meets(self, other: Task) -> Bool {
+  claim result == any day: Date { @falls_on(day) and other.falls_on(day) }
+
+  // If either has stopped by the first day that they could share, it never starts again.
+  number = cycle.first_common_day(@cycle(), other.cycle()) else return false
+  first = Date.from_day_number(DayNumber.of(number) else return false)
+  @falls_on(first) and other.falls_on(first)
+}
+
+fn Task.cycle(self) -> Cycle { Cycle { first: @first_day.day_number(), step: @every_days } }
+
+// Twins are the same dose or feeding, on any day that has both.
+pub fn Task.is_twin_of(self, other: Task) -> Bool {
+  @at == other.at and match (@work, other.work) {
+    (:feed(mine), :feed(theirs)) => mine.food == theirs.food
+    (:dose(mine), :dose(theirs)) => mine.additive == theirs.additive
+    else => false
+  }
 }
 
 // Whether a task may go from `earlier` to `later` today, where none means that there's no such

@@ -42,3 +42,31 @@ test "a task is due from an hour before its time, and only on its own day" {
   expect status_at("00:15", "2028-02-29", "23:45:00") is :upcoming
   expect status_at("00:15", "2028-03-01", "00:00:00") is :due
 }
+
+type Delay = Int where 0 <= it <= 800
+
+test "two tasks meet just if a day has both" (
+  one: Interval,
+  other: Interval,
+  delay: Delay,
+  lasts: u16?,
+) {
+  early = Task { ..task_at("08:00"), every_days: one }
+  first_day = early.first_day.plus_days(delay) else panic("that's within three years")
+  last_day = lasts.map(days => first_day.plus_days(Int(days)) else panic("that's within 180 years"))
+  late = Task { ..early, first_day, last_day, every_days: other }
+
+  // This goes twice as far as it needs to.
+  turns = List.filled_by(
+    2 * 366,
+    turn => first_day.plus_days(turn * other) else panic("that's within 800 years"),
+  )
+  has_both = turns.any(day => early.falls_on(day) and late.falls_on(day))
+  expect early.meets(late) == has_both and late.meets(early) == has_both
+}
+
+test "tasks that would first meet after the last day of 9999 never do" {
+  one = Task { ..task_at("08:00"), first_day: date("9999-12-27"), every_days: 4 }
+  expect one.meets(Task { ..one, first_day: date("9999-12-28"), every_days: 3 })
+  expect not one.meets(Task { ..one, first_day: date("9999-12-29"), every_days: 3 })
+}
