@@ -6,7 +6,7 @@ import time
 import server/scenarios { TestClient, kill, power_loss, start, wait }
 import ./clearance
 import ./main { with_server }
-import ./model { Additive, Person, Place, Sent, Task, Window }
+import ./model { Additive, Food, Person, Place, Sent, Task, Window }
 import ./scenes {
   add_tank, dose, feeding, grant, log_in, put_ceiling, send_log, sign_up, task_json,
 }
@@ -28,6 +28,7 @@ type Level = Int where 0 <= it <= 4
 
 data Plan {
   dose: (Additive, Level)?,
+  food: Food = :flakes,
   at: TimeOfDay,
   starts: Offset = 0,
   lasts: Days? = none,
@@ -39,7 +40,8 @@ type Action =
   | resend(u8)
   | read_rota(Offset)
   | schedule(Plan)
-  | cancel(u8)  // It counts back from the newest task.
+  | schedule_twin(u8, Level, Plan)  // This and `cancel` count back from the newest task.
+  | cancel(u8)
   | set_ceiling(Additive, Level)
   | give_window(Person, starts: Offset, length: WindowLength)
   | end_window(Person)
@@ -74,7 +76,7 @@ fn work(task: Task) -> Text {
   if task.dose is some((additive, amount)) {
     dose(additive.name, decimal(amount))
   } else {
-    feeding()
+    feeding(task.food.name)
   }
 }
 
@@ -90,6 +92,15 @@ fn Pair.act(edit self, clients: [TestClient], person: Person, action: Action) {
     :resend(n) => if not @sent.is_empty() { @log(clients, @sent[Int(n) % @sent.size]) }
     :read_rota(day) => @compare_rota(clients, person, @model.today() + day)
     :schedule(plan) => @schedule(client, person, plan)
+    :schedule_twin(n, level, plan) => {
+      twin = @model.tasks[@task_ids.size - 1 - Int(n) % @task_ids.size]
+      @schedule(client, person, Plan {
+        ..plan,
+        dose: twin.dose.map(it => (it.0, level)),
+        food: twin.food,
+        at: twin.at,
+      })
+    }
     :cancel(n) => {
       task = @task_ids.size - 1 - Int(n) % @task_ids.size
       status = client.delete("{@path}/tasks/{@task_ids[task]}").status()
@@ -127,6 +138,7 @@ fn Pair.schedule(edit self, client: TestClient, person: Person, plan: Plan) {
   first_day = @model.today() + plan.starts
   task = Task {
     dose: plan.dose.map(((additive, level)) => (additive, amounts[level])),
+    food: plan.food,
     at: plan.at,
     first_day,
     last_day: plan.lasts.map(days => first_day + days - 1),
@@ -138,8 +150,24 @@ fn Pair.schedule(edit self, client: TestClient, person: Person, plan: Plan) {
   reply = client.post("{@path}/tasks", task_json(work(task), clock(task), @date(first_day), more))
 
   lacks_ceiling = task.dose is some((additive, _)) and not @model.ceilings.has(additive)
-  expect reply.status()
-    == @model.owner_only(person, if plan.starts < 0 or lacks_ceiling { 409 } else { 201 })
+  twins = @model.twins_in_the_way(task)
+  refusal: Str? = if plan.starts < 0 {
+    "day_is_over"
+  } else if lacks_ceiling {
+    "no_ceiling"
+  } else if not twins.is_empty() {
+    "already_scheduled"
+  } else {
+    none
+  }
+
+  expect reply.status() == @model.owner_only(person, if refusal is none { 201 } else { 409 })
+  if reply.status() == 409 {
+    expect reply.text_at("error") == refusal
+    expect twins.any(twin => reply.text_at("message").contains(@task_ids[twin]))
+      == (refusal == "already_scheduled")
+  }
+
   if reply.status() != 201 { return }
   @model.tasks.push(task)
   @task_ids.push(reply.text_at("id"))
@@ -313,13 +341,14 @@ fn likely_step(edit rng: random.Rng) -> Step {
   opening_dose = u8(rng.below(3))
   plan = Plan {
     dose: if rng.below(4) == 0 { none } else { (additive, level) },
+    food: Food.all[rng.below(2)],
     at: rng.below(48),
     starts: offset,
     lasts: Days.of(rng.below(6)),
     every_days: 1 + rng.below(3),
   }
 
-  action: Action = match rng.below(100) {
+  action: Action = match rng.below(108) {
     0..=9 => return :pass(1 + rng.below(12))
     10 => return :crash
     11 => return :cut_power
@@ -332,6 +361,7 @@ fn likely_step(edit rng: random.Rng) -> Step {
     83..=85 => :cancel(number % 2)  // This spares the opening doses, which press on the ceiling.
     86..=91 => :set_ceiling(additive, level)
     92..=97 => :give_window(Person.all[rng.below(3)], offset, 1 + rng.below(120))
+    98..=105 => :schedule_twin(number % 3, level, plan)
     else => :end_window(Person.all[rng.below(3)])
   }
 

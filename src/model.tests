@@ -6,15 +6,17 @@
 
 pub type Person = ann | sam | tia
 pub type Additive = iron | lime
+pub type Food = flakes | pellets
 
 // On that Sunday, the Azores skip or repeat the hour after midnight. Kolkata's clocks never change.
 pub type Place = azores_in_march | azores_in_october | kolkata
 
 pub data Window { starts: Int, ends: Int }
 
-// It's a feeding if it has no dose.
+// It's a feeding of `food` if it has no dose.
 pub data Task {
   dose: (Additive, Int)?,
+  food: Food,
   at: Int,
   first_day: Int,
   last_day: Int?,
@@ -93,6 +95,21 @@ pub fn Tank.task_status(self, task: Int, day: Int) -> Text? {
   if not @tasks[task].falls_on(day) { return none }
   if day < @today() { return "missed" }
   if day == @today() and @wall_clock(@now) % 48 + 2 >= @tasks[task].at { "due" } else { "upcoming" }
+}
+
+fn Task.substance(self) -> Str {
+  if @dose is some((additive, _)) { additive.name } else { @food.name }
+}
+
+// Returns the positions of the twins with which a new task would share a rota. The steps' tasks
+// start within two days and repeat within three, so any two that ever meet do so within a month.
+pub fn Tank.twins_in_the_way(self, new: Task) -> List<Int> {
+  days = List.filled_by(30, i => new.first_day + i).filter(day => new.falls_on(day))
+  List.filled_by(@tasks.size, i => i).filter(i => {
+    @tasks[i].at == new.at
+      and @tasks[i].substance() == new.substance()
+      and days.any(day => @task_status(i, day) is not none)
+  })
 }
 
 fn Tank.outcome(self, sent: Sent) -> Text {

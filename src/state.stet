@@ -7,6 +7,7 @@ import server/store
 import ./dosing { Additive }
 import ./logbook { Allowance, Logbook }
 import ./timing { Task }
+import ./twins
 
 pub type Name = Text where 1 <= it.char_count() <= 80
 
@@ -224,6 +225,19 @@ pub State is saved_state.Stored {
         and tasks.all_changes(before.tasks, (key, _, row) => is_private_to(key.0, row)),
     )
     proved require rows_are_private
+
+    // Twins that were stored before this rule may stay.
+    has_no_twin = tx.keeps_rule(
+      "a new task never shares a day's rota with a twin",
+      tasks.all_changes(before.tasks, ((tank_id, id), old_row, new_row) => {
+        if old_row is not none { return true }
+        if not is_private_to(tank_id, new_row) { return false }
+        task = unlocked(new_row else return true)
+        today = unlocked(tanks.get(tank_id) else return false).local_time(tx.now).date
+        twins.find(after, private_rows.read_as(tank_id), id, task, today) is none
+      }),
+    )
+    proved require has_no_twin
 
     // A request may go over a quota, so these aren't rules to prove. It gets 409 and the message.
     tx.guard_rule(

@@ -29,6 +29,11 @@ fn put_task(edit state: State, id: Str, task: Task = daily_dose) {
   state.tasks.put(("reef", id), Private("reef", task))
 }
 
+// Each number gives a dose at a time of its own, just before noon.
+fn other_dose(number: Int) -> Task {
+  Task { ..daily_dose, at: time.time_of_day(noon - 1s * number) }
+}
+
 fn entry_by(member: Str, task: Str) -> Entry {
   Entry {
     tank: "reef",
@@ -46,7 +51,8 @@ fn entry_by(member: Str, task: Str) -> Entry {
 fn put_entry(edit state: State, id: Str, entry: Entry) { state.logbook.add(id, entry) }
 
 // Ann has a tank, whose id is "reef". Sam sits for it from an hour before noon to an hour after.
-// It may have 5 ml of iron a day, and has two doses of 3 ml. Sam is cleared for the first.
+// It may have 5 ml of iron a day, and has two doses of 3 ml. Sam is cleared for the first. They're
+// twins, as an older release could have stored.
 fn sample() -> State {
   var state = State {}
   put_tank(edit state, "reef", "ann")
@@ -152,8 +158,8 @@ test "a tank has at most 100 additives" {
 }
 
 test "only its owner can change a tank's schedule" {
-  expect broken_rule("ann", state => put_task(edit state, "extra")) == ""
-  expect broken_rule("sam", state => put_task(edit state, "extra"))
+  expect broken_rule("ann", state => put_task(edit state, "extra", other_dose(1))) == ""
+  expect broken_rule("sam", state => put_task(edit state, "extra", other_dose(1)))
     == "only its owner can change a tank's schedule"
 }
 
@@ -198,7 +204,12 @@ test "a task can't be added for a day that's over at the tank" {
   for (time_zone, broken) in [("UTC", ""), ("Pacific/Auckland", past_is_fixed)] {
     var before = sample()
     put_tank(edit before, "reef", "ann", time_zone)
-    expect broken_rule_from(before, "ann", state => put_task(edit state, "extra"), noon) == broken
+    expect broken_rule_from(
+      before,
+      "ann",
+      state => put_task(edit state, "extra", other_dose(1)),
+      noon,
+    ) == broken
   }
 }
 
@@ -208,10 +219,42 @@ test "a dose is only scheduled once its additive has a ceiling" {
     == "a dose is only scheduled once its additive has a ceiling"
 }
 
+test "a new task never shares a day's rota with a twin" {
+  rule = "a new task never shares a day's rota with a twin"
+  expect broken_rule("ann", state => put_task(edit state, "extra")) == rule
+  expect broken_rule(
+    "ann",
+    state => for id in ["a", "b"] { put_task(edit state, id, other_dose(1)) },
+  ) == rule
+
+  // With both canceled, the first is still on today's rota, since it was done.
+  var canceled = sample()
+  for id in ["first", "second"] {
+    put_task(edit canceled, id, Task { ..daily_dose, canceled_on: time.date(noon) })
+  }
+
+  for (first_day, broken) in [(noon, rule), (noon + 24h, "")] {
+    task = Task { ..daily_dose, work: iron(1), first_day: time.date(first_day) }
+    expect broken_rule_from(canceled, "ann", state => put_task(edit state, "extra", task), noon)
+      == broken
+  }
+}
+
+test "twins that are already stored can still be cleared or canceled" {
+  canceled = Task { ..daily_dose, canceled_on: time.date(noon) }
+  expect broken_rule("ann", state => put_task(edit state, "second", canceled)) == ""
+  expect broken_rule("ann", state => clear_second_dose(edit state, 6)) == ""
+}
+
 test "a tank has at most 1,000 tasks" {
-  expect broken_rule("ann", state => for i in 2..1_000 { put_task(edit state, "{i}") }) == ""
-  expect broken_rule("ann", state => for i in 2..1_001 { put_task(edit state, "{i}") })
-    == "A tank can have at most 1,000 tasks."
+  expect broken_rule(
+    "ann",
+    state => for i in 2..1_000 { put_task(edit state, "{i}", other_dose(i)) },
+  ) == ""
+  expect broken_rule(
+    "ann",
+    state => for i in 2..1_001 { put_task(edit state, "{i}", other_dose(i)) },
+  ) == "A tank can have at most 1,000 tasks."
 }
 
 fn refusal_of(member: Str) -> Entry {

@@ -1,0 +1,49 @@
+// Finds the task that a new one would repeat. `Task.is_twin_of` says what twins are.
+import time { Date }
+import server/private_rows { Reader }
+import ./state { contents, State }
+import ./timing { Task }
+
+// Whether a stored task is a twin of the new one, and is on the rota of a day that it falls on.
+// The new one can't fall before today, and nothing is done after today.
+pub spec fn is_in_the_way(state: State, tank_id: Str, id: Str, new: Task, today: Date) -> Bool {
+  opaque
+  stored = state.tasks.row((tank_id, id)) else return false
+  task = contents(stored)
+  new.is_twin_of(task)
+    and ((new.falls_on(today) and state.logbook.is_taken(tank_id, today, id)) or new.meets(task))
+}
+
+// Returns the id of a twin that shares a day's rota with `new`, which was added under `new_id`.
+pub fn find(state: State, tank: Reader, new_id: Str, new: Task, today: Date) -> Text? {
+  claim if result is some(id) {
+    id != new_id and is_in_the_way(state, tank.owner, id, new, today)
+  }
+
+  claim if result is none {
+    every id: Text {
+      id == new_id or not is_in_the_way(state, tank.owner, id, new, today)
+    }
+  }
+
+  for row in state.tasks.all().under(tank.owner) {
+    invariant every seen: Text {
+      if seen != new_id and is_in_the_way(state, tank.owner, seen, new, today) {
+        _rest.rows_left().has((tank.owner, seen))
+      }
+    }
+
+    (_, id) = row.key()
+    task = row.value().read(tank) else panic("a row is private to the tank that it's filed under")
+    prove state.tasks.row((tank.owner, id)) is some(stored) and contents(stored) == task
+
+    // A task that was done today is on today's rota, even if it has since been canceled.
+    shares_a_rota = new.is_twin_of(task)
+      and (new.meets(task)
+        or (new.falls_on(today) and state.logbook.cleared_for(tank, today, id) is not none))
+    prove shares_a_rota == is_in_the_way(state, tank.owner, id, new, today)
+    if shares_a_rota and id != new_id { return id }
+  }
+
+  none
+}
