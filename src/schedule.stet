@@ -6,8 +6,9 @@ import server/http { Created, Reply, Request, Response, SignedIn }
 import server/private_rows { Private }
 import server/verbs { Verbs }
 import ./access
-import ./state { contents, database }
+import ./state { contents, database, most_tasks, too_many_tasks }
 import ./timing { Interval, Task, Work }
+import ./twins
 
 pub fn add_routes(edit router: http.Router<Text>) {
   router.write("POST /tanks/:tank_id/tasks", add)
@@ -59,10 +60,11 @@ fn add(caller: SignedIn<Text>, request: Request, tank_id: Str, new: NewTask) -> 
       }
     }
 
-    tank = access.owner(state, access.writer(tx), tank_id).tank(state)
+    viewer = access.owner(state, access.writer(tx), tank_id)
+    today = viewer.tank(state).local_time(tx.now).date
 
     // Otherwise the rota would show days as missed on which nobody was asked to do anything.
-    if first_day < tank.local_time(tx.now).date {
+    if first_day < today {
       fail error.conflict("first_day is already over at the tank.", "day_is_over")
     }
 
@@ -70,9 +72,18 @@ fn add(caller: SignedIn<Text>, request: Request, tank_id: Str, new: NewTask) -> 
       fail error.conflict("Give that additive a daily ceiling first.", "no_ceiling")
     }
 
+    // `State.rules` has this quota too, but its refusal has to come before a twin's.
+    if state.tasks.count_under(tank_id) >= most_tasks { fail error.conflict("{too_many_tasks}") }
+
     id = tx.new_id()
     task = Task { work, at, first_day, last_day, every_days }
     state.tasks.insert((tank_id, id), Private(tank_id, task))
+    if twins.find(state, viewer.reader, id, task, today) is some(twin) {
+      // Failing undoes the insert. The server made the twin's id, so it's safe to log.
+      message = error.any_text("Task {twin} already has that at that time.")
+      fail error.conflict(message, "already_scheduled")
+    }
+
     Created(view(id, task)).respond()
   })
 }

@@ -63,7 +63,6 @@ test "a task's days are in order, and haven't yet passed at the tank" {
   })
 }
 
-// A second copy would be a task of its own, and the fish would be fed twice.
 test "a task that's resent with its key is scheduled once" {
   with_server(() => {
     ann = sign_up("ann")

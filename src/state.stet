@@ -58,6 +58,10 @@ pub State is store.Tables
 
 pub const database = saved_state.Database<State>.new()
 
+// A tank's quota of tasks, counting canceled ones.
+pub const most_tasks = 1_000
+pub const too_many_tasks: Literal = "A tank can have at most 1,000 tasks."
+
 // Looks inside a row of any tank. main.stet lists the only functions that may lead here.
 fn unlocked<T: Copy + Owned>(stored: Private<T>) -> T {
   stored.read(private_rows.read_as(stored.owner)) else panic("a row can be read for its own tank")
@@ -257,8 +261,8 @@ pub State is saved_state.Stored {
     )
     tx.guard_rule(
       "a tank has at most 1,000 tasks",
-      tasks.all_changes(before.tasks, (key, _, _) => tasks.count_under(key.0) <= 1_000),
-      message: "A tank can have at most 1,000 tasks.",
+      tasks.all_changes(before.tasks, (key, _, _) => tasks.count_under(key.0) <= most_tasks),
+      message: too_many_tasks,
     )
 
     // This is for each member and not each tank, so that one sitter can't use up another's logs.

@@ -1,10 +1,11 @@
 // Twins are tasks with the same time, and the same additive or the same food. The tank should get
 // such a dose or feeding once, so no rota may gain a second.
+import tasks
 import time
 import server/scenarios { Reply, TestClient, move_clock }
 import ./main { with_server }
 import ./scenes {
-  add_tank, add_task, dose, feeding, grant, put_ceiling, send_log, sign_up, statuses, task_json,
+  add_tank, dose, feeding, grant, put_ceiling, send_log, sign_up, statuses, task_json,
 }
 
 with scenarios
@@ -111,5 +112,39 @@ test "twins are refused even if they first meet after 133,225 days" {
     first = reef.feed_every(365, "2027-01-07").text_at("id")
     expect_twin(reef.feed_every(366, "2027-01-08"), first)
     expect reef.feed_every(1, "2027-01-05").text_at("error") == "day_is_over"
+  })
+}
+
+test "of three twins that are sent at once, one is scheduled" {
+  with_server(() => {
+    reef = set_up_reef()
+    answers =
+      simulate(only: [], () => tasks.map_index(3, _ => reef.schedule(feeding(), "08:00").status()))
+    expect answers.sorted() == [201, 409, 409]
+    expect reef.ann.get("{reef.path}/tasks").int_at("tasks.size") == 1
+  })
+}
+
+test "a task at another tank is no twin" {
+  with_server(() => {
+    reef = set_up_reef()
+    pond = Reef { ..reef, path: add_tank(reef.ann, "Pond") }
+    for tank in [reef, pond] { expect tank.schedule(feeding(), "08:00").status() == 201 }
+  })
+}
+
+test "a tank that has all its 1,000 tasks says so, even to a twin" {
+  set_time_limit(120s)
+  with_server(() => {
+    reef = set_up_reef()
+    for i in 0..1_000 {
+      expect reef.schedule(feeding("food {i}"), "08:00").status() == 201
+    }
+
+    for food in ["food 0", "another"] {
+      reply = reef.schedule(feeding(food), "08:00")
+      expect reply.status() == 409
+      expect reply.body == `{"error":"conflict","message":"A tank can have at most 1,000 tasks."}`
+    }
   })
 }
