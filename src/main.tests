@@ -9,6 +9,8 @@ import ./scenes {
 
 pub fn with_server(scene: fn()) { scenarios.run(main, scene) }
 
+pub fn with_stopped_server(scene: fn()) { scenarios.run(main, autostart: false, scene) }
+
 // A customer is an owner, their tank and its sitters. If the tests below can't make a request work,
 // send that route one here.
 fn set_up_customer(name: Str) -> Customer {

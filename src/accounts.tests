@@ -1,0 +1,62 @@
+import json
+import server/scenarios {
+  Reply, anonymous, checkpoint, count_writes_containing, run_command, start, stored_rows,
+}
+import ./main { with_server, with_stopped_server }
+import ./scenes { add_tank, sign_up }
+
+with scenarios
+
+const code = "plenty-of-fish-2027"
+
+// `sent` is the JSON of the code, if there is one.
+fn join_with(name: Str, sent: Str?) -> Reply {
+  more: Text = if sent is some(value) { ",\"code\":{value}" } else { "" }
+  anonymous().post("/join", "\{\"name\":\"{name}\",\"password\":\"{name} password\"{more}}")
+}
+
+fn is_bad_code(reply: Reply) -> Bool {
+  reply.status() == 403 and reply.text_at("error") == "bad_code"
+}
+
+test "once there's a join code, joining needs it, and logging in doesn't" {
+  with_server(() => {
+    ann = sign_up("ann")
+    _ = add_tank(ann)
+    start(["JOIN_CODE={code}"])
+
+    expect is_bad_code(join_with("eve", none)) and is_bad_code(join_with("ann", none))
+    expect is_bad_code(join_with("eve", `"Plenty-of-fish-2027"`))
+    for name in ["eve", "sam"] { expect join_with(name, json.quote(code)).status() == 200 }
+    expect join_with("ann", json.quote(code)).text_at("error") == "taken"
+    for client in [ann, scenes.log_in("ann")] {
+      expect client.get("/tanks").int_at("tanks.size") == 1
+    }
+
+    // A new code shuts out only those who haven't joined yet.
+    start(["JOIN_CODE=sixteen-letters!"])
+    expect is_bad_code(join_with("tom", json.quote(code)))
+    expect anonymous()
+        .post("/join", "name=tom&password=tom+password&code=sixteen-letters!", :form)
+        .status()
+      == 200
+    expect scenes.log_in("eve").get("/tanks").status() == 200
+  })
+}
+
+test "the server doesn't start with a join code of under 16 characters" {
+  short = each("", "fifteen-letters", "é".repeat(15))
+  with_stopped_server(() => {
+    ended = run_command("JOIN_CODE={short}")
+    expect ended.exit_code == 2 and ended.stderr.contains("JOIN_CODE")
+    expect short.is_empty() or not (ended.stdout + ended.stderr).contains(short)
+  })
+}
+
+test "with no join code, anyone may join, and any code is ignored" {
+  with_server(() => {
+    for i, sent in [`"anything"`, `""`, "null", "5", `["a"]`, `"a\u0000b"`] {
+      expect join_with("eve{i}", sent).status() == 200
+    }
+  })
+}
