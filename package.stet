@@ -9,3 +9,7 @@ limits src/main.stet
   nobody may use saved_state.Tx.skip_proof
   // These discard a change without failing it, so a sitter could get 201 for an unsaved log.
   nobody may use saved_state.Tx.rollback, saved_state.Tx.dry_run
+  only src/join_code may use settings.Secret.expose
+  // These would make an account without asking for the join code.
+  nobody may use members.sign_up, members.sign_up_and_log_in, members.add_account
+  nobody may use members.sign_up_as_guest, members.sign_up_with_identity

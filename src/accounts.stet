@@ -4,6 +4,7 @@ import server/account
 import server/http { Anyone, NoLimit, Request, Response, SignedIn }
 import server/members
 import server/verbs { Verbs }
+import ./join_code { JoinCode }
 import ./state { database }
 
 pub fn add_routes(edit router: http.Router<Text>) {
@@ -18,6 +19,8 @@ pub fn add_routes(edit router: http.Router<Text>) {
 
 // server/members limits the rate of these two itself.
 fn join(_: Anyone<NoLimit>, request: Request) -> Response {
+  claim before members.sign_up_by_name(_, _) { JoinCode.admits(_, _) returned true }
+
   // Nothing here confirms an address, so a stranger could take a sitter's. For that reason the
   // library doesn't find a member by one, and such a member could never be given a window.
   name = account.text_in(request, "name")

@@ -60,3 +60,52 @@ test "with no join code, anyone may join, and any code is ignored" {
     }
   })
 }
+
+type Attempt = left_out | text(Text) | cut_to(u8) | followed_by(Char) | preceded_by(Char) | odd(u8)
+
+fn Attempt.json(self) -> Text? {
+  match self {
+    :left_out => none
+    :text(text) => json.quote(text)
+    :cut_to(size) => json.quote(code.first_bytes(Int(size) % code.size))
+    :followed_by(extra) => json.quote("{code}{extra}")
+    :preceded_by(extra) => json.quote("{extra}{code}")
+    :odd(n) => [
+      "null",
+      "true",
+      "2027",
+      "\{}",
+      "[\"{code}\"]",
+      "\"{code} \"",
+      "\"{code}\\u0000\"",
+    ][Int(n) % 7]
+  }
+}
+
+test "nothing but the exact code gets an account, and the code never comes out" (
+  attempts: List<Attempt>,
+) {
+  with_server(() => {
+    _ = sign_up("ann")
+    since = checkpoint()
+    start(["JOIN_CODE={code}"])
+    rows = stored_rows()
+    for attempt in attempts {
+      if attempt == :text(code) { continue }
+      (free, taken) = (join_with("eve", attempt.json()), join_with("ann", attempt.json()))
+      expect is_bad_code(free) and taken.body == free.body and not free.contains(code)
+    }
+
+    expect stored_rows() == rows
+
+    // The second of these is a resend, and the third finds the name taken.
+    body =
+      json.object().put("name", "eve").put("password", "eve password").put("code", code).finish()
+    replies = ["1", "1", "2"].map(
+      key => anonymous().with_header("idempotency-key", key).post("/join", body)
+    )
+    expect replies[0].status() == 200 and not replies.any(reply => reply.contains(code))
+    expect count_writes_containing(code) == 0
+    expect not since.was_logged(code) and not since.output().contains(code)
+  })
+}

@@ -29,6 +29,9 @@ claim never uses private_rows.read_as except [access.admit, state.State.rules]
 claim never uses logbook.Logbook.all_new_entries except [state.State.rules]
 claim never uses logbook.Logbook.all_new_totals except [state.State.rules]
 
+// `join` claims that the join code let the caller in. package.stet bans the other ways to sign up.
+claim never uses members.sign_up_by_name except [accounts.join]
+
 fn add_routes(edit router: http.Router<Text>) {
   accounts.add_routes(edit router)
   tanks.add_routes(edit router)
