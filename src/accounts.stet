@@ -1,5 +1,6 @@
 // Signing up, logging in and logging out. Owners and sitters have the same kind of account.
 import error
+import settings
 import server/account
 import server/http { Anyone, NoLimit, Request, Response, SignedIn }
 import server/members
@@ -25,7 +26,18 @@ fn join(_: Anyone<NoLimit>, request: Request) -> Response {
   // library doesn't find a member by one, and such a member could never be given a window.
   name = account.text_in(request, "name")
   error.check(not name.contains("@"), "Choose a name without an @.", "bad_name")
+
+  // This comes before the sign-up, whose 409 would tell a stranger which names are taken.
+  if not settings.Given<JoinCode>.get().admits(code_in(request)) {
+    fail error.forbidden("Joining needs the code that you were given.", "bad_code")
+  }
+
   members.sign_up_by_name(request, database)
+}
+
+// A code that isn't text counts as none, and doesn't make the request a bad one.
+fn code_in(request: Request) -> Text? {
+  account.text_if_sent(request, "code") catch error.Error { status: 400, .. } { none }
 }
 
 fn log_in(_: Anyone<NoLimit>, request: Request) -> Response {

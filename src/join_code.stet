@@ -6,14 +6,10 @@ import sha256
 pub type JoinCode { secret: settings.Secret? }
 
 pub fn from_settings() -> JoinCode {
-  // An empty setting has no secret, and mustn't be taken for one that isn't set.
-  is_set = settings.has("JOIN_CODE")
-  secret = settings.secret("JOIN_CODE")
-  if is_set and not (secret is some(code) and code.expose().char_count() >= 16) {
-    fail settings.invalid("JOIN_CODE", "must have at least 16 characters")
-  }
-
-  JoinCode { secret }
+  // `settings.secret` would take an empty code for none, and so let anyone join.
+  code = Env.get("JOIN_CODE") else return JoinCode { secret: none }
+  if code.char_count() < 16 { fail settings.invalid("JOIN_CODE", "must have at least 16 characters") }
+  JoinCode { secret: settings.Secret.of(code) }
 }
 
 pub fn JoinCode.admits(self, sent: Str?) -> Bool {
