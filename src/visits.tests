@@ -88,3 +88,20 @@ test "the widest window that can be written outlasts a crash" {
     expect sam.get("{tank}/rota?day=9999-12-31").status() == 200
   })
 }
+
+test "a visit says whose tank it is" {
+  with_server(() => {
+    (ann, eve) = (sign_up("ann"), sign_up("eve"))
+    sam = add_sitter(ann, add_tank(ann, "Reef"), "sam")
+    lookalike = add_tank(eve, "Reef")
+    _ = grant(eve, lookalike, "sam", "2027-03-01T00:00:00Z", "2027-03-08T00:00:00Z")
+    both = sam.get("/visits")
+    expect both.int_at("visits.size") == 2
+    expect both.text_at("visits.0.owner") == "ann" and both.text_at("visits.1.owner") == "eve"
+
+    expect eve.delete("{lookalike}/sitters/sam").status() == 204
+    left = sam.get("/visits")
+    expect left.int_at("visits.size") == 1 and left.text_at("visits.0.owner") == "ann"
+    expect not left.contains(`"eve"`)
+  })
+}
