@@ -1,5 +1,5 @@
 // Takes the same steps on the server and in model.tests, at two tanks, and compares every status,
-// log, rota and history. Times, days and amounts are in the model's units.
+// log, rota, visit and history. Times, days and amounts are in the model's units.
 import json
 import random
 import time
@@ -245,6 +245,17 @@ fn Pair.compare_history(self, owner: TestClient) {
   expect listed == @answers.reversed()
 }
 
+// Both tanks are called "Reef", so it takes the owner's name to tell them apart.
+fn compare_visits(pairs: [Pair], clients: [TestClient], person: Person) {
+  open = pairs.filter(pair => person != pair.model.owner and pair.model.lets_in(person))
+  listed = clients[Int(person)].get("/visits")
+  expect listed.int_at("visits.size") == open.size
+  for i, pair in open {
+    expect "/tanks/{listed.text_at("visits.{i}.tank.id")}" == pair.path
+    expect listed.text_at("visits.{i}.owner") == pair.model.owner.name
+  }
+}
+
 // Each owner begins with these, so that a few more steps can reach a refusal.
 const opening: List<Action> = [
   :set_ceiling(:iron, 2),
@@ -305,6 +316,10 @@ fn play(month: Month, steps: [Step]) -> List<Pair> {
 
     for pair in pairs {
       pair.compare_rota(clients, pair.model.owner, pair.model.today())
+    }
+
+    if step is :pass(_) | :by_owner(_, :give_window(_, _, _) | :end_window(_)) {
+      for person in Person.all { compare_visits(pairs, clients, person) }
     }
   }
 
