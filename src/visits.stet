@@ -103,24 +103,42 @@ fn list_sitters(caller: SignedIn<Text>, request: Request, tank_id: Str) -> Sitte
   })
 }
 
-data OpenVisit is Json { tank: TankView, starts: Moment, ends: Moment }
+data OpenVisit is Json { tank: TankView, owner: Text, starts: Moment, ends: Moment }
 data OpenVisits { visits: List<OpenVisit>, next: Text? }
 OpenVisits is Json { writes_null = true }
 
+data FoundVisit { tank: TankView, owner_id: Text, visit: Visit }
+
 fn list_open(caller: SignedIn<Text>, request: Request, paging: Paging) -> OpenVisits {
   asker = access.asker(caller)
-  database.read(request, state => {
-    claim every visit in result.visits {
-      not access.is_outsider(state, asker.id, asker.now, visit.tank.id)
+  page = database.read(request, state => {
+    claim every found in result.items {
+      not access.is_outsider(state, asker.id, asker.now, found.tank.id)
     }
 
     rows = state.visits.all_with_key(it => it.sitter, asker.id)
-    page = rows.page(paging.from, paging.limit, ((tank_id, _), stored) => {
+    rows.page(paging.from, paging.limit, ((tank_id, _), stored) => {
       viewer = try access.admit(state, asker, tank_id)
-      Visit { starts, ends, .. } = viewer.open(stored)
-      OpenVisit { tank: tanks.view(tank_id, viewer.tank(state)), starts, ends }
+      tank = viewer.tank(state)
+      FoundVisit {
+        tank: tanks.view(tank_id, tank),
+        owner_id: tank.owner,
+        visit: viewer.open(stored),
+      }
     })
-
-    OpenVisits { visits: page.items, next: page.next }
   })
+
+  // The members are read after the visits, so that even an owner who has only just joined is there.
+  accounts = database.members()
+  visits = page.items.map(found => {
+    owner = accounts.get(found.owner_id) else panic("an account is never deleted")
+    OpenVisit {
+      tank: found.tank,
+      owner: owner.name,
+      starts: found.visit.starts,
+      ends: found.visit.ends,
+    }
+  })
+
+  OpenVisits { visits, next: page.next }
 }
