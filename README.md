@@ -10,8 +10,14 @@ what's due, logs a task, and does it **only if the answer is 201**.
     tmp/main
 
 It listens on 127.0.0.1:8080 and keeps its data in data/. `HOST`, `PORT` and `DATA` change those.
-Anyone who can reach it may sign up and fill its memory, so read the first question in NOTES.md
-before you make it public. In another shell:
+
+**Set `JOIN_CODE` before others can reach the server,** and hand it to the people whom you invite.
+Without it, anyone may sign up and fill the server's memory, and then nobody can be cleared to feed.
+An invited member can still do that, so only invite people whom you trust. The code needs at least
+16 characters, or the server won't start. It can be used any number of times. To change it, restart
+the server, which affects no account or token.
+
+With no code set, try this in another shell:
 
 ```sh
 url=127.0.0.1:8080
@@ -37,10 +43,11 @@ curl -s $tank/logs -H "$ann"
 
 | Route | Who | What |
 |-|-|-|
-| `POST /join`, `POST /login` | anyone | Takes `name` and `password`, and returns a bearer `token` |
+| `POST /join` | anyone who has the code, if one is set | Takes `name`, `password` and `code`, and returns a bearer `token`. A wrong or missing code gets 403 `bad_code` |
+| `POST /login` | anyone | Takes `name` and `password`, and returns a bearer `token` |
 | `POST /logout` | a member | Ends the token |
 | `POST /tanks`, `GET /tanks` | a member | Adds a tank with a `name` and an IANA `time_zone`, or lists their own |
-| `GET /visits` | a member | Lists the tanks where their window is open now |
+| `GET /visits` | a member | Lists the tanks where their window is open now, each with its `owner`'s name |
 | `PUT /tanks/ID/sitters/NAME` | the owner | Sets a member's window, from `starts` until just before `ends` |
 | `DELETE /tanks/ID/sitters/NAME`, `GET /tanks/ID/sitters` | the owner | Ends a window at once, or lists them |
 | `PUT /tanks/ID/additives/NAME` | the owner | Sets an additive's `unit` and `daily_ceiling` |
@@ -61,7 +68,14 @@ the same one again if no answer comes, or a 5xx. The answer is 201 with the `out
 stays the answer for its key, so use a new key to try again later. Any other failure has an `error`
 in place of an `outcome`, and isn't stored.
 
-**Send a key with a new task too,** or resending it schedules a second one.
+**A new task can't share a day's rota with a twin.** Twins have the same `at`, and either the same
+additive, whatever the amounts, or exactly the same food. The answer is 409 `already_scheduled`, and
+its message has the twin's id. A key is optional, and a task that's resent with one gets its first
+answer. A task at another time, or with its food written differently, is another task, so "flakes"
+at 08:00 doesn't stop "flakes" at 08:01 or "Flakes" at 08:00.
+
+To change a task, cancel it and add another. **If it was done today, start the new one tomorrow,**
+since the old one stays on today's rota.
 
 ## What's proved, and what's only tested
 
@@ -74,6 +88,7 @@ change:
 - Only its owner can change a tank's ceilings, schedule or sitters.
 - A task is only added or canceled, from today on, so a day that's over keeps the tasks that it had.
   A dose is only added once it has a ceiling.
+- A new task never falls on the same day as a twin, however far off, or today if a twin was done today.
 
 It's also proved that every route keeps the stored totals, clearances and keys in step with the whole
 history. That starts from an empty store, and nothing rechecks old rows at run time.
@@ -86,6 +101,9 @@ history. That starts from an empty store, and nothing rechecks old rows at run t
   window is gone, or the task is canceled. That an owner's valid change succeeds is only tested.
 - A task falls on its first day and every `every_days` after it, until it ends or is canceled, and on
   no other day. It's due only on that day, from an hour before its time.
+- The search for a twin only names one that would share a rota with the new task.
+- An account is only made after the join code's check has passed, and if there's a code, only that
+  exact text passes. Reading the code from the setting and from the request is only tested.
 - A day's rota has just the tasks that fall on it or were cleared on it, each with its own time, work
   and status. One is shown as done exactly if it was cleared.
 - Each route under `/tanks/ID` gives the same 404 to a well-formed request from anyone but the owner
@@ -99,6 +117,8 @@ a failed save, which gets a 5xx. Quotas are checked at run time, and can refuse 
 otherwise be cleared.
 
 **Only tested:**
+- Which tasks count as twins, and the order of a task's refusals.
+- That the join code isn't in any reply, log or file, and that each visit names the right owner.
 - Finding the tank's local day, including when the clocks change.
 - Reading a request, and writing a reply's body, including the history's pages, and the rota's day,
   order, names and totals. These are compared with a plain model, at two tanks.
