@@ -8,7 +8,10 @@ pub type JoinCode { secret: settings.Secret? }
 pub fn from_settings() -> JoinCode {
   // `settings.secret` would take an empty code for none, and so let anyone join.
   code = Env.get("JOIN_CODE") else return JoinCode { secret: none }
-  if code.char_count() < 16 { fail settings.invalid("JOIN_CODE", "must have at least 16 characters") }
+  if code.char_count() < 16 {
+    fail settings.invalid("JOIN_CODE", "must have at least 16 characters")
+  }
+
   JoinCode { secret: settings.Secret.of(code) }
 }
 
