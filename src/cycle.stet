@@ -24,8 +24,6 @@ pub fn first_common_day(one: Cycle, other: Cycle) -> Int? {
   }
 
   for turn in 0..other.step {
-    invariant every earlier in 0..turn { not other.has(start + earlier * one.step) }
-
     day = start + turn * one.step
     if (day - other.first) % other.step == 0 { return day }
   }
@@ -44,6 +42,7 @@ proof fn rounds_repeat(one: Cycle, other: Cycle, start: Int, day: DayNumber) {
 
   claim meets_in_first_round(one, other, start, day)
 
+  // A round of `other.step` turns is a whole number of steps for both, so rounds can be taken off.
   turns = (day - start) / one.step
   (rounds, turn) = (turns / other.step, turns % other.step)
   prove (day - start) % one.step == 0

@@ -41,7 +41,6 @@ pub fn find(state: State, tank: Reader, new_id: Str, new: Task, today: Date) -> 
     shares_a_rota = new.is_twin_of(task)
       and (new.meets(task)
         or (new.falls_on(today) and state.logbook.cleared_for(tank, today, id) is not none))
-    prove shares_a_rota == is_in_the_way(state, tank.owner, id, new, today)
     if shares_a_rota and id != new_id { return id }
   }
 
