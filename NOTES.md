@@ -1,9 +1,9 @@
 # Notes
 
 ## Open questions
-- **Should wrong join codes be slowed down?** Here a stranger may guess as fast as the server answers,
-  so the code has to be hard to guess, and not just long. A limit for each address would slow them,
-  but could also shut out an invited person who shares that address.
+- **Should a task open again when the clocks go back past its `until`?** Here it does, since it closes
+  "by the wall clock". In Berlin, on that one night, a task until 02:30 closes at the first 02:30, is
+  open again from the second 02:00, and closes for good at the second 02:30. It's still cleared only once.
 
 ## What must always hold
 1. My tank is never cleared for more of an additive in one local day than my ceiling allows,
@@ -11,17 +11,21 @@
 2. Two people are never both cleared for the same dose or feeding.
 3. If I resend a log, I get the answer that it got the first time, and it counts once.
 4. Outside their window, a sitter can't see or change anything about my tank, including whose it is.
-   A stranger never can.
-5. Only I can change my tank's ceilings, schedule and sitters.
+   A stranger never can. Inside it, `wait_until` is all that they learn of a day that it doesn't touch.
+5. Only I can change my tank's ceilings, spacing, schedule and sitters.
 6. A log that was answered stays in my tank's history, unchanged, even after a crash.
 7. Once a day is over, nothing changes which tasks it had, or which of them were done or missed.
 8. A task that I add never shares a day's rota with a twin, as README.md defines one.
 9. While a join code is set, nobody gets an account without it.
+10. Nobody is cleared for a dose or feeding sooner after another than my spacing then allows.
+11. Nobody is cleared for a task while it's closed.
+12. Quotas aside, the rota shows a task as `due` exactly when a new log of it would be cleared.
 
 ## Other rules
 - A member's name has no @ or slash, and is at most 64 bytes. A token lasts 30 days.
 - A wrong join code gets 403 whether or not the name is taken, and so does one that isn't text. With
   no code set, any `code` is ignored. The server never sends, prints or stores the code.
+- Wrong join codes aren't slowed down.
 - A sitter has one window at each tank, and a new one replaces it. They needn't accept it.
 - A log that's resent after its sitter's window has closed gets 404. It still counts once.
 - Windows and days follow the server's clock, which mustn't be set back.
@@ -33,9 +37,13 @@
 - An additive's name is 1 to 40 lower-case letters, digits or hyphens. Amounts are exact, with at
   most three decimal places, and go up to 1,000,000.
 - A dose can only be scheduled once its additive has a ceiling. The schedule may add up to more than
-  the ceiling: the dose that would pass it still shows as due, is refused, and ends up missed.
+  the ceiling: the dose that would pass it shows as `skip`, is refused, and ends up missed.
 - A new ceiling applies at once, even if it's below what the tank has had that day. The rota shows
   the current ceiling for every day.
+- In spacing, a name that no additive could have gets 400, and every 400 comes before `no_ceiling`. A
+  ceiling of 0 counts as a ceiling. A null `feed_minutes` or `until` is the same as leaving it out.
+- Whether a wait ends before its task closes goes by what the wall clock will show at `wait_until`.
+- The rota judges each task by itself, so doing one that's `due` may make another wait.
 - A cleared log can't be undone, and counts on the day that it was cleared, whether or not the
   sitter goes on to do the task.
 - A task can't start on a day that's over. Canceling one takes it off today's rota unless it's done.
