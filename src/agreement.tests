@@ -30,6 +30,7 @@ data Plan {
   dose: (Additive, Level)?,
   food: Food = :flakes,
   at: TimeOfDay,
+  closes_after: HalfHours? = none,  // It has no `until` if that would be tomorrow.
   starts: Offset = 0,
   lasts: Days? = none,
   every_days: Days = 1,
@@ -68,8 +69,8 @@ fn Pair.moment(self, half_hours: Int) -> Moment { @saturday + 30m * half_hours }
 fn Pair.date(self, day: Int) -> Text { "{time.date(@saturday + 24h * day)}" }
 fn decimal(amount: Int) -> Text { "{amount / 1_000}.{(amount % 1_000).zero_pad(3)}" }
 
-fn clock(task: Task) -> Text {
-  "{(task.at / 2).zero_pad(2)}:{(task.at % 2 * 30).zero_pad(2)}:00"
+fn clock(half_hours: Int) -> Text {
+  "{(half_hours / 2).zero_pad(2)}:{(half_hours % 2 * 30).zero_pad(2)}:00"
 }
 
 fn work(task: Task) -> Text {
@@ -140,6 +141,11 @@ fn Pair.schedule(edit self, client: TestClient, person: Person, plan: Plan) {
     dose: plan.dose.map(((additive, level)) => (additive, amounts[level])),
     food: plan.food,
     at: plan.at,
+    until: if plan.closes_after is some(length) and plan.at + length < 48 {
+      plan.at + length
+    } else {
+      none
+    },
     first_day,
     last_day: plan.lasts.map(days => first_day + days - 1),
     every_days: plan.every_days,
@@ -147,7 +153,9 @@ fn Pair.schedule(edit self, client: TestClient, person: Person, plan: Plan) {
 
   var more = ",\"every_days\":{task.every_days}"
   if task.last_day is some(last) { more.add(",\"last_day\":\"{@date(last)}\"") }
-  reply = client.post("{@path}/tasks", task_json(work(task), clock(task), @date(first_day), more))
+  if task.until is some(until) { more.add(",\"until\":\"{clock(until)}\"") }
+  reply =
+    client.post("{@path}/tasks", task_json(work(task), clock(task.at), @date(first_day), more))
 
   lacks_ceiling = task.dose is some((additive, _)) and not @model.ceilings.has(additive)
   twins = @model.twins_in_the_way(task)
@@ -204,8 +212,9 @@ fn Pair.log(edit self, clients: [TestClient], sent: Sent) {
 // Returns a task's JSON on that day's rota, if it's there.
 fn Pair.rota_item(self, number: Int, day: Int) -> Text? {
   (task, status) = (@model.tasks[number], try @model.task_status(number, day))
-  var fields = "\"task\":\"{@task_ids[number]}\",\"at\":\"{clock(task)}\",\"work\":{work(task)}"
-  fields.add(",\"status\":\"{status}\"")
+  var fields = "\"task\":\"{@task_ids[number]}\",\"at\":\"{clock(task.at)}\""
+  if task.until is some(until) { fields.add(",\"until\":\"{clock(until)}\"") }
+  fields.add(",\"work\":{work(task)},\"status\":\"{status}\"")
   if @model.find_cleared(number, day) is some(position) {
     answer = json.parse(@answers[position])
     for name in ["by", "logged_at"] { fields.add(",\"{name}\":\"{answer.at(name).text()}\"") }
@@ -263,7 +272,8 @@ const opening: List<Action> = [
   :schedule(Plan { dose: (:iron, 1), at: 0 }),
   :schedule(Plan { dose: (:iron, 2), at: 17 }),
   :schedule(Plan { dose: (:iron, 3), at: 18 }),
-  :schedule(Plan { dose: none, at: 4, every_days: 2 }),
+  :schedule(Plan { dose: none, food: :pellets, at: 0, closes_after: 1 }),
+  :schedule(Plan { dose: none, at: 4, closes_after: 26, every_days: 2 }),
   :schedule(Plan { dose: none, at: 47 }),
 ]
 
@@ -340,7 +350,7 @@ test "they agree at each half hour of the day that the clocks change" with scena
   // Sam keeps trying two doses that don't both fit, and the feeding at 23:30.
   var steps = List<Step>()
   for key in 0..80 {
-    task = u8([1, 2, 4][key % 3])
+    task = u8([1, 2, 5][key % 3])
     steps.extend([:by_anyone(:reef, :sam, :log(task, key, 0)), :pass(1)])
   }
 
@@ -353,17 +363,18 @@ fn likely_step(edit rng: random.Rng) -> Step {
   (which, person) = (Which.all[rng.below(2)], Person.all[rng.below(3)])
   (additive, level) = (Additive.all[rng.below(2)], Level(rng.below(5)))
   (number, offset) = (u8(rng.below(256)), Offset(rng.below(5) - 2))
-  opening_dose = u8(rng.below(3))
+  (opening_dose, opening_feeding) = (u8(rng.below(3)), u8(3 + rng.below(3)))
   plan = Plan {
     dose: if rng.below(4) == 0 { none } else { (additive, level) },
     food: Food.all[rng.below(2)],
     at: rng.below(48),
+    closes_after: HalfHours.of(rng.below(12) - 4),
     starts: offset,
     lasts: Days.of(rng.below(6)),
     every_days: 1 + rng.below(3),
   }
 
-  action: Action = match rng.below(108) {
+  action: Action = match rng.below(118) {
     0..=9 => return :pass(1 + rng.below(12))
     10 => return :crash
     11 => return :cut_power
@@ -377,6 +388,7 @@ fn likely_step(edit rng: random.Rng) -> Step {
     86..=91 => :set_ceiling(additive, level)
     92..=97 => :give_window(Person.all[rng.below(3)], offset, 1 + rng.below(120))
     98..=105 => :schedule_twin(number % 3, level, plan)
+    106..=115 => return :by_anyone(which, person, :log(opening_feeding, rng.below(100), 0))
     else => :end_window(Person.all[rng.below(3)])
   }
 
@@ -398,7 +410,8 @@ test "those days go past the change of clocks, and reach every outcome" with sce
   with_server(() => {
     for pair in play_busy_days(month, 1) {
       expect pair.model.today() >= 3
-      expect Set.of(pair.model.logs.map(log => log.outcome)).size == clearance.Outcome.all.size
+      expect Set.of(pair.model.logs.map(log => log.outcome))
+        == Set.of(clearance.Outcome.all.map(outcome => "{outcome.name}"))
     }
   })
 }

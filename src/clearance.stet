@@ -4,7 +4,15 @@ import time { Date }
 import zone { LocalTime }
 import ./timing { Task }
 
-pub type Outcome = cleared | not_today | already_logged | not_scheduled | too_early | over_ceiling
+pub type Outcome =
+  | cleared
+  | not_today
+  | already_logged
+  | not_scheduled
+  | too_early
+  | too_late
+  | over_ceiling
+
 pub Outcome is Json
 
 // `day` is the one that the log names. `is_logged` says whether anyone is already cleared for this
@@ -20,13 +28,15 @@ pub fn decide(
     == (not is_logged
       and is_within_ceiling
       and task.falls_on(day)
-      and task.status(day, now) is :due)
+      and task.phase(day, now) is :open)
 
   // This comes first, so that a sitter learns nothing about the days outside their window.
   if day != now.date { return :not_today }
   if is_logged { return :already_logged }
   if not task.falls_on(day) { return :not_scheduled }
-  if task.status(day, now) is not :due { return :too_early }
+  phase = task.phase(day, now)
+  if phase is :upcoming { return :too_early }
+  if phase is :closed { return :too_late }
   if not is_within_ceiling { return :over_ceiling }
   :cleared
 }

@@ -143,7 +143,8 @@ spec fn deserved(state: State, tank_id: Str, log: NewLog, moment: Moment) -> Out
   if log.day != now.date { return :not_today }
   if state.logbook.is_taken(tank_id, now.date, log.task) { return :already_logged }
   if not task.falls_on(now.date) { return :not_scheduled }
-  if task.status(now.date, now) is :upcoming { return :too_early }
+  if task.phase(now.date, now) is :upcoming { return :too_early }
+  if task.phase(now.date, now) is :closed { return :too_late }
 
   :dose(dose) = task.work else return :cleared
   ceiling = contents(try state.additives.row((tank_id, dose.additive))).daily_ceiling

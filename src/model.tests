@@ -18,6 +18,7 @@ pub data Task {
   dose: (Additive, Int)?,
   food: Food,
   at: Int,
+  until: Int?,
   first_day: Int,
   last_day: Int?,
   every_days: Int,
@@ -89,11 +90,17 @@ pub fn Tank.used(self, additive: Additive, day: Int) -> Int {
   doses.filter(dose => dose.0 == additive).sum(dose => dose.1)
 }
 
+// Whether today's turn of the task is closed at that time.
+fn Tank.is_closed_by(self, task: Int, time: Int) -> Bool {
+  @wall_clock(time) >= @today() * 48 + (@tasks[task].until else 48)
+}
+
 // Returns none if the task isn't on that day's rota.
 pub fn Tank.task_status(self, task: Int, day: Int) -> Text? {
   if @find_cleared(task, day) is not none { return "done" }
   if not @tasks[task].falls_on(day) { return none }
   if day < @today() { return "missed" }
+  if day == @today() and @is_closed_by(task, @now) { return "missed" }
   if day == @today() and @wall_clock(@now) % 48 + 2 >= @tasks[task].at { "due" } else { "upcoming" }
 }
 
@@ -117,6 +124,7 @@ fn Tank.outcome(self, sent: Sent) -> Text {
   status = @task_status(sent.task, sent.day) else return "not_scheduled"
   if status == "done" { return "already_logged" }
   if status == "upcoming" { return "too_early" }
+  if status == "missed" { return "too_late" }
 
   (additive, amount) = @tasks[sent.task].dose else return "cleared"
   ceiling = @ceilings.get(additive) else panic("a scheduled dose has a ceiling")

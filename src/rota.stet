@@ -8,17 +8,26 @@ import server/verbs { Verbs }
 import ./access { Viewer }
 import ./dosing { Amount, Usage }
 import ./state { contents, database, State }
-import ./timing { Status, Work }
+import ./timing { Phase, Work }
 
 pub fn add_routes(edit router: http.Router<Text>) { router.read("GET /tanks/:tank_id/rota", show) }
 
 // The default is today, at the tank.
 data Wanted is http.Query { day: Date? }
 
+type Status = upcoming | due | missed | done
+
+table status_in(phase: Phase) -> Status {
+  :upcoming => :upcoming
+  :open     => :due
+  :closed   => :missed
+}
+
 // A task that's done says who was cleared for it, and when.
 data Item is Json {
   task: Text,
   at: TimeOfDay,
+  until: TimeOfDay?,
   work: Work,
   status: Status,
   by: Text? = none,
@@ -56,8 +65,9 @@ spec fn Item.is_true_to(self, state: State, tank_id: Str, day: Date, now: LocalT
   task = contents(stored)
   is_on_rota(state, tank_id, day, @task)
     and @at == task.at
+    and @until == task.until
     and @work == task.work
-    and (@status is :done or @status == task.status(day, now))
+    and (@status is :done or @status == status_in(task.phase(day, now)))
 }
 
 fn items_on(state: State, viewer: Viewer, day: Date, now: LocalTime) -> List<Item> {
@@ -73,7 +83,7 @@ fn items_on(state: State, viewer: Viewer, day: Date, now: LocalTime) -> List<Ite
     }
   }
 
-  // Nothing else is on it, and a sitter reads the time and the work that the owner scheduled.
+  // Nothing else is on it, and a sitter reads the times and the work that the owner scheduled.
   claim every item in result { item.is_true_to(state, viewer.tank_id(), day, now) }
 
   var items = List<Item>()
@@ -88,7 +98,14 @@ fn items_on(state: State, viewer: Viewer, day: Date, now: LocalTime) -> List<Ite
 
     (_, id) = row.key()
     task = viewer.open(row.value())
-    item = Item { task: id, at: task.at, work: task.work, status: task.status(day, now) }
+    item = Item {
+      task: id,
+      at: task.at,
+      until: task.until,
+      work: task.work,
+      status: status_in(task.phase(day, now)),
+    }
+
     if state.logbook.cleared_for(viewer.reader, day, id) is some(entry) {
       items.push(Item { ..item, status: :done, by: entry.member_name, logged_at: entry.logged_at })
     } else if task.falls_on(day) {

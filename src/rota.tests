@@ -1,6 +1,8 @@
 import server/scenarios
 import ./main { with_server }
-import ./scenes { add_sitter, add_tank, add_task, feeding, sign_up, statuses, wait_until }
+import ./scenes {
+  add_sitter, add_tank, add_task, feeding, send_log, sign_up, statuses, until, wait_until,
+}
 
 with scenarios
 
@@ -57,5 +59,33 @@ test "a task comes due on the day that the clocks skip its time" {
     expect statuses(ann.get("{tank}/rota?day=2027-03-27")) == ["due"]
     wait_until("2027-03-28T01:00:00Z")
     expect statuses(ann.get("{tank}/rota?day=2027-03-27")) == ["missed"]
+  })
+}
+
+test "a task closes by the wall clock, when the clocks skip or repeat its closing time" {
+  // Berlin's clocks change at 01:00 UTC, from 02:00 to 03:00 in March, and back in October.
+  (day, expected) = each(
+    (
+      "2027-03-28",
+      [("00:30:00", "due"), ("00:59:59", "due"), ("01:00:00", "missed"), ("01:29:00", "missed")],
+    ),
+    (
+      "2027-10-31",
+      [("00:29:59", "due"), ("00:30:00", "missed"), ("01:00:00", "due"), ("01:30:00", "missed")],
+    ),
+  )
+
+  with_server(() => {
+    wait_until("{day}T00:00:00Z")
+    ann = sign_up("ann")
+    tank = add_tank(ann, time_zone: "Europe/Berlin")
+    task = add_task(ann, tank, feeding(), "01:00", day, until("02:30"))
+    for (clock, status) in expected {
+      wait_until("{day}T{clock}Z")
+      expect statuses(ann.get("{tank}/rota")) == [status]
+    }
+
+    late = send_log(ann, tank, task, day)
+    expect late.status() == 409 and late.text_at("outcome") == "too_late"
   })
 }

@@ -64,6 +64,9 @@ pub fn add_task(
   owner.post("{tank}/tasks", task_json(work, at, first_day, more)).text_at("id")
 }
 
+// For `more`.
+pub fn until(clock: Str) -> Text { `,"until":` + json.quote(clock) }
+
 pub fn statuses(rota: Reply) -> List<Text> {
   List.filled_by(Size(rota.int_at("tasks.size")), i => rota.text_at("tasks.{i}.status"))
 }

@@ -20,6 +20,7 @@ data TaskView is Json {
   id: Text,
   work: Work,
   at: TimeOfDay,
+  until: TimeOfDay?,
   first_day: Date,
   last_day: Date?,
   every_days: Int,
@@ -27,20 +28,22 @@ data TaskView is Json {
 }
 
 fn view(id: Str, task: Task) -> TaskView {
-  Task { work, at, first_day, last_day, every_days, canceled_on } = task
-  TaskView { id, work, at, first_day, last_day, every_days, canceled_on }
+  Task { work, at, until, first_day, last_day, every_days, canceled_on } = task
+  TaskView { id, work, at, until, first_day, last_day, every_days, canceled_on }
 }
 
 data NewTask is Json {
   work: Work,
   at: TimeOfDay,
+  until: TimeOfDay?,
   first_day: Date,
   last_day: Date?,
   every_days: Interval = 1,
 }
 
 fn add(caller: SignedIn<Text>, request: Request, tank_id: Str, new: NewTask) -> Response {
-  NewTask { work, at, first_day, last_day, every_days } = new
+  NewTask { work, at, until, first_day, last_day, every_days } = new
+  if until is some(closes) { error.check(at < closes, "until isn't later than at.") }
   if last_day is some(last) {
     error.check(first_day <= last, "last_day is before first_day.")
   }
@@ -56,7 +59,7 @@ fn add(caller: SignedIn<Text>, request: Request, tank_id: Str, new: NewTask) -> 
         (old state).tasks.row((tank_id, added)) is none
           and state.tasks.differs_only_at((old state).tasks, (tank_id, added))
           and state.tasks.row((tank_id, added)) is some(saved)
-          and contents(saved) == Task { work, at, first_day, last_day, every_days }
+          and contents(saved) == Task { work, at, until, first_day, last_day, every_days }
       }
     }
 
@@ -76,7 +79,7 @@ fn add(caller: SignedIn<Text>, request: Request, tank_id: Str, new: NewTask) -> 
     if state.tasks.count_under(tank_id) >= most_tasks { fail error.conflict("{too_many_tasks}") }
 
     id = tx.new_id()
-    task = Task { work, at, first_day, last_day, every_days }
+    task = Task { work, at, until, first_day, last_day, every_days }
     state.tasks.insert((tank_id, id), Private(tank_id, task))
     if twins.find(state, viewer.reader, id, task, today) is some(twin) {
       // Failing undoes the insert. The server made the twin's id, so it's safe to log.

@@ -1,7 +1,7 @@
 import server/scenarios { power_loss, start }
 import ./main { with_server }
 import ./scenes {
-  add_sitter, add_tank, add_task, dose, feeding, put_ceiling, sign_up, task_json, wait_until,
+  add_sitter, add_tank, add_task, dose, feeding, put_ceiling, sign_up, task_json, until, wait_until,
 }
 
 with scenarios
@@ -75,5 +75,27 @@ test "a task that's resent with its key is scheduled once" {
     wait_until("2027-03-02T08:00:00Z")
     expect add_task(with_key, tank, feeding(), "08:00") == first
     expect ann.get("{tank}/tasks").int_at("tasks.size") == 1
+  })
+}
+
+test "a task's closing time is later than its time, is shown with it, and doesn't part twins" {
+  with_server(() => {
+    ann = sign_up("ann")
+    tank = add_tank(ann)
+    for clock in ["13:00", "12:59:59", "00:00", "24:00", "soon"] {
+      expect ann.post("{tank}/tasks", task_json(feeding(), "13:00", more: until(clock))).status()
+        == 400
+    }
+
+    added = ann.post("{tank}/tasks", task_json(feeding(), "13:00", more: until("14:00")))
+    expect added.text_at("until") == "14:00:00"
+    _ = add_task(ann, tank, feeding(), "15:00", more: `,"until":null`)
+    for listed in [ann.get("{tank}/tasks"), ann.get("{tank}/rota")] {
+      expect listed.text_at("tasks.0.until") == "14:00:00"
+      expect not listed.json_at("tasks.1").contains("until")
+    }
+
+    twin = ann.post("{tank}/tasks", task_json(feeding(), "13:00", more: until("15:00")))
+    expect twin.text_at("error") == "already_scheduled"
   })
 }

@@ -195,16 +195,16 @@ pub State is saved_state.Stored {
     )
     proved require cleared_as_scheduled
 
-    cleared_when_due = tx.keeps_rule(
-      "a log is only cleared while its task is due",
+    cleared_when_open = tx.keeps_rule(
+      "a log is only cleared while its task is open",
       logbook.all_new_entries(before.logbook, (_, entry) => {
         if entry.outcome is not :cleared { return true }
         now = unlocked(tanks.get(entry.tank) else return false).local_time(tx.now)
         task = unlocked(tasks.get((entry.tank, entry.task)) else return false)
-        task.falls_on(entry.day) and task.status(entry.day, now) is :due
+        task.falls_on(entry.day) and task.phase(entry.day, now) is :open
       }),
     )
-    proved require cleared_when_due
+    proved require cleared_when_open
 
     // The ceiling takes two rules. The first keeps each total right, and the second limits it.
     totals_add_up = tx.keeps_rule(

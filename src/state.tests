@@ -303,13 +303,15 @@ test "a cleared log is for its task's work, on the tank's local day" {
   }
 }
 
-test "a log is only cleared while its task is due" {
-  rule = "a log is only cleared while its task is due"
+test "a log is only cleared while its task is open" {
+  rule = "a log is only cleared while its task is open"
   task = Task { ..daily_dose, work: iron(1) }
   entry = Entry { ..entry_by("sam", "second"), work: iron(1) }
   for (scheduled, broken) in [
     (Task { ..task, at: time.time_of_day(noon + 60m) }, ""),
     (Task { ..task, at: time.time_of_day(noon + 61m) }, rule),
+    (Task { ..task, at: time.time_of_day(noon - 1h), until: time.time_of_day(noon + 1ms) }, ""),
+    (Task { ..task, at: time.time_of_day(noon - 1h), until: time.time_of_day(noon) }, rule),
     (Task { ..task, canceled_on: time.date(noon) }, rule),
     (Task { ..task, first_day: time.date(noon - 24h), every_days: 2 }, rule),
   ] {

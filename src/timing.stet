@@ -23,6 +23,9 @@ pub data Task {
 
   // A canceled task is kept, so that earlier days still show what was done or missed.
   canceled_on: Date? = none,
+
+  // When it closes each day, if that's before the day ends.
+  until: TimeOfDay? = none,
 }
 
 // Whether the task has begun by this day, and has neither ended nor been canceled.
@@ -76,38 +79,46 @@ pub fn may_change(earlier: Task?, later: Task?, today: Date) -> Bool {
   original.canceled_on is none and task == Task { ..original, canceled_on: today }
 }
 
-// The time and the work that a task puts on a day's rota.
-spec fn slot_on(task: Task?, day: Date) -> (TimeOfDay, Work)? {
-  if task is some(found) and found.falls_on(day) { (found.at, found.work) } else { none }
+// The times and the work that a task puts on a day's rota.
+spec fn slot_on(task: Task?, day: Date) -> (TimeOfDay, TimeOfDay?, Work)? {
+  if task is some(found) and found.falls_on(day) {
+    (found.at, found.until, found.work)
+  } else {
+    none
+  }
 }
 
-pub type Status = upcoming | due | missed | done
-pub Status is Json
+pub type Phase = upcoming | open | closed
 
 // A sitter who arrives a little early needn't wait.
 const head_start = 1h
 
-// Where a task that falls on `day` stands, if nobody has been cleared for it. This goes by the
-// tank's wall clock, so a task still comes due on a day when the clocks skip or repeat its time.
-pub fn Task.status(self, day: Date, now: LocalTime) -> Status {
-  claim result is not :done
-  claim (result is :missed) == (day < now.date)
-  claim (result is :due)
-    == (day == now.date and @at.ms_since_midnight() - now.time.ms_since_midnight() <= 3_600_000)
+// Where a task that falls on `day` stands, whether or not it's done. This goes by the tank's wall
+// clock, so a task still opens and closes on a day when the clocks skip or repeat its times.
+pub fn Task.phase(self, day: Date, now: LocalTime) -> Phase {
+  spec is_past_until =
+    @until is some(until) and until.ms_since_midnight() <= now.time.ms_since_midnight()
+  claim (result is :closed) == (day < now.date or (day == now.date and is_past_until))
+  claim (result is :open)
+    == (day == now.date
+      and @at.ms_since_midnight() - now.time.ms_since_midnight() <= 3_600_000
+      and not is_past_until)
 
-  if day < now.date { return :missed }
+  if day < now.date { return :closed }
   if day > now.date { return :upcoming }
+  if @until is some(closes) and now.time >= closes { return :closed }
   opens = @at.ms_since_midnight() - head_start.ms()
-  if now.time.ms_since_midnight() < opens { :upcoming } else { :due }
+  if now.time.ms_since_midnight() < opens { :upcoming } else { :open }
 }
 
-// No feeding is skipped. By its time, a running task is due on its first day, and on each day
-// that's a whole number of intervals later.
+// No feeding is skipped. From its time until it closes, a running task is open on its first day,
+// and on each day that's a whole number of intervals later.
 pub proof fn every_turn_comes_due(task: Task, turn: Size, now: LocalTime) {
   require task.is_running_on(now.date), task.at.ms_since_midnight() <= now.time.ms_since_midnight()
+  require if task.until is some(until) { now.time < until }
   require now.date.day_number() == task.first_day.day_number() + turn * task.every_days
 
-  claim task.falls_on(now.date) and task.status(now.date, now) is :due
+  claim task.falls_on(now.date) and task.phase(now.date, now) is :open
 }
 
 // No dose comes round again sooner than its owner asked.

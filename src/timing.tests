@@ -25,22 +25,22 @@ test "a task repeats from its first day, through its last, until it's canceled" 
 }
 
 // Returns where the task for 1 March stands at this local time.
-fn status_at(at: Str, today: Str, clock: Str) -> Status {
+fn phase_at(at: Str, today: Str, clock: Str) -> Phase {
   now = LocalTime {
     date: date(today),
     time: TimeOfDay.parse(clock) else panic("that's not a time"),
   }
 
-  task_at(at).status(date("2028-03-01"), now)
+  task_at(at).phase(date("2028-03-01"), now)
 }
 
-test "a task is due from an hour before its time, and only on its own day" {
-  expect status_at("08:00", "2028-03-01", "06:59:59") is :upcoming
-  expect status_at("08:00", "2028-03-01", "07:00:00") is :due
-  expect status_at("08:00", "2028-03-01", "23:59:59") is :due
-  expect status_at("08:00", "2028-03-02", "00:00:00") is :missed
-  expect status_at("00:15", "2028-02-29", "23:45:00") is :upcoming
-  expect status_at("00:15", "2028-03-01", "00:00:00") is :due
+test "a task is open from an hour before its time, and only on its own day" {
+  expect phase_at("08:00", "2028-03-01", "06:59:59") is :upcoming
+  expect phase_at("08:00", "2028-03-01", "07:00:00") is :open
+  expect phase_at("08:00", "2028-03-01", "23:59:59") is :open
+  expect phase_at("08:00", "2028-03-02", "00:00:00") is :closed
+  expect phase_at("00:15", "2028-02-29", "23:45:00") is :upcoming
+  expect phase_at("00:15", "2028-03-01", "00:00:00") is :open
 }
 
 type Delay = Int where 0 <= it <= 800
