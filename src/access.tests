@@ -51,6 +51,7 @@ test "outside their window, a sitter can't tell that anything has changed" with 
         expect put_ceiling(ann, reef, additive, "1").status() == 200
       }
 
+      expect ann.put("{reef}/spacing", `{"feed_minutes":60}`).status() == 200
       expect ann.delete("{reef}/sitters/tia").status() == 204
       expect grant(ann, reef, "sam", "2027-05-01T00:00:00Z", "2027-05-08T00:00:00Z").status() == 200
       ann.post("{reef}/tasks", task_json(feeding(), "09:00"))

@@ -20,6 +20,7 @@ import ./logbook
 import ./logs
 import ./rota
 import ./schedule
+import ./spacing
 import ./state { database }
 import ./tanks
 import ./visits
@@ -38,6 +39,7 @@ fn add_routes(edit router: http.Router<Text>) {
   tanks.add_routes(edit router)
   visits.add_routes(edit router)
   additives.add_routes(edit router)
+  spacing.add_routes(edit router)
   schedule.add_routes(edit router)
   rota.add_routes(edit router)
   logs.add_routes(edit router)

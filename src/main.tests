@@ -4,7 +4,7 @@ import server/request_search
 import server/scenarios { anonymous }
 import server/two_worlds
 import ./scenes {
-  add_sitter, add_tank, add_task, dose, feeding, grant, log_in, put_ceiling, send_log, sign_up,
+  add_sitter, add_tank, add_task, dose, feeding, gap, grant, log_in, put_ceiling, send_log, sign_up,
 }
 
 pub fn with_server(scene: fn()) { scenarios.run(main, scene) }
@@ -24,10 +24,15 @@ fn set_up_customer(name: Str) -> Customer {
   _ = grant(neighbor, pond, name, "2027-03-01T00:00:00Z", "2027-03-08T00:00:00Z")
 
   _ = put_ceiling(owner, tank, "iron", "5")
+  _ = owner.put("{tank}/spacing", `{"feed_minutes":60,"gaps":[` + gap("iron", "iron", "30") + "]}")
 
   // The test copies the first task. Once these are canceled, a copy is no longer a twin.
-  for work in [dose("iron", "1"), feeding()] {
-    _ = owner.delete("{tank}/tasks/{add_task(owner, tank, work, "08:00")}")
+  for (work, at, more) in [
+    (dose("iron", "1"), "08:00", ""),
+    (feeding(), "08:00", ""),
+    (feeding(), "07:00", `,"until":"20:00"`),
+  ] {
+    _ = owner.delete("{tank}/tasks/{add_task(owner, tank, work, at, more: more)}")
   }
 
   _ = send_log(sitter, tank, add_task(owner, tank, dose("iron", "3"), "09:00"))
@@ -36,6 +41,7 @@ fn set_up_customer(name: Str) -> Customer {
     refused: [
       (sitter, "GET PUT DELETE /tanks/:tank_id/sitters/*"),
       (sitter, "PUT /tanks/:tank_id/additives/*"),
+      (sitter, "PUT /tanks/:tank_id/spacing"),
       (sitter, "GET POST DELETE /tanks/:tank_id/tasks/*"),
       (sitter, "GET /tanks/:tank_id/logs"),
     ],

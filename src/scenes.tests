@@ -41,6 +41,16 @@ pub fn put_ceiling(owner: TestClient, tank: Str, additive: Str, ceiling: Str) ->
   owner.put("{tank}/additives/{additive}", `{"unit":"ml","daily_ceiling":` + ceiling + "}")
 }
 
+pub fn gap(one: Str, other: Str, minutes: Str) -> Text {
+  `{"between":[` + json.quote(one) + "," + json.quote(other) + `],"minutes":` + minutes + "}"
+}
+
+pub const reef_spacing: Text = `{"feed_minutes":360,"gaps":[`
+  + gap("alk", "alk", "240")
+  + ","
+  + gap("alk", "calcium", "30")
+  + "]}"
+
 pub fn feeding(food: Str = "flakes") -> Text { `{"type":"feed","food":` + json.quote(food) + "}" }
 
 pub fn dose(additive: Str, amount: Str) -> Text {

@@ -1,10 +1,11 @@
 // The stored data, and the rules that every change to it has to pass.
 import tzdata
 import zone { LocalTime }
-import server/private_rows { Private }
+import server/private_rows { Private, Reader }
 import server/saved_state { Tx }
 import server/store
 import ./dosing { Additive }
+import ./gaps { Spacing }
 import ./logbook { Allowance, Logbook }
 import ./timing { Task }
 import ./twins
@@ -48,6 +49,9 @@ pub type State {
   // By tank and name.
   pub additives: store.Table<(Text, Text), Private<Additive>> = store.Table(),
 
+  // By tank. It has no row until its owner sets one.
+  pub spacings: store.Table<Text, Private<Spacing>> = store.Table(),
+
   // By tank and id.
   pub tasks: store.Table<(Text, Text), Private<Task>> = store.Table(),
 
@@ -79,13 +83,18 @@ pub fn State.is_sitting(self, member: Str, tank_id: Str, now: Moment) -> Bool {
   visit.starts <= now < visit.ends
 }
 
+pub fn State.spacing(self, tank: Reader) -> Spacing {
+  stored = @spacings.get(tank.owner) else return Spacing {}
+  stored.read(tank) else panic("a row is private to the tank that it's filed under")
+}
+
 pub State is saved_state.Stored {
   keeps_members = true
 
   // This runs after every change, whichever route made it. If a rule is broken, nothing is saved.
   fn rules(before: State, after: State, edit tx: Tx) {
     // A new table won't compile until it's listed here.
-    State { tanks, visits, additives, tasks, logbook } = after
+    State { tanks, visits, additives, spacings, tasks, logbook } = after
 
     // A new time zone would move midnight, and so could start a day's totals again.
     tank_is_fixed = tx.keeps_rule(
@@ -126,6 +135,12 @@ pub State is saved_state.Stored {
       }),
     )
     proved require unit_is_fixed
+
+    owner_sets_spacing = tx.keeps_rule(
+      "only its owner can change a tank's spacing",
+      spacings.all_changes(before.spacings, (tank_id, _, _) => after.is_owner(tx.user_id, tank_id)),
+    )
+    proved require owner_sets_spacing
 
     owner_sets_tasks = tx.keeps_rule(
       "only its owner can change a tank's schedule",
@@ -226,6 +241,7 @@ pub State is saved_state.Stored {
       "a row is private to the tank that it's filed under",
       visits.all_changes(before.visits, (key, _, row) => is_private_to(key.0, row))
         and additives.all_changes(before.additives, (key, _, row) => is_private_to(key.0, row))
+        and spacings.all_changes(before.spacings, (key, _, row) => is_private_to(key, row))
         and tasks.all_changes(before.tasks, (key, _, row) => is_private_to(key.0, row)),
     )
     proved require rows_are_private

@@ -131,6 +131,8 @@ test "a row is private to the tank that it's filed under" {
   expect broken_rule("ann", state => put_visit(edit state, "tia", private_to: "pond")) == rule
   expect broken_rule("ann", state => state.additives.put(("reef", "lime"), lime)) == rule
   expect broken_rule("ann", state => state.tasks.put(("reef", "extra"), task)) == rule
+  expect broken_rule("ann", state => state.spacings.put("reef", Private("pond", Spacing {})))
+    == rule
 }
 
 test "a tank has at most 100 sitters" {
@@ -155,6 +157,13 @@ test "a tank has at most 100 additives" {
   expect broken_rule("ann", state => for i in 1..100 { put_additive(edit state, "{i}") }) == ""
   expect broken_rule("ann", state => for i in 1..101 { put_additive(edit state, "{i}") })
     == "A tank can have at most 100 additives."
+}
+
+test "only its owner can change a tank's spacing" {
+  row = Private("reef", Spacing { feed_minutes: 60 })
+  expect broken_rule("ann", state => state.spacings.put("reef", row)) == ""
+  expect broken_rule("sam", state => state.spacings.put("reef", row))
+    == "only its owner can change a tank's spacing"
 }
 
 test "only its owner can change a tank's schedule" {
