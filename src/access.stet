@@ -7,6 +7,7 @@ import server/private_rows { Private, Reader }
 import server/saved_state { Tx }
 import ./dosing { Usage }
 import ./state { contents, State, Tank }
+import ./timing { Work }
 
 // A signed-in member, at the time of their request.
 pub check Asker { pub readonly id: Text, pub readonly now: Moment }
@@ -92,6 +93,12 @@ pub fn Viewer.tank(self, state: State) -> Tank {
 pub fn Viewer.usage(self, state: State, day: Date, name: Str) -> Usage {
   additive = state.additives.get((@tank_id(), name)) else panic("an additive is never removed")
   Usage { additive: @open(additive), used: state.logbook.total(@reader, day, name) }
+}
+
+// A feeding has no ceiling.
+pub fn Viewer.has_room_for(self, state: State, day: Date, work: Work) -> Bool {
+  :dose(dose) = work else return true
+  @usage(state, day, dose.additive).has_room_for(dose.amount)
 }
 
 // A sitter may see the rota only for the days that their window touches.

@@ -6,9 +6,9 @@ import time
 import server/scenarios { TestClient, kill, power_loss, start, wait }
 import ./clearance
 import ./main { with_server }
-import ./model { Additive, Food, Person, Place, Sent, Task, Window }
+import ./model { Additive, Food, Gap, Person, Place, Sent, Task, Window }
 import ./scenes {
-  add_tank, dose, feeding, grant, log_in, put_ceiling, send_log, sign_up, task_json,
+  add_tank, dose, feeding, gap, grant, log_in, put_ceiling, send_log, sign_up, task_json,
 }
 
 type Month = march | october
@@ -24,6 +24,10 @@ type Days = Int where 1 <= it <= 3
 // Sums of these often reach a ceiling exactly, or pass it by a thousandth.
 const amounts = [1, 100, 200, 201, 1_000]
 const ceilings = [0, 200, 300, 301, 1_300]
+
+// Requests take a few milliseconds, which the model doesn't count, so these end a minute to either
+// side of a half hour. waits.tests has the waits that end at the very moment of a log.
+const spacing_minutes = [29, 31, 179, 721, 10_079]
 type Level = Int where 0 <= it <= 4
 
 data Plan {
@@ -38,12 +42,14 @@ data Plan {
 
 type Action =
   | log(task: u8, key: KeyNumber, day: Offset)
+  | log_recent(u8)  // It has a new key, and counts back from the newest task.
   | resend(u8)
   | read_rota(Offset)
   | schedule(Plan)
   | schedule_twin(u8, Level, Plan)  // This and `cancel` count back from the newest task.
   | cancel(u8)
   | set_ceiling(Additive, Level)
+  | set_spacing(feeds: Level?, gaps: List<(Additive, Additive, Level)>)
   | give_window(Person, starts: Offset, length: WindowLength)
   | end_window(Person)
 
@@ -90,6 +96,12 @@ fn Pair.act(edit self, clients: [TestClient], person: Person, action: Action) {
       key,
       day: @model.today() + day,
     })
+    :log_recent(n) => @log(clients, Sent {
+      person,
+      task: @task_ids.size - 1 - Int(n) % @task_ids.size,
+      key: 100 + @sent.size,
+      day: @model.today(),
+    })
     :resend(n) => if not @sent.is_empty() { @log(clients, @sent[Int(n) % @sent.size]) }
     :read_rota(day) => @compare_rota(clients, person, @model.today() + day)
     :schedule(plan) => @schedule(client, person, plan)
@@ -115,6 +127,12 @@ fn Pair.act(edit self, clients: [TestClient], person: Person, action: Action) {
       expect status == @model.owner_only(person, 200)
       if status == 200 { @model.ceilings[additive] = ceilings[level] }
     }
+    :set_spacing(feeds, pairs) => @set_spacing(
+      client,
+      person,
+      feeds.map(level => spacing_minutes[level]),
+      pairs.map(((one, other, level)) => Gap { one, other, minutes: spacing_minutes[level] }),
+    )
     :give_window(sitter, starts, length) => {
       window = Window { starts: @model.now + starts, ends: @model.now + starts + length }
       status = grant(
@@ -133,6 +151,43 @@ fn Pair.act(edit self, clients: [TestClient], person: Person, action: Action) {
       if status == 204 { _ = @model.windows.swap_remove(sitter) }
     }
   }
+}
+
+fn Pair.set_spacing(
+  edit self,
+  client: TestClient,
+  person: Person,
+  feed_minutes: Int?,
+  gaps: [Gap],
+) {
+  listed = gaps.map(it => gap(it.one.name, it.other.name, "{it.minutes}"))
+  var fields = "\"gaps\":[{listed.join(",")}]"
+  if feed_minutes is some(minutes) { fields.add(",\"feed_minutes\":{minutes}") }
+  status = client.put("{@path}/spacing", "\{{fields}}").status()
+
+  has_repeat = gaps.any(a => gaps.count(b => b.is_between(a.one, a.other)) > 1)
+  has_ceilings = gaps.all(it => @model.ceilings.has(it.one) and @model.ceilings.has(it.other))
+  expect status
+    == if has_repeat {
+      400
+    } else {
+      @model.owner_only(person, if has_ceilings { 200 } else { 409 })
+    }
+
+  if status != 200 { return }
+  @model.feed_minutes = feed_minutes
+  @model.gaps = copy gaps
+}
+
+// Returns when the last of a task's waits ends, counting from the times that the server gave.
+fn Pair.wait_until(self, task: Int) -> Text {
+  ends = @model.waits(task).map(running => {
+    logged_at = json.parse(@answers[running.log]).at("logged_at").text()
+    (time.parse(logged_at) else panic("that's a timestamp")) + 1m * running.minutes
+  })
+
+  last = ends.max() else panic("the task has a wait")
+  "{last}"
 }
 
 fn Pair.schedule(edit self, client: TestClient, person: Person, plan: Plan) {
@@ -206,6 +261,8 @@ fn Pair.log(edit self, clients: [TestClient], sent: Sent) {
   expect reply.json_at("work") == work(@model.tasks[sent.task])
   expect time.parse(reply.text_at("logged_at")) is some(logged_at)
     and @moment(@model.now) <= logged_at <= Clock.now()
+  expect reply.contains("wait_until") == (outcome == "too_soon")
+  if outcome == "too_soon" { expect reply.text_at("wait_until") == @wait_until(sent.task) }
   @answers.push(reply.body)
 }
 
@@ -268,6 +325,7 @@ fn compare_visits(pairs: [Pair], clients: [TestClient], person: Person) {
 // Each owner begins with these, so that a few more steps can reach a refusal.
 const opening: List<Action> = [
   :set_ceiling(:iron, 2),
+  :set_spacing(2, [(:iron, :iron, 1)]),
   :give_window(:sam, 0, 200),
   :schedule(Plan { dose: (:iron, 1), at: 0 }),
   :schedule(Plan { dose: (:iron, 2), at: 17 }),
@@ -374,7 +432,7 @@ fn likely_step(edit rng: random.Rng) -> Step {
     every_days: 1 + rng.below(3),
   }
 
-  action: Action = match rng.below(118) {
+  action: Action = match rng.below(124) {
     0..=9 => return :pass(1 + rng.below(12))
     10 => return :crash
     11 => return :cut_power
@@ -389,15 +447,44 @@ fn likely_step(edit rng: random.Rng) -> Step {
     92..=97 => :give_window(Person.all[rng.below(3)], offset, 1 + rng.below(120))
     98..=105 => :schedule_twin(number % 3, level, plan)
     106..=115 => return :by_anyone(which, person, :log(opening_feeding, rng.below(100), 0))
+    116..=121 => :set_spacing(
+      Level.of(rng.below(6)),
+      List.filled_by(
+        rng.below(3),
+        _ => (Additive.all[rng.below(2)], Additive.all[rng.below(2)], Level(rng.below(5))),
+      ),
+    )
     else => :end_window(Person.all[rng.below(3)])
   }
 
   if rng.below(4) == 0 { :by_anyone(which, person, action) } else { :by_owner(which, action) }
 }
 
+// After these, many doses fit the ceilings, so it's the spacing that holds them back.
+const crowding: List<Action> = [
+  :set_ceiling(:iron, 4),
+  :set_ceiling(:lime, 4),
+  :set_spacing(3, [(:iron, :iron, 2), (:lime, :iron, 3)]),
+  :schedule(Plan { dose: (:iron, 0), at: 1 }),
+  :schedule(Plan { dose: (:lime, 0), at: 1 }),
+  :schedule(Plan { dose: (:lime, 0), at: 2, closes_after: 36 }),
+  :schedule(Plan { dose: none, at: 1 }),
+  :schedule(Plan { dose: none, food: :pellets, at: 2, closes_after: 40 }),
+]
+
 fn play_busy_days(month: Month, seed: Int) -> List<Pair> {
   var rng = random.new(seed)
-  play(month, List.filled_by(300, _ => likely_step(edit rng)))
+  var steps = List.filled_by(300, _ => likely_step(edit rng))
+  for which in Which.all {
+    for action in crowding { steps.push(:by_owner(which, action)) }
+  }
+
+  for _ in 0..25 {
+    for which in Which.all { steps.push(:by_owner(which, :log_recent(u8(rng.below(5))))) }
+    steps.extend([likely_step(edit rng), :pass(1 + rng.below(6))])
+  }
+
+  play(month, steps)
 }
 
 test "they agree through several busy days" (month: Month, seed: Int) with scenarios {

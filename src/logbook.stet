@@ -20,13 +20,24 @@ pub data Entry {
   member_name: Text,
   logged_at: Moment,
   outcome: Outcome,
+  wait_until: Moment? = none,  // Only a log that was too soon has this.
+}
+
+// The cleared logs, by tank, `Work.kind` and time. An index is built at each start, so it also has
+// the logs that older releases stored.
+pub data HistoryIndexes { cleared_at: store.Index<(Text, Text, Moment)> }
+
+pub HistoryIndexes is store.Indexes<(Text, Text), Entry> {
+  fn add_keys(edit self, key: (Text, Text), entry: Entry) {
+    if entry.outcome is :cleared { @cleared_at.add((key.0, entry.work.kind(), entry.logged_at)) }
+  }
 }
 
 // The tables are private, so that they only change together, and so that reading a tank's rows
 // takes a Reader for that tank.
 pub type Logbook {
   // By tank and id, which is in the order that the logs were answered.
-  history: store.Table<(Text, Text), Entry> = store.Table(),
+  history: store.Table<(Text, Text), Entry, store.InMemory, HistoryIndexes> = store.Table(),
 
   // The id of the log that was cleared, by tank, day and task.
   cleared: store.Table<(Text, Date, Text), Text> = store.Table(),
@@ -75,6 +86,13 @@ pub fn Logbook.cleared_for(self, tank: Reader, day: Date, task_id: Str) -> Entry
 // Whether there is one, for claims.
 pub spec fn Logbook.is_taken(self, tank_id: Str, day: Date, task_id: Str) -> Bool {
   @cleared.row((tank_id, day, task_id)) is not none
+}
+
+// Returns when anyone was last cleared for this kind of work.
+pub fn Logbook.last_cleared(self, tank: Reader, kind: Str) -> Moment? {
+  newest =
+    @history.all_by(it => it.cleared_at).under((tank.owner, kind)).reversed().limit(1).to_list()
+  (try newest.first()).1.logged_at
 }
 
 fn Logbook.entry(self, tank: Reader, id: Str) -> Entry {

@@ -11,6 +11,7 @@ import ./logbook { Entry }
 import ./paging { Paging }
 import ./state { contents, database, State }
 import ./timing { Task, Work }
+import ./waits
 
 pub fn add_routes(edit router: http.Router<Text>) {
   router.write("POST /tanks/:tank_id/logs", add)
@@ -25,11 +26,12 @@ data EntryView is Json {
   work: Work,
   by: Text,
   logged_at: Moment,
+  wait_until: Moment?,
 }
 
 fn view(id: Str, entry: Entry) -> EntryView {
-  Entry { outcome, task, day, work, member_name, logged_at, .. } = entry
-  EntryView { id, outcome, task, day, work, by: member_name, logged_at }
+  Entry { outcome, task, day, work, member_name, logged_at, wait_until, .. } = entry
+  EntryView { id, outcome, task, day, work, by: member_name, logged_at, wait_until }
 }
 
 // A log names its day, so that one which is held up past midnight can't take the next day's task.
@@ -100,9 +102,9 @@ fn record_once(
 
 // Decides on the log, and adds it to the history whether or not it's cleared.
 fn record(edit state: State, edit tx: Tx, viewer: Viewer, key: Str, log: NewLog) -> (Text, Entry) {
-  spec outcome = deserved(old state, viewer.tank_id(), log, (old tx).now)
-  claim succeeds == (outcome is not none)
-  claim if succeeds { result.1.outcome == outcome }
+  spec expected = deserved(old state, viewer.tank_id(), log, (old tx).now)
+  claim succeeds == (expected is not none)
+  claim if succeeds { result.1.outcome == expected }
   claim if succeeds {
     result.1.tank == viewer.tank_id() and result.1.task == log.task and result.1.day == log.day
   }
@@ -111,10 +113,10 @@ fn record(edit state: State, edit tx: Tx, viewer: Viewer, key: Str, log: NewLog)
   task = viewer.open(error.found(state.tasks.get((tank_id, log.task))))
   now = viewer.tank(state).local_time(tx.now)
   is_logged = state.logbook.cleared_for(viewer.reader, log.day, log.task) is not none
-  is_within_ceiling = match task.work {
-    :feed(_) => true
-    :dose(dose) => viewer.usage(state, log.day, dose.additive).has_room_for(dose.amount)
-  }
+  is_within_ceiling = viewer.has_room_for(state, log.day, task.work)
+  wait_until = waits.find(state, viewer.reader).until(task.work, tx.now)
+  outcome =
+    clearance.decide(task, log.day, now, is_logged, is_within_ceiling, wait_until is not none)
 
   member = tx.members.get(tx.user_id) else panic("the caller is a member")
 
@@ -127,7 +129,8 @@ fn record(edit state: State, edit tx: Tx, viewer: Viewer, key: Str, log: NewLog)
     member: tx.user_id,
     member_name: member.name,
     logged_at: tx.now,
-    outcome: clearance.decide(task, log.day, now, is_logged, is_within_ceiling),
+    outcome,
+    wait_until: if outcome is :too_soon { wait_until } else { none },
   }
 
   id = tx.new_id()

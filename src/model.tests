@@ -27,7 +27,12 @@ pub data Task {
 
 // `task` is a position in the tank's list.
 pub data Sent { person: Person, task: Int, key: Int, day: Int }
-pub data Log { sent: Sent, outcome: Text }
+pub data Log { sent: Sent, outcome: Text, time: Int }
+
+pub data Gap { one: Additive, other: Additive, minutes: Int }
+
+// It runs from the log at that position in the history.
+pub data Wait { log: Int, minutes: Int }
 
 pub data Tank {
   owner: Person,
@@ -35,6 +40,8 @@ pub data Tank {
   now: Int,
   windows: Map<Person, Window> = Map(),
   ceilings: Map<Additive, Int> = Map(),
+  feed_minutes: Int? = none,
+  gaps: List<Gap> = [],
   tasks: List<Task> = [],
   logs: List<Log> = [],
 }
@@ -90,6 +97,37 @@ pub fn Tank.used(self, additive: Additive, day: Int) -> Int {
   doses.filter(dose => dose.0 == additive).sum(dose => dose.1)
 }
 
+fn Tank.is_over_ceiling(self, task: Int) -> Bool {
+  (additive, amount) = @tasks[task].dose else return false
+  ceiling = @ceilings.get(additive) else panic("a scheduled dose has a ceiling")
+  @used(additive, @today()) + amount > ceiling
+}
+
+pub fn Gap.is_between(self, a: Additive, b: Additive) -> Bool {
+  (@one, @other) == (a, b) or (@one, @other) == (b, a)
+}
+
+fn Tank.minutes_between(self, one: Int, other: Int) -> Int? {
+  match (@tasks[one].dose, @tasks[other].dose) {
+    (none, none) => @feed_minutes
+    (some(a), some(b)) => @gaps.first_where(gap => gap.is_between(a.0, b.0))?.minutes
+    else => none
+  }
+}
+
+// Returns the task's waits that haven't ended.
+pub fn Tank.waits(self, task: Int) -> List<Wait> {
+  var found = List<Wait>()
+  for position, log in @logs {
+    minutes = @minutes_between(log.sent.task, task) else continue
+    if log.outcome == "cleared" and (@now - log.time) * 30 < minutes {
+      found.push(Wait { log: position, minutes })
+    }
+  }
+
+  found
+}
+
 // Whether today's turn of the task is closed at that time.
 fn Tank.is_closed_by(self, task: Int, time: Int) -> Bool {
   @wall_clock(time) >= @today() * 48 + (@tasks[task].until else 48)
@@ -125,10 +163,8 @@ fn Tank.outcome(self, sent: Sent) -> Text {
   if status == "done" { return "already_logged" }
   if status == "upcoming" { return "too_early" }
   if status == "missed" { return "too_late" }
-
-  (additive, amount) = @tasks[sent.task].dose else return "cleared"
-  ceiling = @ceilings.get(additive) else panic("a scheduled dose has a ceiling")
-  if @used(additive, sent.day) + amount > ceiling { "over_ceiling" } else { "cleared" }
+  if @is_over_ceiling(sent.task) { return "over_ceiling" }
+  if @waits(sent.task).is_empty() { "cleared" } else { "too_soon" }
 }
 
 // A log's position in the history, or the status of a failure that isn't stored.
@@ -141,6 +177,6 @@ pub fn Tank.answer(edit self, sent: Sent) -> Answer {
     return if @logs[at].sent == sent { :stored(at) } else { :failed(422) }
   }
 
-  @logs.push(Log { sent, outcome: @outcome(sent) })
+  @logs.push(Log { sent, outcome: @outcome(sent), time: @now })
   :stored(@logs.size - 1)
 }

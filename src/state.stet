@@ -9,6 +9,7 @@ import ./gaps { Spacing }
 import ./logbook { Allowance, Logbook }
 import ./timing { Task }
 import ./twins
+import ./waits
 
 pub type Name = Text where 1 <= it.char_count() <= 80
 
@@ -220,6 +221,15 @@ pub State is saved_state.Stored {
       }),
     )
     proved require cleared_when_open
+
+    cleared_after_waits = tx.keeps_rule(
+      "a log is only cleared once its waits have ended",
+      logbook.all_new_entries(before.logbook, (_, entry) => {
+        if entry.outcome is not :cleared { return true }
+        waits.find(before, private_rows.read_as(entry.tank)).until(entry.work, tx.now) is none
+      }),
+    )
+    proved require cleared_after_waits
 
     // The ceiling takes two rules. The first keeps each total right, and the second limits it.
     totals_add_up = tx.keeps_rule(

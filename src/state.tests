@@ -3,6 +3,7 @@
 
 import time
 import ./dosing { Amount, Dose, DoseAmount, Unit }
+import ./gaps { Gap }
 import ./logbook { Entry }
 import ./timing { Work }
 
@@ -346,4 +347,18 @@ test "no dose takes a day's total past the ceiling" {
   expect broken_rule("ann", state => clear_second_dose(edit state, 6)) == ""
   expect broken_rule("ann", state => clear_second_dose(edit state, 5.999))
     == "no dose takes a day's total past the ceiling"
+}
+
+test "a log is only cleared once its waits have ended" {
+  var before = sample()
+  put_task(edit before, "second", Task { ..daily_dose, work: iron(1) })
+  spacing = Spacing { gaps: [Gap { between: ("iron", "iron"), minutes: 30 }] }
+  before.spacings.put("reef", Private("reef", spacing))
+
+  rule = "a log is only cleared once its waits have ended"
+  for (now, broken) in [(noon, rule), (noon + 30m - 1ms, rule), (noon + 30m, "")] {
+    entry = Entry { ..entry_by("ann", "second"), work: iron(1), logged_at: now }
+    expect broken_rule_from(before, "ann", state => put_entry(edit state, "new", entry), now)
+      == broken
+  }
 }

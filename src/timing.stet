@@ -11,6 +11,14 @@ pub data Feeding { food: Food }
 pub type Work = feed(Feeding) | dose(Dose)
 pub Work is Json { tag = :member("type") }
 
+// No additive has this name.
+pub const any_food = ""
+
+// Spacing tells doses apart by their additive, and treats all feedings alike.
+pub fn Work.kind(self) -> Str {
+  if self is :dose(dose) { dose.additive } else { any_food }
+}
+
 pub type Interval = Int where 1 <= it <= 366
 
 // It falls on `first_day`, and then once in `every_days`, up to and including any `last_day`.

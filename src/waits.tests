@@ -1,0 +1,173 @@
+import tasks
+import time
+import server/scenarios { Reply, TestClient, kill, move_clock, start }
+import ./main { with_server }
+import ./scenes {
+  add_sitter, add_tank, add_task, dose, feeding, gap, grant, put_ceiling, reef_spacing, send_log,
+  sign_up, until, wait_until,
+}
+
+with scenarios
+
+// Ann's tank, which has `reef_spacing`, and may have 30 ml each of alk and calcium.
+data Reef { ann: TestClient, sam: TestClient, tom: TestClient, tank: Text }
+
+fn add_spaced_tank(owner: TestClient, time_zone: Str = "UTC") -> Text {
+  tank = add_tank(owner, time_zone: time_zone)
+  for additive in ["alk", "calcium"] { _ = put_ceiling(owner, tank, additive, "30") }
+  expect owner.put("{tank}/spacing", reef_spacing).status() == 200
+  tank
+}
+
+fn reef() -> Reef {
+  ann = sign_up("ann")
+  tank = add_spaced_tank(ann)
+  Reef { ann, sam: add_sitter(ann, tank, "sam"), tom: add_sitter(ann, tank, "tom"), tank }
+}
+
+const alk: Text = dose("alk", "10")
+const calcium: Text = dose("calcium", "10")
+
+// The first day that a scene has the whole of.
+const day = "2027-03-02"
+
+fn go_to(clock: Str) { wait_until("{day}T{clock}Z") }
+
+// A request takes a few milliseconds, so exact times are counted from a log's own.
+fn time_after(log: Reply, elapsed: Duration) -> Text {
+  expect log.status() == 201
+  logged_at = time.parse(log.text_at("logged_at")) else panic("that's a timestamp")
+  "{logged_at + elapsed}"
+}
+
+fn is_told_to_wait(log: Reply, end: Str) -> Bool {
+  log.status() == 409 and log.text_at("outcome") == "too_soon" and log.text_at("wait_until") == end
+}
+
+test "a sitter who comes late can't catch up on every dose at once" {
+  with_server(() => {
+    Reef { ann, sam, tom, tank } = reef()
+    first = add_task(ann, tank, alk, "08:00", day, until("12:00"))
+    second = add_task(ann, tank, alk, "14:00", day)
+    third = add_task(ann, tank, alk, "20:00", day)
+    fourth = add_task(ann, tank, calcium, "20:30", day)
+
+    go_to("21:00:00")
+    late = send_log(sam, tank, first, day)
+    expect late.text_at("outcome") == "too_late" and not late.contains("wait_until")
+    cleared = send_log(sam, tank, third, day)
+    expect is_told_to_wait(send_log(tom, tank, second, day), time_after(cleared, 4h))
+
+    go_to("21:29:59")
+    refused = send_log(tom, tank, fourth, day, key: "1")
+    expect is_told_to_wait(refused, time_after(cleared, 30m))
+    wait_until(time_after(cleared, 30m))
+    expect send_log(tom, tank, fourth, day, key: "1").body == refused.body
+    expect send_log(tom, tank, fourth, day).status() == 201
+
+    history = ann.get("{tank}/logs")
+    expect history.int_at("logs.size") == 5 and history.json_at("logs.1") == refused.body
+  })
+}
+
+test "a log waits for the last of its waits, and only for the gaps that are listed" {
+  with_server(() => {
+    Reef { ann, sam, tom, tank } = reef()
+    alks = ["08:00", "12:00"].map(at => add_task(ann, tank, alk, at, day))
+    calciums = ["11:00", "11:30"].map(at => add_task(ann, tank, calcium, at, day))
+    go_to("08:00:00")
+    expect send_log(sam, tank, alks[0], day).status() == 201
+    go_to("11:45:00")
+    expect send_log(tom, tank, calciums[0], day).status() == 201
+    end = time_after(send_log(tom, tank, calciums[1], day), 30m)
+
+    go_to("11:50:00")
+    expect is_told_to_wait(send_log(ann, tank, alks[1], day), end)
+    wait_until(end)
+    expect send_log(ann, tank, alks[1], day).status() == 201
+  })
+}
+
+test "a wait runs in real time, through a change of clocks and from before a sitter's window" {
+  with_server(() => {
+    wait_until("2027-03-27T22:00:00Z")
+    (ann, sam) = (sign_up("ann"), sign_up("sam"))
+    tank = add_spaced_tank(ann, "Europe/Berlin")
+    _ = grant(ann, tank, "sam", "2027-03-28T02:00:00Z", "2027-03-30T00:00:00Z")
+    flakes = add_task(ann, tank, feeding("flakes"), "23:00", "2027-03-27")
+    pellets = add_task(ann, tank, feeding("pellets"), "05:00", "2027-03-27")
+    end = time_after(send_log(ann, tank, flakes, "2027-03-27"), 6h)
+    expect end.starts_with("2027-03-28T04:00:00")
+
+    wait_until("2027-03-28T03:00:00Z")
+    expect is_told_to_wait(send_log(sam, tank, pellets, "2027-03-28"), end)
+    expect sam.get("{tank}/rota?day=2027-03-27").status() == 403
+    wait_until(end)
+    expect send_log(sam, tank, pellets, "2027-03-28").status() == 201
+  })
+}
+
+test "new spacing applies to earlier logs, even of a canceled task, but not to a resent one" {
+  with_server(() => {
+    ann = sign_up("ann")
+    tank = add_tank(ann)
+    (sam, tom) = (add_sitter(ann, tank, "sam"), add_sitter(ann, tank, "tom"))
+    for additive in ["alk", "calcium"] { _ = put_ceiling(ann, tank, additive, "30") }
+    alks = ["08:00", "09:00"].map(at => add_task(ann, tank, alk, at))
+    end = time_after(send_log(sam, tank, alks[0]), 4h)
+    expect ann.delete("{tank}/tasks/{alks[0]}").status() == 204
+
+    kill()
+    start([])
+    _ = ann.put("{tank}/spacing", reef_spacing)
+    refused = send_log(tom, tank, alks[1], key: "1")
+    expect is_told_to_wait(refused, end)
+
+    _ = ann.put("{tank}/spacing", `{}`)
+    expect send_log(tom, tank, alks[1], key: "1").body == refused.body
+    expect send_log(tom, tank, alks[1]).status() == 201
+  })
+}
+
+test "resending a cleared log doesn't start its wait again, and setting the clock back doesn't end it" {
+  with_server(() => {
+    Reef { ann, sam, tom, tank } = reef()
+    alks = ["08:00", "09:00"].map(at => add_task(ann, tank, alk, at))
+    end = time_after(send_log(sam, tank, alks[0], key: "1"), 4h)
+    move_clock(each(-30m, 30m))
+    expect send_log(sam, tank, alks[0], key: "1").status() == 201
+    expect is_told_to_wait(send_log(tom, tank, alks[1]), end)
+  })
+}
+
+test "when two doses that have a gap are logged at once, one is cleared, and no other tank waits" {
+  with_server(() => {
+    Reef { ann, sam, tom, tank } = reef()
+    people = [sam, tom]
+    doses = [alk, calcium].map(work => add_task(ann, tank, work, "09:00"))
+    outcomes = simulate(
+      only: [],
+      () => tasks.map_index(2, i => send_log(people[i], tank, doses[i]).text_at("outcome")),
+    )
+    expect outcomes.sorted() == ["cleared", "too_soon"]
+
+    pond = add_spaced_tank(ann)
+    expect send_log(ann, pond, add_task(ann, pond, alk, "09:00")).status() == 201
+  })
+}
+
+test "whatever fails, only one of two doses that have a gap is cleared" {
+  with_server(() => {
+    Reef { ann, sam, tom, tank } = reef()
+    people = [sam, tom]
+    doses = [alk, calcium].map(work => add_task(ann, tank, work, "09:00"))
+    replies = simulate(() => tasks.map_index(2, i => send_log(people[i], tank, doses[i], key: "1")))
+
+    retries = List.filled_by(2, i => send_log(people[i], tank, doses[i], key: "1"))
+    for i, reply in replies {
+      if reply.end is :status(201) | :status(409) { expect reply.body == retries[i].body }
+    }
+
+    expect retries.map(reply => reply.text_at("outcome")).sorted() == ["cleared", "too_soon"]
+  })
+}
