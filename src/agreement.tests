@@ -272,6 +272,12 @@ fn Pair.rota_item(self, number: Int, day: Int) -> Text? {
   var fields = "\"task\":\"{@task_ids[number]}\",\"at\":\"{clock(task.at)}\""
   if task.until is some(until) { fields.add(",\"until\":\"{clock(until)}\"") }
   fields.add(",\"work\":{work(task)},\"status\":\"{status}\"")
+  if status == "waiting" { fields.add(",\"wait_until\":\"{@wait_until(number)}\"") }
+  if status == "skip" {
+    reason = if @model.is_over_ceiling(number) { "over_ceiling" } else { "too_soon" }
+    fields.add(",\"reason\":\"{reason}\"")
+  }
+
   if @model.find_cleared(number, day) is some(position) {
     answer = json.parse(@answers[position])
     for name in ["by", "logged_at"] { fields.add(",\"{name}\":\"{answer.at(name).text()}\"") }

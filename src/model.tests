@@ -97,7 +97,7 @@ pub fn Tank.used(self, additive: Additive, day: Int) -> Int {
   doses.filter(dose => dose.0 == additive).sum(dose => dose.1)
 }
 
-fn Tank.is_over_ceiling(self, task: Int) -> Bool {
+pub fn Tank.is_over_ceiling(self, task: Int) -> Bool {
   (additive, amount) = @tasks[task].dose else return false
   ceiling = @ceilings.get(additive) else panic("a scheduled dose has a ceiling")
   @used(additive, @today()) + amount > ceiling
@@ -139,7 +139,12 @@ pub fn Tank.task_status(self, task: Int, day: Int) -> Text? {
   if not @tasks[task].falls_on(day) { return none }
   if day < @today() { return "missed" }
   if day == @today() and @is_closed_by(task, @now) { return "missed" }
-  if day == @today() and @wall_clock(@now) % 48 + 2 >= @tasks[task].at { "due" } else { "upcoming" }
+  if day > @today() or @wall_clock(@now) % 48 + 2 < @tasks[task].at { return "upcoming" }
+  if @is_over_ceiling(task) { return "skip" }
+
+  // This is the half hour in which the last wait ends.
+  end = @waits(task).map(wait => @logs[wait.log].time + wait.minutes / 30).max() else return "due"
+  if @is_closed_by(task, end) { "skip" } else { "waiting" }
 }
 
 fn Task.substance(self) -> Str {

@@ -2,34 +2,32 @@
 import error
 import json { Json }
 import time { Date, TimeOfDay }
-import zone { LocalTime }
 import server/http { Request, SignedIn }
 import server/verbs { Verbs }
 import ./access { Viewer }
 import ./dosing { Amount, Usage }
-import ./state { contents, database, State }
-import ./timing { Phase, Work }
+import ./state { contents, database, State, Tank }
+import ./timing { Task, Work }
+import ./waits
 
 pub fn add_routes(edit router: http.Router<Text>) { router.read("GET /tanks/:tank_id/rota", show) }
 
 // The default is today, at the tank.
 data Wanted is http.Query { day: Date? }
 
-type Status = upcoming | due | missed | done
+type Status = upcoming | due | waiting | skip | missed | done
+type SkipReason = over_ceiling | too_soon
 
-table status_in(phase: Phase) -> Status {
-  :upcoming => :upcoming
-  :open     => :due
-  :closed   => :missed
-}
-
-// A task that's done says who was cleared for it, and when.
+// A task that's waiting says until when, and one to skip says why. One that's done says who was
+// cleared for it, and when.
 data Item is Json {
   task: Text,
   at: TimeOfDay,
   until: TimeOfDay?,
   work: Work,
   status: Status,
+  wait_until: Moment? = none,
+  reason: SkipReason? = none,
   by: Text? = none,
   logged_at: Moment? = none,
 }
@@ -47,10 +45,13 @@ fn show(caller: SignedIn<Text>, request: Request, tank_id: Str, wanted: Wanted) 
     }
 
     viewer = access.owner_or_sitter(state, asker, tank_id)
-    now = viewer.tank(state).local_time(asker.now)
-    day = wanted.day else now.date
+    day = wanted.day else viewer.tank(state).local_time(asker.now).date
     viewer.permit_day(state, day)
-    Rota { day, tasks: items_on(state, viewer, day, now), additives: totals_on(state, viewer, day) }
+    Rota {
+      day,
+      tasks: items_on(state, viewer, day, asker.now),
+      additives: totals_on(state, viewer, day),
+    }
   })
 }
 
@@ -60,17 +61,16 @@ spec fn is_on_rota(state: State, tank_id: Str, day: Date, task_id: Str) -> Bool 
     and (contents(task).falls_on(day) or state.logbook.is_taken(tank_id, day, task_id))
 }
 
-spec fn Item.is_true_to(self, state: State, tank_id: Str, day: Date, now: LocalTime) -> Bool {
+spec fn Item.is_true_to(self, state: State, tank_id: Str, day: Date) -> Bool {
   stored = state.tasks.row((tank_id, @task)) else return false
   task = contents(stored)
   is_on_rota(state, tank_id, day, @task)
     and @at == task.at
     and @until == task.until
     and @work == task.work
-    and (@status is :done or @status == status_in(task.phase(day, now)))
 }
 
-fn items_on(state: State, viewer: Viewer, day: Date, now: LocalTime) -> List<Item> {
+fn items_on(state: State, viewer: Viewer, day: Date, now: Moment) -> List<Item> {
   // What the rota shows as done is just what someone was cleared for.
   claim every item in result {
     (item.status is :done) == state.logbook.is_taken(viewer.tank_id(), day, item.task)
@@ -84,11 +84,14 @@ fn items_on(state: State, viewer: Viewer, day: Date, now: LocalTime) -> List<Ite
   }
 
   // Nothing else is on it, and a sitter reads the times and the work that the owner scheduled.
-  claim every item in result { item.is_true_to(state, viewer.tank_id(), day, now) }
+  claim every item in result { item.is_true_to(state, viewer.tank_id(), day) }
 
+  tank = viewer.tank(state)
+  local_now = tank.local_time(now)
+  running = waits.find(state, viewer.reader)
   var items = List<Item>()
   for row in state.tasks.all().under(viewer.tank_id()) {
-    invariant every listed in items { listed.is_true_to(state, viewer.tank_id(), day, now) }
+    invariant every listed in items { listed.is_true_to(state, viewer.tank_id(), day) }
     invariant every seen: Text {
       if is_on_rota(state, viewer.tank_id(), day, seen)
           and not _rest.rows_left().has((viewer.tank_id(), seen)) {
@@ -98,22 +101,46 @@ fn items_on(state: State, viewer: Viewer, day: Date, now: LocalTime) -> List<Ite
 
     (_, id) = row.key()
     task = viewer.open(row.value())
-    item = Item {
-      task: id,
-      at: task.at,
-      until: task.until,
-      work: task.work,
-      status: status_in(task.phase(day, now)),
-    }
-
+    item = Item { task: id, at: task.at, until: task.until, work: task.work, status: :done }
     if state.logbook.cleared_for(viewer.reader, day, id) is some(entry) {
-      items.push(Item { ..item, status: :done, by: entry.member_name, logged_at: entry.logged_at })
+      items.push(Item { ..item, by: entry.member_name, logged_at: entry.logged_at })
     } else if task.falls_on(day) {
-      items.push(item)
+      Standing { status, wait_until, reason } = match task.phase(day, local_now) {
+        :upcoming => Standing { status: :upcoming }
+        :closed => Standing { status: :missed }
+        :open => while_open(
+          tank,
+          task,
+          day,
+          viewer.has_room_for(state, day, task.work),
+          running.until(task.work, now),
+        )
+      }
+
+      items.push(Item { ..item, status, wait_until, reason })
     }
   }
 
   items.sorted_by(item => item.at.ms_since_midnight())
+}
+
+data Standing { status: Status, wait_until: Moment? = none, reason: SkipReason? = none }
+
+// Tells a sitter whether a task that's open and not done is worth staying for.
+fn while_open(
+  tank: Tank,
+  task: Task,
+  today: Date,
+  is_within_ceiling: Bool,
+  wait_until: Moment?,
+) -> Standing {
+  if not is_within_ceiling { return Standing { status: :skip, reason: :over_ceiling } }
+  end = wait_until else return Standing { status: :due }
+  if task.phase(today, tank.local_time(end)) is :closed {
+    return Standing { status: :skip, reason: :too_soon }
+  }
+
+  Standing { status: :waiting, wait_until }
 }
 
 fn totals_on(state: State, viewer: Viewer, day: Date) -> List<Total> {

@@ -1,10 +1,12 @@
+import json
+import sim
 import tasks
 import time
 import server/scenarios { Reply, TestClient, kill, move_clock, start }
 import ./main { with_server }
 import ./scenes {
   add_sitter, add_tank, add_task, dose, feeding, gap, grant, put_ceiling, reef_spacing, send_log,
-  sign_up, until, wait_until,
+  sign_up, statuses, until, wait_until,
 }
 
 with scenarios
@@ -44,7 +46,24 @@ fn is_told_to_wait(log: Reply, end: Str) -> Bool {
   log.status() == 409 and log.text_at("outcome") == "too_soon" and log.text_at("wait_until") == end
 }
 
+// Returns each task's status on today's rota, followed by any reason and any `wait_until`.
+fn shown(client: TestClient, tank: Str) -> List<Text> {
+  rota = json.parse(client.get("{tank}/rota").body)
+  var lines = List<Text>()
+  for item in rota.at("tasks").items() {
+    var words = List<Text>()
+    for name in ["status", "reason", "wait_until"] {
+      if item.at(name).opt_text() is some(word) { words.push(word) }
+    }
+
+    lines.push(words.join(" "))
+  }
+
+  lines
+}
+
 test "a sitter who comes late can't catch up on every dose at once" {
+  sim.set_max_delay(0ms)  // so that Tom logs at the very moment that his wait ends
   with_server(() => {
     Reef { ann, sam, tom, tank } = reef()
     first = add_task(ann, tank, alk, "08:00", day, until("12:00"))
@@ -53,9 +72,12 @@ test "a sitter who comes late can't catch up on every dose at once" {
     fourth = add_task(ann, tank, calcium, "20:30", day)
 
     go_to("21:00:00")
+    expect shown(sam, tank) == ["missed", "due", "due", "due"]
     late = send_log(sam, tank, first, day)
     expect late.text_at("outcome") == "too_late" and not late.contains("wait_until")
     cleared = send_log(sam, tank, third, day)
+    expect shown(sam, tank)
+      == ["missed", "skip too_soon", "done", "waiting {time_after(cleared, 30m)}"]
     expect is_told_to_wait(send_log(tom, tank, second, day), time_after(cleared, 4h))
 
     go_to("21:29:59")
@@ -101,6 +123,7 @@ test "a wait runs in real time, through a change of clocks and from before a sit
 
     wait_until("2027-03-28T03:00:00Z")
     expect is_told_to_wait(send_log(sam, tank, pellets, "2027-03-28"), end)
+    expect shown(sam, tank) == ["waiting {end}", "upcoming"]
     expect sam.get("{tank}/rota?day=2027-03-27").status() == 403
     wait_until(end)
     expect send_log(sam, tank, pellets, "2027-03-28").status() == 201
@@ -169,5 +192,54 @@ test "whatever fails, only one of two doses that have a gap is cleared" {
     }
 
     expect retries.map(reply => reply.text_at("outcome")).sorted() == ["cleared", "too_soon"]
+  })
+}
+
+test "the rota follows the current ceiling and spacing, and a wait can last a week" {
+  with_server(() => {
+    Reef { ann, sam, tank, .. } = reef()
+    _ = put_ceiling(ann, tank, "alk", "15")
+    alks = ["08:00", "09:00"].map(at => add_task(ann, tank, alk, at, day))
+    go_to("09:00:00")
+    cleared = send_log(sam, tank, alks[0], day)
+    expect shown(sam, tank) == ["done", "skip over_ceiling"]
+    refused = send_log(sam, tank, alks[1], day)
+    expect refused.text_at("outcome") == "over_ceiling" and not refused.contains("wait_until")
+
+    _ = put_ceiling(ann, tank, "alk", "20")
+    expect shown(sam, tank) == ["done", "waiting {time_after(cleared, 4h)}"]
+    expect statuses(sam.get("{tank}/rota?day=2027-03-03")) == ["upcoming", "upcoming"]
+
+    _ = ann.put("{tank}/spacing", `{"gaps":[` + gap("alk", "alk", "10080") + "]}")
+    end = time_after(cleared, 24h * 7)
+    wait_until("2027-03-09T08:59:00Z")
+    expect is_told_to_wait(send_log(ann, tank, alks[0], "2027-03-09"), end)
+    wait_until(end)
+    expect send_log(ann, tank, alks[0], "2027-03-09").status() == 201
+    expect statuses(ann.get("{tank}/rota?day={day}")) == ["done", "missed"]
+  })
+}
+
+test "a task whose wait ends just as it closes isn't worth staying for" {
+  sim.set_max_delay(0ms)  // so that the two are at the very same moment
+  with_server(() => {
+    Reef { ann, sam, tank, .. } = reef()
+    flakes = add_task(ann, tank, feeding("flakes"), "08:00", day)
+    pellets = add_task(ann, tank, feeding("pellets"), "13:00", day, until("14:00"))
+    dosed = add_task(ann, tank, calcium, "13:30", day, until("14:00"))
+    go_to("08:00:00")
+    expect time_after(send_log(sam, tank, flakes, day), 6h) == "{day}T14:00:00.000Z"
+
+    go_to("11:59:00")
+    expect shown(sam, tank) == ["done", "upcoming", "upcoming"]
+    go_to("12:00:00")
+    expect shown(sam, tank) == ["done", "skip too_soon", "upcoming"]
+    go_to("13:59:59")
+    expect send_log(sam, tank, dosed, day).status() == 201
+
+    go_to("14:00:00")
+    expect shown(sam, tank) == ["done", "missed", "done"]
+    expect send_log(sam, tank, pellets, day).text_at("outcome") == "too_late"
+    expect send_log(sam, tank, dosed, day).text_at("outcome") == "already_logged"
   })
 }
