@@ -11,12 +11,15 @@ import web
 data Login is Json { name: Text, password: Text }
 data Joined is Json { token: Text }
 data Row is Json { id: Text }
-data Item is Json { status: Text }
+data Gap is Json { between: (Text, Text), minutes: Int }
+data Spacing is Json { gaps: List<Gap> }
+data Item is Json { status: Text, reason: Text? }
 data Rota is Json { tasks: List<Item> }
 data TaskList is Json { tasks: List<Row> }
 data History is Json { logs: List<Row>, next: Text? }
 
 const most_additives = 100
+const most_gaps = 200
 const most_tasks = 1_000
 const most_logs = 100_000
 
@@ -33,6 +36,13 @@ fn start() -> exec.Child {
 fn send(api: web.Client, method: Str, path: Url, key: Str, body: Str) -> Int {
   call = web.Request { method, headers: [("idempotency-key", key)], body: :json(body) }
   api.send(path, call).status() else panic("a request got no reply")
+}
+
+// Sends the logs with these numbers, and returns their statuses.
+fn send_logs(api: web.Client, tank: Str, bodies: [Text], from: Size, to: Size) -> List<Int> {
+  tasks.map_index(to - from, 64, i => {
+    send(api, "POST", "/tanks/{tank}/logs", (from + i).zero_pad(200), bodies[(from + i) / 100])
+  })
 }
 
 // Returns a time zone where it's now about noon, so that the day can't end during the run.
@@ -53,6 +63,16 @@ fn task_json(number: Int, today: time.Date) -> Text {
 
   at = time.TimeOfDay.from_ms_since_midnight(number * 1_000)
   json.object().object("work", work).put("at", "{at}").put("first_day", "{today}").finish()
+}
+
+// Each additive has the longest gap with the two after it, going round.
+fn spacing_json() -> Text {
+  gaps = List.filled_by(most_gaps, i => Gap {
+    between: ("a{i / 2}", "a{(i / 2 + 1 + i % 2) % most_additives}"),
+    minutes: 10_080,
+  })
+
+  json.object().put("feed_minutes", 10_080).put("gaps", gaps).finish()
 }
 
 fn main() {
@@ -81,12 +101,15 @@ fn main() {
   )
   logs = ids.map(id => json.object().put("task", id).put("day", "{today}").finish())
 
-  // Each task is logged 100 times. Every feeding is cleared once, and one dose of each additive.
-  clearable = most_tasks / 2 + most_additives
-  statuses = tasks.map_index(most_logs, 64, i => {
-    send(api, "POST", "/tanks/{tank}/logs", i.zero_pad(200), logs[i / 100])
-  })
+  // Each task is logged 100 times, and the last two only once the tank has the most spacing. So one
+  // dose of each additive is cleared, and every feeding but the last, which is too soon.
+  clearable = most_tasks / 2 - 1 + most_additives
+  var statuses = send_logs(api, tank, logs, 0, most_logs - 200)
+  if send(api, "PUT", "/tanks/{tank}/spacing", "spacing", spacing_json()) != 200 {
+    panic("the spacing was refused")
+  }
 
+  statuses += send_logs(api, tank, logs, most_logs - 200, most_logs)
   if statuses.count(it => it == 201) != clearable { panic("the wrong number were cleared") }
   if statuses.any(it => it != 201 and it != 409) { panic("a log wasn't answered") }
 
@@ -104,8 +127,13 @@ fn main() {
     panic("tasks are lost")
   }
 
+  if api.get_json<Spacing>("/tanks/{tank}/spacing").gaps.size != most_gaps {
+    panic("gaps are lost")
+  }
+
   rota = api.get_json<Rota>("/tanks/{tank}/rota")
   if rota.tasks.count(item => item.status == "done") != clearable { panic("the rota is wrong") }
+  if rota.tasks.count(item => item.reason == "too_soon") != 1 { panic("a wait is lost") }
 
   var stored = 0, cursor = ""
   loop {
