@@ -1,6 +1,7 @@
 // How far apart an owner wants a tank's doses and feedings.
 import json { Json }
 import ./dosing { AdditiveName }
+import ./timing { Work }
 
 pub type Minutes = Int where 1 <= it <= 10_080
 
@@ -19,4 +20,17 @@ pub fn Spacing.repeats_a_pair(self) -> Bool {
   })
 
   Set.of(pairs).size < pairs.size
+}
+
+// Whether one piece of work may follow another after this long.
+pub spec fn Spacing.allows(self, earlier: Work, later: Work, elapsed: Duration) -> Bool {
+  match (earlier, later) {
+    (:feed(_), :feed(_)) => if @feed_minutes is some(minutes) { elapsed >= 1m * minutes }
+    (:dose(a), :dose(b)) => every gap in @gaps {
+      if gap.between == (a.additive, b.additive) or gap.between == (b.additive, a.additive) {
+        elapsed >= 1m * gap.minutes
+      }
+    }
+    else => true
+  }
 }

@@ -90,9 +90,29 @@ pub spec fn Logbook.is_taken(self, tank_id: Str, day: Date, task_id: Str) -> Boo
 
 // Returns when anyone was last cleared for this kind of work.
 pub fn Logbook.last_cleared(self, tank: Reader, kind: Str) -> Moment? {
+  claim every id: Text {
+    if @cleared_at(tank.owner, kind, id) is some(moment) { result is some(last) and moment <= last }
+  }
+
+  claim if result is not none {
+    any id: Text { @cleared_at(tank.owner, kind, id) == result }
+  }
+
   newest =
     @history.all_by(it => it.cleared_at).under((tank.owner, kind)).reversed().limit(1).to_list()
   (try newest.first()).1.logged_at
+}
+
+// The log with this id, if it was cleared, for claims.
+pub spec fn Logbook.cleared_log(self, tank_id: Str, id: Str) -> Entry? {
+  entry = try @history.row((tank_id, id))
+  if entry.outcome is :cleared { entry } else { none }
+}
+
+// Its time, if it was for this kind of work.
+pub spec fn Logbook.cleared_at(self, tank_id: Str, kind: Str, id: Str) -> Moment? {
+  entry = try @cleared_log(tank_id, id)
+  if entry.work.kind() == kind { entry.logged_at } else { none }
 }
 
 fn Logbook.entry(self, tank: Reader, id: Str) -> Entry {

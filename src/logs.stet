@@ -62,8 +62,9 @@ fn add(caller: SignedIn<Text>, tank_id: Str, headers: Headers, log: NewLog) -> R
         some(first) => identical(state, old state)
           and succeeds == (first.1.task == log.task and first.1.day == log.day)
           and if succeeds { result == first }
-        none => match deserved(old state, tank_id, log, (old tx).now) {
-          some(outcome) => succeeds and result.1.outcome == outcome
+        none => match deserved(old state, tank_id, log.task, log.day, (old tx).now) {
+          some(outcome) =>
+            succeeds and result.1.outcome == outcome and has_true_wait(old state, result.1)
           none => fails
         }
       }
@@ -102,9 +103,12 @@ fn record_once(
 
 // Decides on the log, and adds it to the history whether or not it's cleared.
 fn record(edit state: State, edit tx: Tx, viewer: Viewer, key: Str, log: NewLog) -> (Text, Entry) {
-  spec expected = deserved(old state, viewer.tank_id(), log, (old tx).now)
+  spec expected = deserved(old state, viewer.tank_id(), log.task, log.day, (old tx).now)
   claim succeeds == (expected is not none)
-  claim if succeeds { result.1.outcome == expected }
+  claim if succeeds {
+    result.1.outcome == expected and has_true_wait(old state, result.1)
+  }
+
   claim if succeeds {
     result.1.tank == viewer.tank_id() and result.1.task == log.task and result.1.day == log.day
   }
@@ -114,6 +118,7 @@ fn record(edit state: State, edit tx: Tx, viewer: Viewer, key: Str, log: NewLog)
   now = viewer.tank(state).local_time(tx.now)
   is_logged = state.logbook.cleared_for(viewer.reader, log.day, log.task) is not none
   is_within_ceiling = viewer.has_room_for(state, log.day, task.work)
+  proof waits.no_wait_is_missed(state, tank_id, task.work, tx.now)
   wait_until = waits.find(state, viewer.reader).until(task.work, tx.now)
   outcome =
     clearance.decide(task, log.day, now, is_logged, is_within_ceiling, wait_until is not none)
@@ -140,19 +145,34 @@ fn record(edit state: State, edit tx: Tx, viewer: Viewer, key: Str, log: NewLog)
 
 // The answer that a new log should get, read straight from the stored rows, or none if there's no
 // such task. It doesn't share `record`'s lookups or `decide`, so a slip in those can't change it.
-spec fn deserved(state: State, tank_id: Str, log: NewLog, moment: Moment) -> Outcome? {
-  task = contents(try state.tasks.row((tank_id, log.task)))
+pub spec fn deserved(
+  state: State,
+  tank_id: Str,
+  task_id: Str,
+  day: Date,
+  moment: Moment,
+) -> Outcome? {
+  task = contents(try state.tasks.row((tank_id, task_id)))
   now = contents(try state.tanks.row(tank_id)).local_time(moment)
-  if log.day != now.date { return :not_today }
-  if state.logbook.is_taken(tank_id, now.date, log.task) { return :already_logged }
+  if day != now.date { return :not_today }
+  if state.logbook.is_taken(tank_id, now.date, task_id) { return :already_logged }
   if not task.falls_on(now.date) { return :not_scheduled }
   if task.phase(now.date, now) is :upcoming { return :too_early }
   if task.phase(now.date, now) is :closed { return :too_late }
 
-  :dose(dose) = task.work else return :cleared
-  ceiling = contents(try state.additives.row((tank_id, dose.additive))).daily_ceiling
-  used = state.logbook.used(tank_id, now.date, dose.additive)
-  if used + dose.amount.units <= ceiling.units { :cleared } else { :over_ceiling }
+  if task.work is :dose(dose) {
+    ceiling = contents(try state.additives.row((tank_id, dose.additive))).daily_ceiling
+    used = state.logbook.used(tank_id, now.date, dose.additive)
+    if used + dose.amount.units > ceiling.units { return :over_ceiling }
+  }
+
+  if waits.is_too_soon(state, tank_id, task.work.kind(), moment) { :too_soon } else { :cleared }
+}
+
+// A log that's too soon says when it no longer would be, and no other has a `wait_until`.
+spec fn has_true_wait(state: State, entry: Entry) -> Bool {
+  end = entry.wait_until else return entry.outcome is not :too_soon
+  entry.outcome is :too_soon and waits.ends_at(state, entry.tank, entry.work.kind(), end)
 }
 
 data History { logs: List<EntryView>, next: Text? }

@@ -6,6 +6,7 @@ import server/http { Request, SignedIn }
 import server/verbs { Verbs }
 import ./access { Viewer }
 import ./dosing { Amount, Usage }
+import ./logs
 import ./state { contents, database, State, Tank }
 import ./timing { Task, Work }
 import ./waits
@@ -61,13 +62,17 @@ spec fn is_on_rota(state: State, tank_id: Str, day: Date, task_id: Str) -> Bool 
     and (contents(task).falls_on(day) or state.logbook.is_taken(tank_id, day, task_id))
 }
 
-spec fn Item.is_true_to(self, state: State, tank_id: Str, day: Date) -> Bool {
+spec fn Item.is_true_to(self, state: State, tank_id: Str, day: Date, now: Moment) -> Bool {
   stored = state.tasks.row((tank_id, @task)) else return false
   task = contents(stored)
   is_on_rota(state, tank_id, day, @task)
     and @at == task.at
     and @until == task.until
     and @work == task.work
+    and (@status is :done
+      or Standing { status: @status, wait_until: @wait_until, reason: @reason }.is_true_to(
+        state, tank_id, @task, day, now,
+      ))
 }
 
 fn items_on(state: State, viewer: Viewer, day: Date, now: Moment) -> List<Item> {
@@ -84,14 +89,20 @@ fn items_on(state: State, viewer: Viewer, day: Date, now: Moment) -> List<Item> 
   }
 
   // Nothing else is on it, and a sitter reads the times and the work that the owner scheduled.
-  claim every item in result { item.is_true_to(state, viewer.tank_id(), day) }
+  claim every item in result { item.is_true_to(state, viewer.tank_id(), day, now) }
+
+  // A sitter is shown a task as due exactly when a new log of it would be cleared.
+  claim every item in result {
+    (item.status is :due)
+      == (logs.deserved(state, viewer.tank_id(), item.task, day, now) is some(:cleared))
+  }
 
   tank = viewer.tank(state)
   local_now = tank.local_time(now)
   running = waits.find(state, viewer.reader)
   var items = List<Item>()
   for row in state.tasks.all().under(viewer.tank_id()) {
-    invariant every listed in items { listed.is_true_to(state, viewer.tank_id(), day) }
+    invariant every listed in items { listed.is_true_to(state, viewer.tank_id(), day, now) }
     invariant every seen: Text {
       if is_on_rota(state, viewer.tank_id(), day, seen)
           and not _rest.rows_left().has((viewer.tank_id(), seen)) {
@@ -125,6 +136,35 @@ fn items_on(state: State, viewer: Viewer, day: Date, now: Moment) -> List<Item> 
 }
 
 data Standing { status: Status, wait_until: Moment? = none, reason: SkipReason? = none }
+
+// Whether this is how a task that falls on that day, and isn't done, should be shown.
+spec fn Standing.is_true_to(
+  self,
+  state: State,
+  tank_id: Str,
+  task_id: Str,
+  day: Date,
+  now: Moment,
+) -> Bool {
+  stored_tank = state.tanks.row(tank_id) else return false
+  stored_task = state.tasks.row((tank_id, task_id)) else return false
+  (tank, task) = (contents(stored_tank), contents(stored_task))
+  outcome = logs.deserved(state, tank_id, task_id, day, now)
+  match (@status, @reason, @wait_until) {
+    (:upcoming, none, none) => task.phase(day, tank.local_time(now)) is :upcoming
+    (:missed, none, none) => task.phase(day, tank.local_time(now)) is :closed
+    (:due, none, none) => outcome is some(:cleared)
+    (:skip, some(:over_ceiling), none) => outcome is some(:over_ceiling)
+    (:skip, some(:too_soon), none) => outcome is some(:too_soon) and any end: Moment {
+      waits.ends_at(state, tank_id, task.work.kind(), end)
+        and task.phase(day, tank.local_time(end)) is :closed
+    }
+    (:waiting, none, some(end)) => outcome is some(:too_soon)
+      and waits.ends_at(state, tank_id, task.work.kind(), end)
+      and task.phase(day, tank.local_time(end)) is not :closed
+    else => false
+  }
+}
 
 // Tells a sitter whether a task that's open and not done is worth staying for.
 fn while_open(

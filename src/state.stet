@@ -302,6 +302,7 @@ pub State is saved_state.Stored {
     if not tx.skips_proof {
       proved require if before.logbook.matches_history() { logbook.matches_history() }
       proved require if before.logbook.matches_history() { after.adds_no_overdose(before) }
+      proved require after.keeps_logs_apart(before)
     }
   }
 }
@@ -312,6 +313,21 @@ spec fn State.adds_no_overdose(self, before: State) -> Bool {
     if @logbook.given(allowance) != before.logbook.given(allowance) {
       @additives.row((allowance.0, allowance.2)) is some(additive)
         and @logbook.given(allowance) <= contents(additive).daily_ceiling.units
+    }
+  }
+}
+
+// A log that a change clears comes as long after every other that's cleared at its tank as the
+// spacing asks, even one in the same change. This shares nothing with the search in waits.stet.
+spec fn State.keeps_logs_apart(self, before: State) -> Bool {
+  every ids: (Text, Text, Text) {
+    (tank_id, id, other_id) = ids
+    if @logbook.cleared_log(tank_id, id) is some(log)
+        and before.logbook.cleared_log(tank_id, id) is none
+        and other_id != id
+        and @logbook.cleared_log(tank_id, other_id) is some(other)
+        and @spacings.row(tank_id) is some(spacing) {
+      contents(spacing).allows(other.work, log.work, log.logged_at - other.logged_at)
     }
   }
 }
