@@ -1,8 +1,9 @@
 # Aquarium Sitter Rota
 
 An HTTP service where aquarium owners schedule feeding and dosing for sitters. An owner gives each
-tank a daily ceiling for each additive, and grants each sitter a visit window. A sitter checks
-what's due, logs a task, and does it **only if the answer is 201**.
+tank a daily ceiling for each additive, says how far apart doses and feedings must be, and grants
+each sitter a visit window. A sitter checks what's due, logs a task, and does it **only if the answer
+is 201**.
 
 ## Running it
 
@@ -15,7 +16,8 @@ It listens on 127.0.0.1:8080 and keeps its data in data/. `HOST`, `PORT` and `DA
 Without it, anyone may sign up and fill the server's memory, and then nobody can be cleared to feed.
 An invited member can still do that, so only invite people whom you trust. The code needs at least
 16 characters, or the server won't start. It can be used any number of times. To change it, restart
-the server, which affects no account or token.
+the server, which affects no account or token. **Choose a random code,** such as the output of
+`openssl rand -hex 16`, since wrong guesses aren't slowed down.
 
 With no code set, try this in another shell:
 
@@ -37,6 +39,12 @@ curl -s -X PUT $tank/sitters/sam -H "$ann" --json '{"starts": "2027-01-01T00:00:
 curl -s $tank/rota -H "$sam"
 curl -s $tank/logs -H "$sam" -H 'Idempotency-Key: first-log' --json '{"task": "'$task'", "day": "'$today'"}'
 curl -s $tank/logs -H "$ann"
+
+# Ann adds a second dose, and wants four hours between them. So Sam is told how long to wait.
+next=$(curl -s $tank/tasks -H "$ann" --json '{"work": {"type": "dose", "additive": "iron", "amount": 2.5}, "at": "01:00", "until": "23:59", "first_day": "'$today'"}' | field id)
+curl -s -X PUT $tank/spacing -H "$ann" --json '{"feed_minutes": 360, "gaps": [{"between": ["iron", "iron"], "minutes": 240}]}'
+curl -s $tank/rota -H "$sam"
+curl -s $tank/logs -H "$sam" -H 'Idempotency-Key: second-log' --json '{"task": "'$next'", "day": "'$today'"}'
 ```
 
 ## Routes
@@ -52,9 +60,11 @@ curl -s $tank/logs -H "$ann"
 | `DELETE /tanks/ID/sitters/NAME`, `GET /tanks/ID/sitters` | the owner | Ends a window at once, or lists them |
 | `PUT /tanks/ID/additives/NAME` | the owner | Sets an additive's `unit` and `daily_ceiling` |
 | `GET /tanks/ID/additives` | the owner or a sitter | Lists the ceilings |
-| `POST /tanks/ID/tasks` | the owner | Schedules `work` `at` a local time from `first_day`, with an optional `last_day` and `every_days` |
+| `PUT /tanks/ID/spacing` | the owner | Replaces all of the tank's spacing |
+| `GET /tanks/ID/spacing` | the owner or a sitter | Shows it, in the order sent |
+| `POST /tanks/ID/tasks` | the owner | Schedules `work` `at` a local time from `first_day`, with an optional `until`, `last_day` and `every_days` |
 | `DELETE /tanks/ID/tasks/TASK`, `GET /tanks/ID/tasks` | the owner | Cancels a task from today on, or lists them |
-| `GET /tanks/ID/rota` | the owner or a sitter | Shows the tasks for today or `?day=`, each `upcoming`, `due`, `done` or `missed`, and that day's totals |
+| `GET /tanks/ID/rota` | the owner or a sitter | Shows the tasks for today or `?day=`, each with its status, and that day's totals |
 | `POST /tanks/ID/logs` | the owner or a sitter | Logs a `task` for a `day` |
 | `GET /tanks/ID/logs` | the owner | Lists the history, newest first, with the refusals |
 | `GET /healthz` | anyone | Says that the server is up |
@@ -64,9 +74,31 @@ curl -s $tank/logs -H "$ann"
 
 **A log needs an `Idempotency-Key` header.** Make up a new one for each attempt at a task, and send
 the same one again if no answer comes, or a 5xx. The answer is 201 with the `outcome` `cleared`, or
-409 with `already_logged`, `over_ceiling`, `too_early`, `not_today` or `not_scheduled`. A refusal
-stays the answer for its key, so use a new key to try again later. Any other failure has an `error`
-in place of an `outcome`, and isn't stored.
+409 with the first that applies of `not_today`, `already_logged`, `not_scheduled`, `too_early`,
+`too_late`, `over_ceiling` and `too_soon`. A refusal stays the answer for its key, so use a new key to
+try again later. Any other failure has an `error` in place of an `outcome`, and isn't stored.
+
+**Spacing keeps doses and feedings apart.** `feed_minutes` is the least time between any two feedings.
+Each of up to 200 `gaps` is the least time between doses of its two additives, in either order, and
+no pair may come twice. Minutes are whole, from 1 to 10,080. Either field may be left out, and tanks
+start with neither. An additive with no ceiling gets 409 `no_ceiling`. Spacing never stops a task
+from being scheduled.
+
+A wait runs in real time from a cleared log's `logged_at`, even if the spacing was set later or the
+task has been canceled. A log that's `too_soon` has `wait_until`, the moment that the last of its
+waits ends.
+
+**A task is open** from an hour before its `at` until the tank's wall clock reaches its `until`, which
+has to be later than `at`, or else until its day ends. The rota shows it as:
+
+| Status | When |
+|-|-|
+| `upcoming` | It hasn't opened |
+| `due` | A log would be cleared now |
+| `waiting`, with `wait_until` | A log would be too soon, and the wait ends before the task closes today |
+| `skip`, with the `reason` `over_ceiling` or `too_soon` | It's open, but doesn't fit the ceiling, or its wait doesn't end in time |
+| `done` | Someone was cleared for it |
+| `missed` | It has closed, and nobody was |
 
 **A new task can't share a day's rota with a twin.** Twins have the same `at`, and either the same
 additive, whatever the amounts, or exactly the same food. The answer is 409 `already_scheduled`, and
@@ -83,9 +115,11 @@ since the old one stays on today's rota.
 change:
 - No cleared dose takes the sum of everyone's doses for that day past the tank's ceiling.
 - At most one log is cleared for a task on a day, and at most one is stored for a sender's key.
-- A log is only cleared while its task is due, and for that task's work.
+- A log is only cleared while its task is open, and for that task's work.
+- No log is cleared sooner after another than the tank's spacing then allows. The store's check looks
+  at the logs of earlier changes, and the proof also covers two in one change.
 - A log is only stored for the tank's owner or a sitter in their window, and is never changed or removed.
-- Only its owner can change a tank's ceilings, schedule or sitters.
+- Only its owner can change a tank's ceilings, spacing, schedule or sitters.
 - A task is only added or canceled, from today on, so a day that's over keeps the tasks that it had.
   A dose is only added once it has a ceiling.
 - A new task never falls on the same day as a twin, however far off, or today if a twin was done today.
@@ -94,18 +128,20 @@ It's also proved that every route keeps the stored totals, clearances and keys i
 history. That starts from an empty store, and nothing rechecks old rows at run time.
 
 **Proved of today's routes,** or of the functions that they call:
-- A new log for a task that's due, fits the ceiling and hasn't been done is cleared, going by the
-  stored rows. Any other is refused, with its true reason. A resent log finds its original entry, and
-  changes nothing. The status is 201 for a saved entry that's cleared, and 409 for one that isn't.
-- If an owner's change succeeds, the window, ceiling or task is stored as they sent it, the sitter's
-  window is gone, or the task is canceled. That an owner's valid change succeeds is only tested.
+- A new log for a task that's open, fits the ceiling, has no wait and hasn't been done is cleared,
+  going by the stored rows. Any other is refused, with its true reason, and its `wait_until` is the
+  first moment at which it's no longer too soon. A resent log finds its original entry, and changes
+  nothing. The status is 201 for a saved entry that's cleared, and 409 for one that isn't.
+- If an owner's change succeeds, the window, ceiling, spacing or task is stored as they sent it, the
+  sitter's window is gone, or the task is canceled. That an owner's valid change succeeds is only tested.
 - A task falls on its first day and every `every_days` after it, until it ends or is canceled, and on
-  no other day. It's due only on that day, from an hour before its time.
+  no other day. It's open only on that day, from an hour before its time until any `until`.
 - The search for a twin only names one that would share a rota with the new task.
 - An account is only made after the join code's check has passed, and if there's a code, only that
   exact text passes. Reading the code from the setting and from the request is only tested.
-- A day's rota has just the tasks that fall on it or were cleared on it, each with its own time, work
-  and status. One is shown as done exactly if it was cleared.
+- A day's rota has just the tasks that fall on it or were cleared on it, each with its own times and
+  work, and the status, `reason` and `wait_until` that the table above gives. So one is shown as due
+  exactly if a new log would be cleared, and as done exactly if one was.
 - Each route under `/tanks/ID` gives the same 404 to a well-formed request from anyone but the owner
   or a sitter in their window, whatever the tank holds and whether or not it exists. `/visits` lists
   only tanks that the caller may see now.
@@ -118,6 +154,7 @@ otherwise be cleared.
 
 **Only tested:**
 - Which tasks count as twins, and the order of a task's refusals.
+- Which spacing and which `until` are refused.
 - That the join code isn't in any reply, log or file, and that each visit names the right owner.
 - Finding the tank's local day, including when the clocks change.
 - Reading a request, and writing a reply's body, including the history's pages, and the rota's day,
