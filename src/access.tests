@@ -1,5 +1,6 @@
 // A sitter mustn't learn what goes on at the tank outside their window, even through a count, a
 // cursor or a refusal.
+import sim
 import server/scenarios { Reply, TestClient }
 import server/two_worlds
 import ./main { with_server }
@@ -111,4 +112,30 @@ fn schedule_and_log(
   added = owner.post("{tank}/tasks", body)
   _ = send_log(sitter, tank, added.text_at("id"))
   added
+}
+
+test "a wait from before a sitter's window tells them when it ends, but not who fed what"
+    with scenarios {
+  set_time_limit(5m)
+  sim.set_max_delay(0ms)  // so that it begins at the same moment in both worlds
+  two_worlds.run(with_server, worlds => {
+    (ann, sam) = (sign_up("ann"), sign_up("sam"))
+    reef = add_tank(ann)
+    tia = add_sitter(ann, reef, "tia")
+    _ = grant(ann, reef, "sam", "2027-03-02T00:00:00Z", "2027-03-04T00:00:00Z")
+    _ = put_ceiling(ann, reef, "iron", "5")
+    _ = ann.put("{reef}/spacing", `{"feed_minutes":1800}`)
+    meals = ["flakes", "worms"].map(food => add_task(ann, reef, feeding(food), "09:00"))
+    _ = worlds.secretly_either(
+      owner: ann,
+      outsiders: [sam],
+      () => send_log(ann, reef, meals[0]),
+      () => send_log(tia, reef, meals[1]),
+    )
+
+    wait_until("2027-03-02T09:00:00Z")
+    expect send_log(sam, reef, meals[0], "2027-03-02").text_at("outcome") == "too_soon"
+    expect sam.get("{reef}/rota").text_at("tasks.0.status") == "waiting"
+    worlds.also_get(["{reef}/rota?day=2027-03-01"])
+  })
 }
