@@ -1,9 +1,7 @@
 # Notes
 
 ## Open questions
-- **Should a task open again when the clocks go back past its `until`?** Here it does, since it closes
-  "by the wall clock". In Berlin, on that one night, a task until 02:30 closes at the first 02:30, is
-  open again from the second 02:00, and closes for good at the second 02:30. It's still cleared only once.
+None.
 
 ## What must always hold
 1. My tank is never cleared for more of an additive in one local day than my ceiling allows,
@@ -54,6 +52,8 @@
 - A task opens an hour early, and only on its own local day. So one at 00:15 opens at midnight, and
   one at 23:55 is missed if the sitter is five minutes late.
 - A task comes due by the tank's wall clock, and is cleared once a day, even when the clocks change.
+- A task opens again when the clocks go back past its `until`. In Berlin, on that night, one until
+  02:30 closes at the first 02:30, opens at the second 02:00, and closes for good at the second 02:30.
 - A log's key is at most 200 bytes, belongs to its sender at that tank, and never expires. Using it
   for a different task or day gets 422. On the owner's other writes a key is optional, and lasts a day.
 - A member can have 100 tanks and send 100,000 logs, counting refusals. A tank can have 100 sitters,
