@@ -1,7 +1,12 @@
 # Notes
 
 ## Open questions
-None.
+- **Should a task that has ended be able to start again after a break?** The ticket allows any last
+  day from `first_day` on, but rule 7 outranks it. If a dose's last day was 14 March and its next turn
+  would have been the 16th, lengthening it on the 17th would show the 16th as missed. So that gets 409
+  `day_is_over`, and the owner has to add a new task. So does a last day that would erase a missed turn.
+- **Should a task be able to run on into a twin?** The ticket doesn't mention twins, but the tank would
+  get the same dose twice, against rules 2 and 8. So that gets 409 `already_scheduled`.
 
 ## What must always hold
 1. My tank is never cleared for more of an additive in one local day than my ceiling allows,
@@ -10,14 +15,16 @@ None.
 3. If I resend a log, I get the answer that it got the first time, and it counts once.
 4. Outside their window, a sitter can't see or change anything about my tank, including whose it is.
    A stranger never can. Inside it, `wait_until` is all that they learn of a day that it doesn't touch.
-5. Only I can change my tank's ceilings, spacing, schedule and sitters.
+5. Only I can change my tank's ceilings, spacing, schedule and sitters, including a task's last day.
 6. A log that was answered stays in my tank's history, unchanged, even after a crash.
 7. Once a day is over, nothing changes which tasks it had, or which of them were done or missed.
-8. A task that I add never shares a day's rota with a twin, as README.md defines one.
+8. A task that I add never shares a day's rota with a twin, as README.md defines one. Nor does a
+   new last day put a task on a rota that has its twin.
 9. While a join code is set, nobody gets an account without it.
 10. Nobody is cleared for a dose or feeding sooner after another than my spacing then allows.
 11. Nobody is cleared for a task while it's closed.
 12. Quotas aside, the rota shows a task as `due` exactly when a new log of it would be cleared.
+13. Changing a task's last day never changes its work or its times, or puts it out of step.
 
 ## Other rules
 - A member's name has no @ or slash, and is at most 64 bytes. A token lasts 30 days.
@@ -45,9 +52,12 @@ None.
 - A cleared log can't be undone, and counts on the day that it was cleared, whether or not the
   sitter goes on to do the task.
 - A task can't start on a day that's over. Canceling one takes it off today's rota unless it's done.
-- Every other refusal of a task, including the quota, comes before `already_scheduled`. Days end with
-  the year 9999, so twins that would first meet after that are allowed.
+- A new last day may be in the past, and a task that has ended may be lengthened, so long as no day
+  that's over gains or loses the task. A turn that was done stays on its rota, whatever the last day.
+- Every other refusal of a task or a last day, including the quota, comes before `already_scheduled`.
+  Days end with the year 9999, so twins that would first meet after that are allowed.
 - Twins that are already stored stay on the rota, and each can be cleared, until one is canceled.
+  Either may be given a last day that adds no day to those that they share.
 - Only scheduled doses can be logged. For any other, an owner adds a task for one day.
 - A task opens an hour early, and only on its own local day. So one at 00:15 opens at midnight, and
   one at 23:55 is missed if the sitter is five minutes late.
