@@ -7,6 +7,7 @@ import server/store
 import ./dosing { Additive }
 import ./gaps { Spacing }
 import ./logbook { Allowance, Logbook }
+import ./past
 import ./timing { Task }
 import ./twins
 import ./waits
@@ -149,8 +150,8 @@ pub State is saved_state.Stored {
     )
     proved require owner_sets_tasks
 
-    past_is_fixed = tx.keeps_rule(
-      "a task is only added or canceled, and only from today on",
+    task_is_fixed = tx.keeps_rule(
+      "a task is only added or canceled from today on, or given another last day",
       tasks.all_changes(before.tasks, ((tank_id, _), old_row, new_row) => {
         today = unlocked(tanks.get(tank_id) else return false).local_time(tx.now).date
         timing.may_change(
@@ -158,6 +159,18 @@ pub State is saved_state.Stored {
           new_row.map(row => unlocked(row)),
           today,
         )
+      }),
+    )
+    proved require task_is_fixed
+
+    past_is_fixed = tx.keeps_rule(
+      "a new last day leaves the rota of each day that's over as it was",
+      tasks.all_changes(before.tasks, ((tank_id, id), old_row, new_row) => {
+        task = unlocked(old_row else return true)
+        last_day = unlocked(new_row else return true).last_day
+        if last_day == task.last_day { return true }
+        today = unlocked(tanks.get(tank_id) else return false).local_time(tx.now).date
+        not past.would_change(after, private_rows.read_as(tank_id), id, task, last_day, today)
       }),
     )
     proved require past_is_fixed

@@ -25,6 +25,7 @@ fn put_additive(edit state: State, name: Str, unit: Unit = "ml") {
 fn iron(amount: DoseAmount) -> Work { :dose(Dose { additive: "iron", amount }) }
 
 const daily_dose = Task { work: iron(3), at: time.time_of_day(noon), first_day: time.date(noon) }
+const ends_today = Task { ..daily_dose, last_day: time.date(noon) }
 
 fn put_task(edit state: State, id: Str, task: Task = daily_dose) {
   state.tasks.put(("reef", id), Private("reef", task))
@@ -171,27 +172,66 @@ test "only its owner can change a tank's schedule" {
   expect broken_rule("ann", state => put_task(edit state, "extra", other_dose(1))) == ""
   expect broken_rule("sam", state => put_task(edit state, "extra", other_dose(1)))
     == "only its owner can change a tank's schedule"
+
+  expect broken_rule("ann", state => put_task(edit state, "second", ends_today)) == ""
+  expect broken_rule("sam", state => put_task(edit state, "second", ends_today))
+    == "only its owner can change a tank's schedule"
 }
 
-const past_is_fixed = "a task is only added or canceled, and only from today on"
+const task_is_fixed = "a task is only added or canceled from today on, or given another last day"
 
-test "a task is never rewritten or removed, even as it's canceled" {
-  expect broken_rule("ann", state => state.tasks.remove(("reef", "second"))) == past_is_fixed
+test "a task is never rewritten or removed, even as it's canceled or given a last day" {
+  expect broken_rule("ann", state => state.tasks.remove(("reef", "second"))) == task_is_fixed
 
-  task = Task { ..daily_dose, canceled_on: if each(true, false) { time.date(noon) } else { none } }
+  task = each(daily_dose, ends_today, Task { ..daily_dose, canceled_on: time.date(noon) })
   for rewritten in [
     Task { ..task, work: iron(1) },
     Task { ..task, at: time.time_of_day(noon + 1h) },
     Task { ..task, first_day: time.date(noon + 24h) },
-    Task { ..task, last_day: time.date(noon) },
+    Task { ..task, until: time.time_of_day(noon + 1h) },
     Task { ..task, every_days: 2 },
   ] {
-    expect broken_rule("ann", state => put_task(edit state, "second", rewritten)) == past_is_fixed
+    expect broken_rule("ann", state => put_task(edit state, "second", rewritten)) == task_is_fixed
+  }
+}
+
+test "a task keeps its last day as it's canceled, and afterward" {
+  var before = sample()
+  if each(true, false) {
+    put_task(edit before, "second", Task { ..daily_dose, canceled_on: time.date(noon) })
+  }
+
+  task = Task { ..ends_today, canceled_on: time.date(noon) }
+  expect broken_rule_from(before, "ann", state => put_task(edit state, "second", task), noon)
+    == task_is_fixed
+}
+
+// Returns the rule that's broken when Ann moves a task's last day, on the day `today`. Each day
+// counts from the sample's.
+fn moving_last_day(id: Str, from: Int, to: Int, today: Int, task: Task = other_dose(1)) -> Text {
+  var before = sample()
+  put_task(edit before, id, Task { ..task, last_day: time.date(noon + 24h * from) })
+  changed = Task { ..task, last_day: time.date(noon + 24h * to) }
+  broken_rule_from(before, "ann", state => put_task(edit state, id, changed), noon + 24h * today)
+}
+
+test "a new last day leaves the rota of each day that's over as it was" {
+  rule = "a new last day leaves the rota of each day that's over as it was"
+  expect moving_last_day("second", from: 5, to: 1, today: 2) == ""
+  expect moving_last_day("second", from: 5, to: 0, today: 2) == rule
+  expect moving_last_day("second", from: 1, to: 5, today: 2) == ""
+  expect moving_last_day("second", from: 0, to: 5, today: 2) == rule
+
+  // Only the first was done on the sample's day.
+  task = Task { ..other_dose(1), first_day: time.date(noon - 24h) }
+  for (from, to) in [(0, -1), (-1, 0)] {
+    expect moving_last_day("first", from, to, 1, task) == ""
+    expect moving_last_day("second", from, to, 1, task) == rule
   }
 }
 
 test "a task is canceled once, on the day that's recorded" {
-  for (moment, broken) in [(noon - 24h, past_is_fixed), (noon, ""), (noon + 24h, past_is_fixed)] {
+  for (moment, broken) in [(noon - 24h, task_is_fixed), (noon, ""), (noon + 24h, task_is_fixed)] {
     task = Task { ..daily_dose, canceled_on: time.date(moment) }
     expect broken_rule("ann", state => put_task(edit state, "second", task)) == broken
   }
@@ -205,13 +245,13 @@ test "a task is canceled once, on the day that's recorded" {
       "ann",
       state => put_task(edit state, "second", task),
       tomorrow,
-    ) == past_is_fixed
+    ) == task_is_fixed
   }
 }
 
 test "a task can't be added for a day that's over at the tank" {
   // At noon in UTC, it's already the next day in Auckland.
-  for (time_zone, broken) in [("UTC", ""), ("Pacific/Auckland", past_is_fixed)] {
+  for (time_zone, broken) in [("UTC", ""), ("Pacific/Auckland", task_is_fixed)] {
     var before = sample()
     put_tank(edit before, "reef", "ann", time_zone)
     expect broken_rule_from(

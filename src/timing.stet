@@ -75,16 +75,22 @@ pub fn Task.is_twin_of(self, other: Task) -> Bool {
 }
 
 // Whether a task may go from `earlier` to `later` today, where none means that there's no such
-// task. It may be added, or canceled from today on, and nothing else.
+// task. It may be added or canceled from today on, or given another last day, and nothing else.
 pub fn may_change(earlier: Task?, later: Task?, today: Date) -> Bool {
   // The rota of a day that's over is read from the task as it is now, and has to stay as it was.
+  // For a new last day, that depends on what was done, so past.stet has to allow it too.
+  spec has_new_last_day = earlier is not none and earlier?.last_day != later?.last_day
   claim every day: Date {
-    if result and day < today { slot_on(later, day) == slot_on(earlier, day) }
+    if result and not has_new_last_day and day < today {
+      slot_on(later, day) == slot_on(earlier, day)
+    }
   }
 
   task = later else return false
   original = earlier else return task.first_day >= today
-  original.canceled_on is none and task == Task { ..original, canceled_on: today }
+  original.canceled_on is none
+    and (task == Task { ..original, canceled_on: today }
+      or task == Task { ..original, last_day: task.last_day })
 }
 
 // The times and the work that a task puts on a day's rota.
