@@ -282,6 +282,19 @@ pub State is saved_state.Stored {
     )
     proved require has_no_twin
 
+    gains_no_twin = tx.keeps_rule(
+      "a new last day never puts a task on a rota that has its twin",
+      tasks.all_changes(before.tasks, ((tank_id, id), old_row, new_row) => {
+        task = unlocked(old_row else return true)
+        last_day = unlocked(new_row else return true).last_day
+        if last_day == task.last_day { return true }
+        today = unlocked(tanks.get(tank_id) else return false).local_time(tx.now).date
+        tank = private_rows.read_as(tank_id)
+        twins.find_on_gained_days(after, tank, id, task, last_day, today) is none
+      }),
+    )
+    proved require gains_no_twin
+
     // A request may go over a quota, so these aren't rules to prove. It gets 409 and the message.
     tx.guard_rule(
       "a member has at most 100 tanks",

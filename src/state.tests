@@ -296,6 +296,22 @@ test "twins that are already stored can still be cleared or canceled" {
   expect broken_rule("ann", state => clear_second_dose(edit state, 6)) == ""
 }
 
+test "a new last day never puts a task on a rota that has its twin" {
+  rule = "a new last day never puts a task on a rota that has its twin"
+  expect moving_last_day("second", from: 3, to: 4, today: 0, task: daily_dose) == rule
+
+  // Stored twins may keep the days that they share.
+  weekly = Task { ..daily_dose, every_days: 7 }
+  for (to, broken) in [(0, ""), (7, ""), (13, ""), (14, rule)] {
+    expect moving_last_day("second", 7, to, 0, weekly) == broken
+  }
+
+  // That includes a day on which one was done, though it's after its last.
+  task = Task { ..daily_dose, first_day: time.date(noon - 24h) }
+  for today in [0, 1] { expect moving_last_day("first", -1, 0, today, task) == "" }
+  expect moving_last_day("second", -1, 0, 0, task) == rule
+}
+
 test "a tank has at most 1,000 tasks" {
   expect broken_rule(
     "ann",

@@ -63,6 +63,20 @@ pub fn Task.meets(self, other: Task) -> Bool {
   @falls_on(first) and other.falls_on(first)
 }
 
+// The same task without its turns up to and including `skipped`. It's none if the next would be
+// later than any Date.
+pub fn Task.after(self, skipped: DayNumber) -> Task? {
+  claim every day: Date {
+    (result is some(rest) and rest.falls_on(day)) == (@falls_on(day) and day.day_number() > skipped)
+  }
+
+  claim if result is some(rest) { rest == Task { ..self, first_day: rest.first_day } }
+
+  first_day =
+    try @first_day.plus_days(max(skipped + 1 - @first_day.day_number(), 0).round_up(@every_days))
+  Task { ..self, first_day }
+}
+
 fn Task.cycle(self) -> Cycle { Cycle { first: @first_day.day_number(), step: @every_days } }
 
 // Twins are the same dose or feeding, on any day that has both.

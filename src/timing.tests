@@ -70,3 +70,13 @@ test "tasks that would first meet after the last day of 9999 never do" {
   expect one.meets(Task { ..one, first_day: date("9999-12-28"), every_days: 3 })
   expect not one.meets(Task { ..one, first_day: date("9999-12-29"), every_days: 3 })
 }
+
+test "the rest of a task stays in step" {
+  task = Task { ..task_at("08:00"), every_days: 3 }
+  for (skipped, next) in [(20, 26), (25, 26), (26, 29), (28, 29)] {
+    expect task.after(date("2028-02-{skipped}").day_number())
+      == Task { ..task, first_day: date("2028-02-{next}") }
+  }
+
+  expect task.after(date("9999-12-31").day_number()) is none
+}

@@ -1,4 +1,4 @@
-// Finds the task that a new one would repeat. `Task.is_twin_of` says what twins are.
+// Finds the task that a new or lengthened one would repeat. `Task.is_twin_of` says what twins are.
 import time { Date }
 import server/private_rows { Reader }
 import ./state { contents, State }
@@ -45,4 +45,23 @@ pub fn find(state: State, tank: Reader, new_id: Str, new: Task, today: Date) -> 
   }
 
   none
+}
+
+// Returns the id of a twin on any rota that a task would gain with this last day. Days that are
+// over are left to past.stet.
+pub fn find_on_gained_days(
+  state: State,
+  tank: Reader,
+  id: Str,
+  task: Task,
+  last_day: Date?,
+  today: Date,
+) -> Text? {
+  old_last_day = try task.last_day
+
+  // If it was done today, it's already on today's rota.
+  is_done = state.logbook.cleared_for(tank, today, id) is not none
+  settled = today.day_number() - if is_done { 0 } else { 1 }
+  gained = try Task { ..task, last_day }.after(max(old_last_day.day_number(), settled))
+  find(state, tank, id, gained, today)
 }
