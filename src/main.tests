@@ -4,7 +4,8 @@ import server/request_search
 import server/scenarios { anonymous }
 import server/two_worlds
 import ./scenes {
-  add_sitter, add_tank, add_task, dose, feeding, gap, grant, log_in, put_ceiling, send_log, sign_up,
+  add_sitter, add_tank, add_task, dose, feeding, gap, grant, log_in, put_ceiling, put_last_day,
+  send_log, sign_up,
 }
 
 pub fn with_server(scene: fn()) { scenarios.run(main, scene) }
@@ -35,14 +36,16 @@ fn set_up_customer(name: Str) -> Customer {
     _ = owner.delete("{tank}/tasks/{add_task(owner, tank, work, at, more: more)}")
   }
 
-  _ = send_log(sitter, tank, add_task(owner, tank, dose("iron", "3"), "09:00"))
+  task = add_task(owner, tank, dose("iron", "3"), "09:00")
+  _ = put_last_day(owner, tank, task, "2027-03-20")
+  _ = send_log(sitter, tank, task)
   Customer {
     people: [owner, sitter],
     refused: [
       (sitter, "GET PUT DELETE /tanks/:tank_id/sitters/*"),
       (sitter, "PUT /tanks/:tank_id/additives/*"),
       (sitter, "PUT /tanks/:tank_id/spacing"),
-      (sitter, "GET POST DELETE /tanks/:tank_id/tasks/*"),
+      (sitter, "GET POST PUT DELETE /tanks/:tank_id/tasks/*"),
       (sitter, "GET /tanks/:tank_id/logs"),
     ],
     leavers: [

@@ -74,6 +74,10 @@ pub fn add_task(
   owner.post("{tank}/tasks", task_json(work, at, first_day, more)).text_at("id")
 }
 
+pub fn put_last_day(owner: TestClient, tank: Str, task: Str, last_day: Str) -> Reply {
+  owner.put("{tank}/tasks/{task}/end", json.object().put("last_day", last_day).finish())
+}
+
 // For `more`.
 pub fn until(clock: Str) -> Text { `,"until":` + json.quote(clock) }
 

@@ -6,12 +6,14 @@ import server/http { Created, Reply, Request, Response, SignedIn }
 import server/private_rows { Private }
 import server/verbs { Verbs }
 import ./access
+import ./past
 import ./state { contents, database, most_tasks, too_many_tasks }
 import ./timing { Interval, Task, Work }
 import ./twins
 
 pub fn add_routes(edit router: http.Router<Text>) {
   router.write("POST /tanks/:tank_id/tasks", add)
+  router.write("PUT /tanks/:tank_id/tasks/:task_id/end", set_last_day)
   router.write("DELETE /tanks/:tank_id/tasks/:task_id", cancel)
   router.read("GET /tanks/:tank_id/tasks", list)
 }
@@ -44,9 +46,7 @@ data NewTask is Json {
 fn add(caller: SignedIn<Text>, request: Request, tank_id: Str, new: NewTask) -> Response {
   NewTask { work, at, until, first_day, last_day, every_days } = new
   if until is some(closes) { error.check(at < closes, "until isn't later than at.") }
-  if last_day is some(last) {
-    error.check(first_day <= last, "last_day is before first_day.")
-  }
+  check_order(first_day, last_day)
 
   database.write(request, caller, (state, tx) => {
     claim if access.is_outsider(old state, (old tx).user_id, (old tx).now, tank_id) {
@@ -82,12 +82,58 @@ fn add(caller: SignedIn<Text>, request: Request, tank_id: Str, new: NewTask) -> 
     task = Task { work, at, until, first_day, last_day, every_days }
     state.tasks.insert((tank_id, id), Private(tank_id, task))
     if twins.find(state, viewer.reader, id, task, today) is some(twin) {
-      // Failing undoes the insert. The server made the twin's id, so it's safe to log.
-      message = error.any_text("Task {twin} already has that at that time.")
-      fail error.conflict(message, "already_scheduled")
+      fail already_scheduled(twin)  // Failing undoes the insert.
     }
 
     Created(view(id, task)).respond()
+  })
+}
+
+fn check_order(first_day: Date, last_day: Date?) {
+  if last_day is some(last) {
+    error.check(first_day <= last, "last_day is before first_day.")
+  }
+}
+
+fn already_scheduled(twin_id: Str) -> error.Error {
+  // The server made the twin's id, so it's safe to log.
+  message = error.any_text("Task {twin_id} already has that at that time.")
+  error.conflict(message, "already_scheduled")
+}
+
+data NewEnd is Json { last_day: Date? }
+
+fn set_last_day(
+  caller: SignedIn<Text>,
+  request: Request,
+  tank_id: Str,
+  task_id: Str,
+  new: NewEnd,
+) -> Response {
+  last_day = new.last_day
+  database.write(request, caller, (state, tx) => {
+    claim if access.is_outsider(old state, (old tx).user_id, (old tx).now, tank_id) {
+      fails error.Error(e) and access.is_plain_404(e)
+    }
+
+    viewer = access.owner(state, access.writer(tx), tank_id)
+    task = viewer.open(error.found(state.tasks.get((tank_id, task_id))))
+    if task.canceled_on is not none { fail error.conflict("That task is canceled.", "canceled") }
+    check_order(task.first_day, last_day)
+
+    today = viewer.tank(state).local_time(tx.now).date
+    if past.would_change(state, viewer.reader, task_id, task, last_day, today) {
+      fail error.conflict("That would change the rota of a day that's over.", "day_is_over")
+    }
+
+    changed = Task { ..task, last_day }
+    state.tasks.put((tank_id, task_id), Private(tank_id, changed))
+    if twins.find_on_gained_days(state, viewer.reader, task_id, task, last_day, today)
+        is some(twin) {
+      fail already_scheduled(twin)  // Failing undoes the change.
+    }
+
+    Reply.respond(view(task_id, changed))
   })
 }
 

@@ -1,7 +1,8 @@
-import server/scenarios { power_loss, start }
+import server/scenarios { TestClient, power_loss, start }
 import ./main { with_server }
 import ./scenes {
-  add_sitter, add_tank, add_task, dose, feeding, put_ceiling, sign_up, task_json, until, wait_until,
+  add_sitter, add_tank, add_task, dose, feeding, grant, put_ceiling, put_last_day, send_log,
+  sign_up, statuses, task_json, until, wait_until,
 }
 
 with scenarios
@@ -97,5 +98,136 @@ test "a task's closing time is later than its time, is shown with it, and doesn'
 
     twin = ann.post("{tank}/tasks", task_json(feeding(), "13:00", more: until("15:00")))
     expect twin.text_at("error") == "already_scheduled"
+  })
+}
+
+// It's 09:00 on 10 March. Ann's tank gets iron every third day until the 14th, and Sam sits for it.
+data Trip { ann: TestClient, sam: TestClient, tank: Text, iron: Text }
+
+fn set_up_trip() -> Trip {
+  wait_until("2027-03-10T09:00:00Z")
+  (ann, sam) = (sign_up("ann"), sign_up("sam"))
+  tank = add_tank(ann)
+  _ = grant(ann, tank, "sam", "2027-03-01T00:00:00Z", "2027-04-01T00:00:00Z")
+  _ = put_ceiling(ann, tank, "iron", "5")
+  more = until("12:00") + `,"every_days":3,"last_day":"2027-03-14"`
+  Trip { ann, sam, tank, iron: add_task(ann, tank, dose("iron", "2"), "08:00", "2027-03-10", more) }
+}
+
+fn Trip.listed(self) -> Text { @ann.get("{@tank}/tasks").json_at("tasks") }
+
+fn Trip.statuses_on(self, day: Str) -> List<Text> { statuses(@ann.get("{@tank}/rota?day={day}")) }
+
+test "a task with a later last day keeps its id and stays in step" {
+  with_server(() => {
+    trip = set_up_trip()
+    Trip { ann, sam, tank, iron } = trip
+    expected = trip.listed().replace("2027-03-14", "2027-03-20")
+    reply = put_last_day(ann, tank, iron, "2027-03-20")
+    expect reply.status() == 200 and "[{reply.body}]" == expected
+    expect put_last_day(ann, tank, iron, "2027-03-20").body == reply.body
+    for day in 10..=22 {
+      expect trip.statuses_on("2027-03-{day}").size == [10, 13, 16, 19].count(it => it == day)
+    }
+
+    power_loss()
+    start([])
+    expect trip.listed() == expected
+    wait_until("2027-03-16T08:00:00Z")
+    expect send_log(sam, tank, iron, "2027-03-16").status() == 201
+  })
+}
+
+test "a task with an earlier last day stops there" {
+  with_server(() => {
+    trip = set_up_trip()
+    Trip { ann, sam, tank, iron } = trip
+    expect put_last_day(ann, tank, iron, "2027-03-12").status() == 200
+    expect trip.statuses_on("2027-03-10") == ["due"] and trip.statuses_on("2027-03-13").is_empty()
+
+    wait_until("2027-03-13T08:00:00Z")
+    expect send_log(sam, tank, iron, "2027-03-13").text_at("outcome") == "not_scheduled"
+  })
+}
+
+test "a task has no end if its new last day is null or left out" {
+  body = each(`{}`, `{"last_day":null}`)
+  with_server(() => {
+    trip = set_up_trip()
+    Trip { ann, tank, iron, .. } = trip
+    expected = trip.listed().replace(`"last_day":"2027-03-14",`, "")
+    reply = ann.put("{tank}/tasks/{iron}/end", body)
+    expect reply.status() == 200 and "[{reply.body}]" == expected and trip.listed() == expected
+    expect trip.statuses_on("2028-03-10") == ["upcoming"]
+    expect trip.statuses_on("2028-03-11").is_empty()
+    expect ann.put("{tank}/tasks/{iron}/end", `{"last_day":null}`).body == reply.body
+
+    expect put_last_day(ann, tank, iron, "2027-03-13").status() == 200
+    expect trip.statuses_on("2027-03-13") == ["upcoming"]
+    expect trip.statuses_on("2027-03-16").is_empty()
+  })
+}
+
+test "a last day is refused if it's malformed, is before the first, or is for a canceled task" {
+  with_server(() => {
+    Trip { ann, sam, tank, iron } = set_up_trip()
+    for client in [ann, sam, sign_up("eve")] {
+      for body in [
+        `{"last_day":"2027-04-31"}`,
+        `{"last_day":"2027-03-20","at":"09:00"}`,
+        `{"last_day":""}`,
+        "",
+      ] {
+        expect client.put("{tank}/tasks/{iron}/end", body).status() == 400
+      }
+    }
+
+    flakes = add_task(ann, tank, feeding(), "08:00", "2027-03-15")
+    expect put_last_day(ann, tank, flakes, "2027-03-14").status() == 400
+    expect ann.delete("{tank}/tasks/{flakes}").status() == 204
+    for day in ["2027-03-14", "2027-03-20"] {
+      reply = put_last_day(ann, tank, flakes, day)
+      expect reply.status() == 409 and reply.text_at("error") == "canceled"
+    }
+
+    listed = ann.get("{tank}/tasks")
+    expect listed.text_at("tasks.0.last_day") == "2027-03-14"
+    expect not listed.json_at("tasks.1").contains("last_day")
+  })
+}
+
+test "only its tank's owner can change a task's last day" {
+  with_server(() => {
+    Trip { ann, sam, tank, iron } = set_up_trip()
+    eve = sign_up("eve")
+    no_such_tank = put_last_day(eve, "/tanks/nowhere", iron, "2027-03-20")
+    for (task, day) in [(iron, "2027-03-20"), (iron, "2027-03-09"), ("unknown", "2027-03-20")] {
+      expect put_last_day(sam, tank, task, day).status() == 403
+      reply = put_last_day(eve, tank, task, day)
+      expect reply.status() == 404 and reply.body == no_such_tank.body
+    }
+
+    expect put_last_day(ann, add_tank(ann, "Pond"), iron, "2027-03-20").status() == 404
+    expect ann.get("{tank}/tasks").text_at("tasks.0.last_day") == "2027-03-14"
+  })
+}
+
+test "a last day can change at a tank with all its tasks, and one that's resent changes nothing" {
+  set_time_limit(120s)
+  with_server(() => {
+    Trip { ann, tank, iron, .. } = set_up_trip()
+    for i in 1..1_000 {
+      _ = add_task(ann, tank, feeding("food {i}"), "08:00", "2027-03-10")
+    }
+
+    with_key = ann.with_header("idempotency-key", "longer")
+    first = put_last_day(with_key, tank, iron, "2027-03-20")
+    expect first.status() == 200 and put_last_day(ann, tank, iron, "2027-03-23").status() == 200
+    again = put_last_day(with_key, tank, iron, "2027-03-20")
+    expect again.status() == 200 and again.body == first.body
+
+    listed = ann.get("{tank}/tasks")
+    expect listed.int_at("tasks.size") == 1_000
+    expect listed.text_at("tasks.0.last_day") == "2027-03-23"
   })
 }
