@@ -5,8 +5,8 @@ import server/scenarios { Reply, TestClient }
 import server/two_worlds
 import ./main { with_server }
 import ./scenes {
-  add_sitter, add_tank, add_task, dose, feeding, grant, put_ceiling, send_log, sign_up, task_json,
-  wait_until,
+  add_sitter, add_tank, add_task, dose, feeding, grant, put_ceiling, put_last_day, send_log,
+  sign_up, task_json, wait_until,
 }
 
 type Absence = closed | ended_by_owner | moved_to_april
@@ -48,6 +48,7 @@ test "outside their window, a sitter can't tell that anything has changed" with 
       expect send_log(tia, reef, second_dose).status() == 201
       expect send_log(tia, reef, first_dose, key: "1").status() == 409
       expect ann.delete("{reef}/tasks/{first_dose}").status() == 204
+      expect put_last_day(ann, reef, second_dose, "2027-03-05").status() == 200
       for additive in ["iron", "lime"] {
         expect put_ceiling(ann, reef, additive, "1").status() == 200
       }

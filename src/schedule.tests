@@ -231,3 +231,68 @@ test "a last day can change at a tank with all its tasks, and one that's resent 
     expect listed.text_at("tasks.0.last_day") == "2027-03-23"
   })
 }
+
+fn Trip.rotas_before(self, today: Int) -> List<Text> {
+  List.filled_by(Size(today - 10), i => @ann.get("{@tank}/rota?day=2027-03-{10 + i}").body)
+}
+
+test "a last day can't add a missed turn to a day that's over, or take one away" {
+  with_server(() => {
+    // The 10th is done, the 13th is missed, and the 16th isn't scheduled.
+    trip = set_up_trip()
+    Trip { ann, sam, tank, iron } = trip
+    expect send_log(sam, tank, iron, "2027-03-10").status() == 201
+    wait_until("2027-03-17T00:00:00Z")
+    (listed, rotas) = (trip.listed(), trip.rotas_before(17))
+    for day in [`"2027-03-12"`, `"2027-03-16"`, `"9999-12-31"`, "null"] {
+      reply = ann.put("{tank}/tasks/{iron}/end", `{"last_day":` + day + "}")
+      expect reply.status() == 409 and reply.text_at("error") == "day_is_over"
+      expect trip.listed() == listed
+    }
+
+    expect put_last_day(ann, tank, iron, "2027-03-09").status() == 400
+    for day in ["2027-03-14", "2027-03-13", "2027-03-15"] {
+      expect put_last_day(ann, tank, iron, day).status() == 200
+      expect trip.rotas_before(17) == rotas
+    }
+  })
+}
+
+test "a turn that was done stays done, and isn't cleared again, whatever the last day" {
+  with_server(() => {
+    trip = set_up_trip()
+    Trip { ann, sam, tank, iron } = trip
+    for today in [13, 16] {
+      day = "2027-03-{today}"
+      wait_until("{day}T08:00:00Z")
+      expect send_log(sam, tank, iron, day).status() == 201
+      rotas = trip.rotas_before(today + 1)
+      for last_day in ["2027-03-10", "9999-12-31", "2027-03-20"] {
+        expect put_last_day(ann, tank, iron, last_day).status() == 200
+        expect trip.rotas_before(today + 1) == rotas
+        expect send_log(ann, tank, iron, day).text_at("outcome") == "already_logged"
+      }
+    }
+  })
+}
+
+test "a task that has ended can be lengthened until its next turn's day is over at the tank" {
+  (clock, status) = each(("09:59:59", 200), ("10:00:00", 409))
+  with_server(() => {
+    ann = sign_up("ann")
+    tank = add_tank(ann, time_zone: "Pacific/Honolulu")
+    task = add_task(ann, tank, feeding(), "08:00", more: `,"last_day":"2027-03-01"`)
+    wait_until("2027-03-03T{clock}Z")
+    expect put_last_day(ann, tank, task, "2027-03-20").status() == status
+  })
+}
+
+test "whatever fails, a last day that got 200 is kept" {
+  with_server(() => {
+    trip = set_up_trip()
+    before = trip.listed()
+    reply = simulate(() => put_last_day(trip.ann, trip.tank, trip.iron, "2027-03-20"))
+    expect trip.listed() == before.replace("2027-03-14", "2027-03-20")
+      or (reply.end is not :status(200) and trip.listed() == before)
+  })
+}

@@ -5,7 +5,7 @@ import time
 import server/scenarios { Reply, TestClient, move_clock }
 import ./main { with_server }
 import ./scenes {
-  add_tank, dose, feeding, grant, put_ceiling, send_log, sign_up, statuses, task_json,
+  add_tank, dose, feeding, grant, put_ceiling, put_last_day, send_log, sign_up, statuses, task_json,
 }
 
 with scenarios
@@ -122,6 +122,51 @@ test "of three twins that are sent at once, one is scheduled" {
       simulate(only: [], () => tasks.map_index(3, _ => reef.schedule(feeding(), "08:00").status()))
     expect answers.sorted() == [201, 409, 409]
     expect reef.ann.get("{reef.path}/tasks").int_at("tasks.size") == 1
+  })
+}
+
+test "a task can be lengthened only up to the day that it would meet a twin" {
+  with_server(() => {
+    reef = set_up_reef()
+    twin = reef.feed_every(4, "2027-01-07").text_at("id")
+    task = reef.feed_every(6, "2027-01-09", `,"last_day":"2027-01-10"`).text_at("id")
+    expect_twin(put_last_day(reef.ann, reef.path, task, "2027-01-15"), twin)
+    expect_twin(reef.ann.put("{reef.path}/tasks/{task}/end", `{}`), twin)
+    expect reef.ann.get("{reef.path}/tasks").text_at("tasks.1.last_day") == "2027-01-10"
+    expect put_last_day(reef.ann, reef.path, task, "2027-01-14").status() == 200
+
+    // Shortening the twin makes room.
+    expect put_last_day(reef.ann, reef.path, twin, "2027-01-14").status() == 200
+    expect put_last_day(reef.ann, reef.path, task, "2027-01-15").status() == 200
+  })
+}
+
+test "a task can't be lengthened onto a day on which a canceled twin was done" {
+  with_server(() => {
+    reef = set_up_reef()
+    task = reef.schedule(feeding(), "08:00", more: `,"last_day":"2027-01-06"`).text_at("id")
+    twin = reef.schedule(feeding(), "08:00", "2027-01-07").text_at("id")
+    move_clock(24h)
+    expect send_log(reef.sam, reef.path, twin, "2027-01-07").status() == 201
+    expect reef.ann.delete("{reef.path}/tasks/{twin}").status() == 204
+    expect_twin(put_last_day(reef.ann, reef.path, task, "2027-01-20"), twin)
+  })
+}
+
+test "when two twins are lengthened onto a day as a third is added for it, only one gets it" {
+  with_server(() => {
+    reef = set_up_reef()
+    ids = [
+      reef.feed_every(1, "2027-01-07", `,"last_day":"2027-01-07"`).text_at("id"),
+      reef.feed_every(2, today, `,"last_day":"2027-01-07"`).text_at("id"),
+    ]
+    answers = simulate(only: [], () => tasks.map_index(3, i => {
+      id = ids.get(i) else return reef.feed_every(1, "2027-01-08").status()
+      put_last_day(reef.ann, reef.path, id, "2027-01-08").status()
+    }))
+
+    expect answers.sorted() is [200 | 201, 409, 409]
+    expect statuses(reef.ann.get("{reef.path}/rota?day=2027-01-08")) == ["upcoming"]
   })
 }
 
