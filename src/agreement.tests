@@ -3,7 +3,7 @@
 import json
 import random
 import time
-import server/scenarios { TestClient, kill, power_loss, start, wait }
+import server/scenarios { Reply, TestClient, kill, power_loss, start, wait }
 import ./clearance
 import ./main { with_server }
 import ./model { Additive, Food, Gap, Person, Place, Sent, Task, Window }
@@ -20,6 +20,7 @@ type TimeOfDay = Int where 0 <= it < 48
 type Offset = Int where -2 <= it <= 2  // From now or today.
 type WindowLength = Int where 1 <= it <= 200
 type Days = Int where 1 <= it <= 3
+type DaysLeft = Int where -4 <= it <= 4
 
 // Sums of these often reach a ceiling exactly, or pass it by a thousandth.
 const amounts = [1, 100, 200, 201, 1_000]
@@ -46,8 +47,9 @@ type Action =
   | resend(u8)
   | read_rota(Offset)
   | schedule(Plan)
-  | schedule_twin(u8, Level, Plan)  // This and `cancel` count back from the newest task.
+  | schedule_twin(u8, Level, Plan)  // This and the next two count back from the newest task.
   | cancel(u8)
+  | set_last_day(u8, DaysLeft?)
   | set_ceiling(Additive, Level)
   | set_spacing(feeds: Level?, gaps: List<(Additive, Additive, Level)>)
   | give_window(Person, starts: Offset, length: WindowLength)
@@ -69,6 +71,7 @@ data Pair {
   task_ids: List<Text> = [],
   answers: List<Text> = [],
   sent: List<Sent> = [],
+  last_day_conflicts: Set<Text> = Set(),
 }
 
 fn Pair.moment(self, half_hours: Int) -> Moment { @saturday + 30m * half_hours }
@@ -121,6 +124,10 @@ fn Pair.act(edit self, clients: [TestClient], person: Person, action: Action) {
       if status == 204 and @model.tasks[task].canceled_on is none {
         @model.tasks[task].canceled_on = @model.today()
       }
+    }
+    :set_last_day(n, days_left) => {
+      task = @task_ids.size - 1 - Int(n) % @task_ids.size
+      @set_last_day(client, person, task, days_left.map(days => @model.today() + days))
     }
     :set_ceiling(additive, level) => {
       status = put_ceiling(client, @path, additive.name, decimal(ceilings[level])).status()
@@ -225,15 +232,41 @@ fn Pair.schedule(edit self, client: TestClient, person: Person, plan: Plan) {
   }
 
   expect reply.status() == @model.owner_only(person, if refusal is none { 201 } else { 409 })
-  if reply.status() == 409 {
-    expect reply.text_at("error") == refusal
-    expect twins.any(twin => reply.text_at("message").contains(@task_ids[twin]))
-      == (refusal == "already_scheduled")
-  }
-
+  if reply.status() == 409 { @compare_conflict(reply, refusal, twins) }
   if reply.status() != 201 { return }
   @model.tasks.push(task)
   @task_ids.push(reply.text_at("id"))
+}
+
+fn Pair.set_last_day(edit self, client: TestClient, person: Person, task: Int, last_day: Int?) {
+  body: Text = if last_day is some(last) { "\{\"last_day\":\"{@date(last)}\"}" } else { `{}` }
+  reply = client.put("{@path}/tasks/{@task_ids[task]}/end", body)
+
+  twins = @model.twins_gained(task, last_day)
+  expected: (Int, Str?) = if @model.tasks[task].canceled_on is not none {
+    (409, "canceled")
+  } else if last_day is some(last) and last < @model.tasks[task].first_day {
+    (400, none)
+  } else if @model.days_changed_by(task, last_day).any(day => day < @model.today()) {
+    (409, "day_is_over")
+  } else if not twins.is_empty() {
+    (409, "already_scheduled")
+  } else {
+    (200, none)
+  }
+
+  (status, refusal) = expected
+  expect reply.status() == @model.owner_only(person, status)
+  if reply.status() == 200 { @model.tasks[task].last_day = last_day }
+  if reply.status() != 409 { return }
+  @compare_conflict(reply, refusal, twins)
+  @last_day_conflicts.add(reply.text_at("error"))
+}
+
+fn Pair.compare_conflict(self, reply: Reply, refusal: Str?, twins: [Int]) {
+  expect reply.text_at("error") == refusal
+  expect twins.any(twin => reply.text_at("message").contains(@task_ids[twin]))
+    == (refusal == "already_scheduled")
 }
 
 fn Pair.log(edit self, clients: [TestClient], sent: Sent) {
@@ -506,5 +539,45 @@ test "those days go past the change of clocks, and reach every outcome" with sce
       expect Set.of(pair.model.logs.map(log => log.outcome))
         == Set.of(clearance.Outcome.all.map(outcome => "{outcome.name}"))
     }
+  })
+}
+
+// Ann keeps adding short twins and moving their last days, while some of their turns are done.
+fn play_changing_plans(month: Month, seed: Int) -> Pair {
+  var rng = random.new(seed), steps = List<Step>()
+  for _ in 0..20 {
+    plan = Plan {
+      dose: none,
+      at: 1,
+      starts: rng.below(3),
+      lasts: 1 + rng.below(3),
+      every_days: 1 + rng.below(3),
+    }
+
+    steps.push(:by_owner(:reef, :schedule(plan)))
+    for _ in 0..6 {
+      task = u8(rng.below(3))
+      steps.push(match rng.below(16) {
+        0 => :by_owner(:reef, :cancel(task))
+        1..=3 => :pass(1 + rng.below(40))
+        4..=8 => :by_owner(:reef, :log_recent(task))
+        9 => :by_anyone(:reef, Person.all[rng.below(3)], :set_last_day(task, none))
+        else => :by_owner(:reef, :set_last_day(task, rng.below(9) - 4))
+      })
+    }
+  }
+
+  play(month, steps)[Int(Which.reef)]
+}
+
+test "they agree while last days keep changing" (month: Month, seed: Int) with scenarios {
+  set_time_limit(5m)
+  with_server(() => { _ = play_changing_plans(month, seed) })
+}
+
+test "those changes reach every conflict" with scenarios {
+  with_server(() => {
+    expect play_changing_plans(:march, 1).last_day_conflicts.keys().sorted()
+      == ["already_scheduled", "canceled", "day_is_over"]
   })
 }

@@ -162,6 +162,23 @@ pub fn Tank.twins_in_the_way(self, new: Task) -> List<Int> {
   })
 }
 
+// Returns the days whose rota would gain or lose the task with this last day. As above, a month
+// ahead is far enough.
+pub fn Tank.days_changed_by(self, task: Int, last_day: Int?) -> List<Int> {
+  var changed = copy self
+  changed.tasks[task].last_day = last_day
+  List
+    .filled_by(Size(@today() + 30), day => day)
+    .filter(day => @task_status(task, day) != changed.task_status(task, day))
+}
+
+// Returns the positions of the twins on the rotas that it would gain.
+pub fn Tank.twins_gained(self, task: Int, last_day: Int?) -> List<Int> {
+  @days_changed_by(task, last_day)
+    .filter(day => @task_status(task, day) is none)
+    .flat_map(day => @twins_in_the_way(Task { ..@tasks[task], first_day: day, last_day: day }))
+}
+
 fn Tank.outcome(self, sent: Sent) -> Text {
   if sent.day != @today() { return "not_today" }
   status = @task_status(sent.task, sent.day) else return "not_scheduled"
