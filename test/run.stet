@@ -15,7 +15,8 @@ data Gap is Json { between: (Text, Text), minutes: Int }
 data Spacing is Json { gaps: List<Gap> }
 data Item is Json { status: Text, reason: Text? }
 data Rota is Json { tasks: List<Item> }
-data TaskList is Json { tasks: List<Row> }
+data Task is Json { last_day: Text? }
+data TaskList is Json { tasks: List<Task> }
 data History is Json { logs: List<Row>, next: Text? }
 
 const most_additives = 100
@@ -113,6 +114,16 @@ fn main() {
   if statuses.count(it => it == 201) != clearable { panic("the wrong number were cleared") }
   if statuses.any(it => it != 201 and it != 409) { panic("a log wasn't answered") }
 
+  // Each task is made as short as it can be, and then as long.
+  for last_day in ["{today}", "9999-12-31"] {
+    body = json.object().put("last_day", last_day).finish()
+    answers = tasks.map_index(most_tasks, 64, i => {
+      send(api, "PUT", "/tanks/{tank}/tasks/{ids[i]}/end", "{last_day}-{i}", body)
+    })
+
+    if answers.any(it => it != 200) { panic("a last day was refused") }
+  }
+
   _ = exec.stop(server, :kill, 0s)
   server = start()
 
@@ -123,9 +134,9 @@ fn main() {
     panic("a log got the wrong answer at the quota")
   }
 
-  if api.get_json<TaskList>("/tanks/{tank}/tasks").tasks.size != most_tasks {
-    panic("tasks are lost")
-  }
+  listed = api.get_json<TaskList>("/tanks/{tank}/tasks").tasks
+  if listed.size != most_tasks { panic("tasks are lost") }
+  if listed.any(task => task.last_day != "9999-12-31") { panic("a last day is lost") }
 
   if api.get_json<Spacing>("/tanks/{tank}/spacing").gaps.size != most_gaps {
     panic("gaps are lost")
