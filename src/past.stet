@@ -17,13 +17,21 @@ pub fn would_change(
 ) -> Bool {
   claim result == any day: Date {
     day < today
-      and task.falls_on(day) != Task { ..task, last_day }.falls_on(day)
+      and task.has_turn_on(day) != Task { ..task, last_day }.has_turn_on(day)
       and not state.logbook.is_taken(tank.owner, day, id)
   }
 
   changed = Task { ..task, last_day }
   sooner_end = min((task.last_day else today).day_number(), (last_day else today).day_number())
   for number in sooner_end + 1..today.day_number() {
+    invariant every seen: Date {
+      if seen < today
+          and seen.day_number() < number
+          and task.has_turn_on(seen) != changed.has_turn_on(seen) {
+        state.logbook.is_taken(tank.owner, seen, id)
+      }
+    }
+
     day = Date.from_day_number(number)
     if task.falls_on(day) != changed.falls_on(day)
         and state.logbook.cleared_for(tank, day, id) is none {

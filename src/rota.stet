@@ -56,7 +56,7 @@ fn show(caller: SignedIn<Text>, request: Request, tank_id: Str, wanted: Wanted) 
   })
 }
 
-// A task that was done stays on that day's rota, even if it's canceled afterward.
+// A task that was done stays on that day's rota, even if it's canceled or shortened afterward.
 spec fn is_on_rota(state: State, tank_id: Str, day: Date, task_id: Str) -> Bool {
   state.tasks.row((tank_id, task_id)) is some(task)
     and (contents(task).falls_on(day) or state.logbook.is_taken(tank_id, day, task_id))

@@ -116,6 +116,14 @@ fn set_last_day(
       fails error.Error(e) and access.is_plain_404(e)
     }
 
+    // That task has the last day that the owner asked for, and no task changes in any other way.
+    claim if succeeds {
+      state.tasks.differs_only_at((old state).tasks, (tank_id, task_id))
+        and (old state).tasks.row((tank_id, task_id)) is some(original)
+        and state.tasks.row((tank_id, task_id)) is some(saved)
+        and contents(saved) == Task { ..contents(original), last_day }
+    }
+
     viewer = access.owner(state, access.writer(tx), tank_id)
     task = viewer.open(error.found(state.tasks.get((tank_id, task_id))))
     if task.canceled_on is not none { fail error.conflict("That task is canceled.", "canceled") }
@@ -131,6 +139,12 @@ fn set_last_day(
     if twins.find_on_gained_days(state, viewer.reader, task_id, task, last_day, today)
         is some(twin) {
       fail already_scheduled(twin)  // Failing undoes the change.
+    }
+
+    prove every day: Date {
+      if day < today and not state.logbook.is_taken(tank_id, day, task_id) {
+        changed.has_turn_on(day) == task.has_turn_on(day)
+      }
     }
 
     Reply.respond(view(task_id, changed))

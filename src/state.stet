@@ -1,4 +1,5 @@
 // The stored data, and the rules that every change to it has to pass.
+import time { Date }
 import tzdata
 import zone { LocalTime }
 import server/private_rows { Private, Reader }
@@ -329,6 +330,7 @@ pub State is saved_state.Stored {
       proved require if before.logbook.matches_history() { logbook.matches_history() }
       proved require if before.logbook.matches_history() { after.adds_no_overdose(before) }
       proved require after.keeps_logs_apart(before)
+      proved require after.keeps_past_rotas(before, tx.now)
     }
   }
 }
@@ -354,6 +356,19 @@ spec fn State.keeps_logs_apart(self, before: State) -> Bool {
         and @logbook.cleared_log(tank_id, other_id) is some(other)
         and @spacings.row(tank_id) is some(spacing) {
       contents(spacing).allows(other.work, log.work, log.logged_at - other.logged_at)
+    }
+  }
+}
+
+// If a change alters which tasks a day's rota has, or which are done, then that day isn't over.
+spec fn State.keeps_past_rotas(self, before: State, now: Moment) -> Bool {
+  every turn: (Text, Date, Text) {
+    (tank_id, day, id) = turn
+    was_done = before.logbook.is_taken(tank_id, day, id)
+    fell = before.tasks.row((tank_id, id)) is some(earlier) and contents(earlier).has_turn_on(day)
+    falls = @tasks.row((tank_id, id)) is some(later) and contents(later).has_turn_on(day)
+    if @logbook.is_taken(tank_id, day, id) != was_done or (falls != fell and not was_done) {
+      @tanks.row(tank_id) is some(tank) and day >= contents(tank).local_time(now).date
     }
   }
 }

@@ -43,9 +43,17 @@ pub spec fn Task.is_running_on(self, day: Date) -> Bool {
     and (if @canceled_on is some(canceled) { day < canceled })
 }
 
+pub spec fn Task.has_turn_on(self, day: Date) -> Bool {
+  @is_running_on(day) and is_in_step(@first_day, @every_days, day)
+}
+
+spec fn is_in_step(first_day: Date, every_days: Interval, day: Date) -> Bool {
+  opaque
+  (day.day_number() - first_day.day_number()) % every_days == 0
+}
+
 pub fn Task.falls_on(self, day: Date) -> Bool {
-  claim result
-    == (@is_running_on(day) and (day.day_number() - @first_day.day_number()) % @every_days == 0)
+  claim result == @has_turn_on(day)
 
   if @canceled_on is some(canceled) and day >= canceled { return false }
   if @last_day is some(last) and day > last { return false }
@@ -98,6 +106,13 @@ pub fn may_change(earlier: Task?, later: Task?, today: Date) -> Bool {
     if result and not has_new_last_day and day < today {
       slot_on(later, day) == slot_on(earlier, day)
     }
+  }
+
+  // No change touches a task's work or its times, or puts it out of step.
+  claim if result and earlier is some(was) {
+    later is some(now)
+      and (now.work, now.at, now.until) == (was.work, was.at, was.until)
+      and (now.first_day, now.every_days) == (was.first_day, was.every_days)
   }
 
   task = later else return false

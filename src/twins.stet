@@ -37,7 +37,8 @@ pub fn find(state: State, tank: Reader, new_id: Str, new: Task, today: Date) -> 
     task = row.value().read(tank) else panic("a row is private to the tank that it's filed under")
     prove state.tasks.row((tank.owner, id)) is some(stored) and contents(stored) == task
 
-    // A task that was done today is on today's rota, even if it has since been canceled.
+    // A task that was done today is on today's rota, even if it has since been canceled or
+    // shortened.
     shares_a_rota = new.is_twin_of(task)
       and (new.meets(task)
         or (new.falls_on(today) and state.logbook.cleared_for(tank, today, id) is not none))
@@ -45,6 +46,27 @@ pub fn find(state: State, tank: Reader, new_id: Str, new: Task, today: Date) -> 
   }
 
   none
+}
+
+// Whether this last day puts a task on a rota, from today on, that has the stored twin `other_id`.
+pub spec fn would_join(
+  state: State,
+  tank_id: Str,
+  id: Str,
+  task: Task,
+  last_day: Date?,
+  other_id: Str,
+  today: Date,
+) -> Bool {
+  opaque
+  stored = state.tasks.row((tank_id, other_id)) else return false
+  other = contents(stored)
+  other_id != id and task.is_twin_of(other) and any day: Date {
+    day >= today
+      and Task { ..task, last_day }.falls_on(day)
+      and not (task.falls_on(day) or (day == today and state.logbook.is_taken(tank_id, day, id)))
+      and (other.falls_on(day) or (day == today and state.logbook.is_taken(tank_id, day, other_id)))
+  }
 }
 
 // Returns the id of a twin on any rota that a task would gain with this last day. Days that are
@@ -57,6 +79,16 @@ pub fn find_on_gained_days(
   last_day: Date?,
   today: Date,
 ) -> Text? {
+  claim if result is some(twin) {
+    would_join(state, tank.owner, id, task, last_day, twin, today)
+  }
+
+  claim if result is none {
+    every other: Text {
+      not would_join(state, tank.owner, id, task, last_day, other, today)
+    }
+  }
+
   old_last_day = try task.last_day
 
   // If it was done today, it's already on today's rota.
