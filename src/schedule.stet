@@ -141,12 +141,6 @@ fn set_last_day(
       fail already_scheduled(twin)  // Failing undoes the change.
     }
 
-    prove every day: Date {
-      if day < today and not state.logbook.is_taken(tank_id, day, task_id) {
-        changed.has_turn_on(day) == task.has_turn_on(day)
-      }
-    }
-
     Reply.respond(view(task_id, changed))
   })
 }
