@@ -45,6 +45,9 @@ next=$(curl -s $tank/tasks -H "$ann" --json '{"work": {"type": "dose", "additive
 curl -s -X PUT $tank/spacing -H "$ann" --json '{"feed_minutes": 360, "gaps": [{"between": ["iron", "iron"], "minutes": 240}]}'
 curl -s $tank/rota -H "$sam"
 curl -s $tank/logs -H "$sam" -H 'Idempotency-Key: second-log' --json '{"task": "'$next'", "day": "'$today'"}'
+
+# Ann is coming home early, so she makes today the first dose's last day.
+curl -s -X PUT $tank/tasks/$task/end -H "$ann" --json '{"last_day": "'$today'"}'
 ```
 
 ## Routes
@@ -63,6 +66,7 @@ curl -s $tank/logs -H "$sam" -H 'Idempotency-Key: second-log' --json '{"task": "
 | `PUT /tanks/ID/spacing` | the owner | Replaces all of the tank's spacing |
 | `GET /tanks/ID/spacing` | the owner or a sitter | Shows it, in the order sent |
 | `POST /tanks/ID/tasks` | the owner | Schedules `work` `at` a local time from `first_day`, with an optional `until`, `last_day` and `every_days` |
+| `PUT /tanks/ID/tasks/TASK/end` | the owner | Sets a task's `last_day`, and returns the task. If that's null or left out, it has no end |
 | `DELETE /tanks/ID/tasks/TASK`, `GET /tanks/ID/tasks` | the owner | Cancels a task from today on, or lists them |
 | `GET /tanks/ID/rota` | the owner or a sitter | Shows the tasks for today or `?day=`, each with its status, and that day's totals |
 | `POST /tanks/ID/logs` | the owner or a sitter | Logs a `task` for a `day` |
@@ -106,8 +110,23 @@ its message has the twin's id. A key is optional, and a task that's resent with 
 answer. A task at another time, or with its food written differently, is another task, so "flakes"
 at 08:00 doesn't stop "flakes" at 08:01 or "Flakes" at 08:00.
 
-To change a task, cancel it and add another. **If it was done today, start the new one tomorrow,**
-since the old one stays on today's rota.
+**A task's last day can move either way.** It keeps its id and stays in step, and a turn that was done
+stays on its rota. A key is optional. The owner gets the first of these refusals that applies, and
+then nothing changes:
+
+| Refusal | When |
+|-|-|
+| 400 | The date is malformed, or there's another field |
+| 404 | The tank has no such task |
+| 409 `canceled` | The task is canceled |
+| 400 | The day is before its `first_day` |
+| 409 `day_is_over` | A day that's over would gain or lose a missed task |
+| 409 `already_scheduled` | The task would gain a day whose rota has its twin, which the message names |
+
+So **lengthen a task before it skips a turn.** Once that turn's day is over, you have to add a new task.
+
+To change anything else about a task, cancel it and add another. **If it was done today, start the new
+one tomorrow,** since the old one stays on today's rota.
 
 ## What's proved, and what's only tested
 
@@ -120,9 +139,11 @@ change:
   at the logs of earlier changes, and the proof also covers two in one change.
 - A log is only stored for the tank's owner or a sitter in their window, and is never changed or removed.
 - Only its owner can change a tank's ceilings, spacing, schedule or sitters.
-- A task is only added or canceled, from today on, so a day that's over keeps the tasks that it had.
-  A dose is only added once it has a ceiling.
+- A task is only added or canceled from today on, or given another last day. Its work, times,
+  `first_day` and `every_days` never change. A dose is only added once it has a ceiling.
+- A day that's over keeps the tasks that it had, and the same ones are done.
 - A new task never falls on the same day as a twin, however far off, or today if a twin was done today.
+  Nor does a new last day give a task such a day.
 
 It's also proved that every route keeps the stored totals, clearances and keys in step with the whole
 history. That starts from an empty store, and nothing rechecks old rows at run time.
@@ -132,11 +153,13 @@ history. That starts from an empty store, and nothing rechecks old rows at run t
   going by the stored rows. Any other is refused, with its true reason, and its `wait_until` is the
   first moment at which it's no longer too soon. A resent log finds its original entry, and changes
   nothing. The status is 201 for a saved entry that's cleared, and 409 for one that isn't.
-- If an owner's change succeeds, the window, ceiling, spacing or task is stored as they sent it, the
-  sitter's window is gone, or the task is canceled. That an owner's valid change succeeds is only tested.
+- If an owner's change succeeds, the window, ceiling, spacing, task or last day is stored as they sent
+  it, the sitter's window is gone, or the task is canceled. That an owner's valid change succeeds is
+  only tested.
 - A task falls on its first day and every `every_days` after it, until it ends or is canceled, and on
   no other day. It's open only on that day, from an hour before its time until any `until`.
-- The search for a twin only names one that would share a rota with the new task.
+- The search for a twin only names one that would share a rota with the new task, or is on a rota
+  that a task would gain. The check of past days only objects to a last day that would change one.
 - An account is only made after the join code's check has passed, and if there's a code, only that
   exact text passes. Reading the code from the setting and from the request is only tested.
 - A day's rota has just the tasks that fall on it or were cleared on it, each with its own times and
@@ -153,7 +176,7 @@ a failed save, which gets a 5xx. Quotas are checked at run time, and can refuse 
 otherwise be cleared.
 
 **Only tested:**
-- Which tasks count as twins, and the order of a task's refusals.
+- Which tasks count as twins, and the order of the refusals of a task or a last day.
 - Which spacing and which `until` are refused.
 - That the join code isn't in any reply, log or file, and that each visit names the right owner.
 - Finding the tank's local day, including when the clocks change.
