@@ -65,7 +65,9 @@
 - A task opens again when the clocks go back past its `until`. In Berlin, on that night, one until
   02:30 closes at the first 02:30, opens at the second 02:00, and closes for good at the second 02:30.
 - A log's key is at most 200 bytes, belongs to its sender at that tank, and never expires. Using it
-  for a different task or day gets 422. On the owner's other writes a key is optional, and lasts a day.
+  for a different task or day gets 422.
+- On the owner's other writes a key is optional, and lasts a day. A refused request doesn't use it up.
+  Once it's used, a different request with it gets 409 `key_reused`.
 - A member can have 100 tanks and send 100,000 logs, counting refusals. A tank can have 100 sitters,
   100 additives and 1,000 tasks, counting canceled ones. Past any of those, a request gets 409.
   These quotas last for life.

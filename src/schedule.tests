@@ -1,4 +1,4 @@
-import server/scenarios { TestClient, power_loss, start }
+import server/scenarios { TestClient, power_loss, set_disk_fault, start }
 import ./main { with_server }
 import ./scenes {
   add_sitter, add_tank, add_task, dose, feeding, grant, put_ceiling, put_last_day, send_log,
@@ -287,12 +287,40 @@ test "a task that has ended can be lengthened until its next turn's day is over 
   })
 }
 
-test "whatever fails, a last day that got 200 is kept" {
+test "a last day that's refused changes nothing, and doesn't use up its key" {
+  with_server(() => {
+    trip = set_up_trip()
+    Trip { ann, tank, iron, .. } = trip
+    _ = add_task(ann, tank, dose("iron", "1"), "08:00", "2027-03-22")
+    before = trip.listed()
+    with_key = ann.with_header("idempotency-key", "longer")
+    expect put_last_day(with_key, tank, iron, "2027-03-09").status() == 400
+
+    // The twin is only found after the handler has edited the task.
+    expect put_last_day(with_key, tank, iron, "2027-03-22").text_at("error") == "already_scheduled"
+    set_disk_fault(:full)
+    expect put_last_day(with_key, tank, iron, "2027-03-20").status() == 507
+    set_disk_fault(:ok)
+    expect trip.listed() == before
+
+    power_loss()
+    start([])
+    expect trip.listed() == before
+    expect put_last_day(with_key, tank, iron, "2027-03-19").status() == 200
+    expect put_last_day(with_key, tank, iron, "2027-03-21").text_at("error") == "key_reused"
+    expect trip.listed() == before.replace("2027-03-14", "2027-03-19")
+  })
+}
+
+test "whatever fails, a last day that got 200 is kept, and one that was refused isn't" {
   with_server(() => {
     trip = set_up_trip()
     before = trip.listed()
     reply = simulate(() => put_last_day(trip.ann, trip.tank, trip.iron, "2027-03-20"))
     expect trip.listed() == before.replace("2027-03-14", "2027-03-20")
       or (reply.end is not :status(200) and trip.listed() == before)
+
+    // After any other 5xx, or no answer, the owner can't know.
+    if reply.end is :status(400..=499) | :status(507) { expect trip.listed() == before }
   })
 }
