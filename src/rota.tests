@@ -89,3 +89,24 @@ test "a task closes by the wall clock, when the clocks skip or repeat its closin
     expect late.status() == 409 and late.text_at("outcome") == "too_late"
   })
 }
+
+test "a task that opens again as the clocks go back can be cleared then, but not a second time" {
+  with_server(() => {
+    // In Berlin, 02:30 comes at 00:30 UTC, and again at 01:30.
+    day = "2027-10-31"
+    wait_until("{day}T00:00:00Z")
+    ann = sign_up("ann")
+    tank = add_tank(ann, time_zone: "Europe/Berlin")
+    flakes = add_task(ann, tank, feeding("flakes"), "01:00", day, until("02:30"))
+    pellets = add_task(ann, tank, feeding("pellets"), "01:01", day, until("02:30"))
+    expect send_log(ann, tank, flakes, day).status() == 201
+
+    wait_until("{day}T00:59:59Z")
+    expect send_log(ann, tank, pellets, day).text_at("outcome") == "too_late"
+
+    wait_until("{day}T01:00:00Z")
+    expect statuses(ann.get("{tank}/rota")) == ["done", "due"]
+    expect send_log(ann, tank, flakes, day).text_at("outcome") == "already_logged"
+    expect send_log(ann, tank, pellets, day).status() == 201
+  })
+}
