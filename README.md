@@ -130,58 +130,62 @@ one tomorrow,** since the old one stays on today's rota.
 
 ## What's proved, and what's only tested
 
-**Proved for every route,** including any that's added later. The store also checks these on every
-change:
+**Proved for every route,** including any that's added later. The store also checks these whenever
+it saves a change:
 - No cleared dose takes the sum of everyone's doses for that day past the tank's ceiling.
 - At most one log is cleared for a task on a day, and at most one is stored for a sender's key.
 - A log is only cleared while its task is open, and for that task's work.
-- No log is cleared sooner after another than the tank's spacing then allows. The store's check looks
-  at the logs of earlier changes, and the proof also covers two in one change.
+- No log is cleared sooner after another than the tank's spacing then allows.
 - A log is only stored for the tank's owner or a sitter in their window, and is never changed or removed.
 - Only its owner can change a tank's ceilings, spacing, schedule or sitters.
-- A task is only added or canceled from today on, or given another last day. Its work, times,
-  `first_day` and `every_days` never change. A dose is only added once it has a ceiling.
-- A day that's over keeps the tasks that it had, and the same ones are done.
-- A new task never falls on the same day as a twin, however far off, or today if a twin was done today.
-  Nor does a new last day give a task such a day.
+- A task's work, times, `first_day` and `every_days` never change. It can only be canceled, from today
+  on, or given another last day.
+- A new task starts today or later, and a dose is only added once its additive has a ceiling.
+- A day that's over keeps the tasks that it had, and the same ones are done. Today's rota can still lose
+  a missed task, if the owner cancels or shortens it.
+- Neither a new task nor a new last day puts two twins on the same day's rota, however far off.
 
-It's also proved that every route keeps the stored totals, clearances and keys in step with the whole
-history. That starts from an empty store, and nothing rechecks old rows at run time.
+It's also proved that each day's totals, the tasks marked as done and the used keys always agree with
+the history, if the data started out empty. Old data isn't checked again while the server runs.
 
 **Proved of today's routes,** or of the functions that they call:
-- A new log for a task that's open, fits the ceiling, has no wait and hasn't been done is cleared,
-  going by the stored rows. Any other is refused, with its true reason, and its `wait_until` is the
-  first moment at which it's no longer too soon. A resent log finds its original entry, and changes
-  nothing. The status is 201 for a saved entry that's cleared, and 409 for one that isn't.
-- If an owner's change succeeds, the window, ceiling, spacing, task or last day is stored as they sent
-  it, the sitter's window is gone, or the task is canceled. That an owner's valid change succeeds is
-  only tested.
+- A new log from the owner or a sitter in their window is cleared if its task is open, hasn't been done,
+  fits the ceiling and has no wait. Otherwise it's refused, with the true reason. Its `wait_until` is the
+  first moment at which it's no longer too soon.
+- A log only gets 201 once it has been saved as cleared. One that's saved as refused gets 409.
+- A resent log gets its original answer, and changes nothing. But once its sitter's window has closed,
+  it gets 404, even if it was cleared.
+- If an owner's change succeeds, it's stored as they asked: a window, ceiling, spacing, task or last
+  day, or the end of a window or a task. Resending it with the same key only repeats the first answer,
+  and doesn't make the change again.
 - A task falls on its first day and every `every_days` after it, until it ends or is canceled, and on
-  no other day. It's open only on that day, from an hour before its time until any `until`.
-- The search for a twin only names one that would share a rota with the new task, or is on a rota
-  that a task would gain. The check of past days only objects to a last day that would change one.
-- An account is only made after the join code's check has passed, and if there's a code, only that
-  exact text passes. Reading the code from the setting and from the request is only tested.
-- A day's rota has just the tasks that fall on it or were cleared on it, each with its own times and
-  work, and the status, `reason` and `wait_until` that the table above gives. So one is shown as due
-  exactly if a new log would be cleared, and as done exactly if one was.
-- Each route under `/tanks/ID` gives the same 404 to a well-formed request from anyone but the owner
+  no other day.
+- A task is open on its own day, while the tank's wall clock is between an hour before its `at` and any
+  `until`. If the clocks skip all of that time, it never opens that day (see REVIEWS.md).
+- The checks for `already_scheduled`, and for a last day's `day_is_over`, raise no false alarms: the twin
+  would really share a rota, or a day that's over would really change.
+- While a join code is set, an account is only made after the code has been checked, and only its exact
+  text passes.
+- A day's rota has every task that falls on it or was cleared on it, and no other. Each has its own times
+  and work, and the status, `reason` and `wait_until` that the table above gives. So a task is `due`
+  exactly when a new log would be cleared, and `done` exactly when one was.
+- Each route under `/tanks/ID` gives the same 404 to a well-formed request from any member but the owner
   or a sitter in their window, whatever the tank holds and whether or not it exists. `/visits` lists
   only tanks that the caller may see now.
 - Only the owner can list a tank's history, schedule or sitters.
 
 **Where the proofs stop.** They trust the library's store, sign-in and time zones, and the server's
-clock, which mustn't be set back. They cover requests that finish, so they don't rule out a panic or
-a failed save, which gets a 5xx. Quotas are checked at run time, and can refuse a log that would
-otherwise be cleared.
+clock, which mustn't be set back. They don't rule out a panic or a failed save, which gets a 5xx. And a
+quota can refuse a log that would otherwise be cleared, even if the rota shows its task as `due`.
 
 **Only tested:**
-- Which tasks count as twins, and the order of the refusals of a task or a last day.
-- Which spacing and which `until` are refused.
-- That the join code isn't in any reply, log or file, and that each visit names the right owner.
-- Finding the tank's local day, including when the clocks change.
-- Reading a request, and writing a reply's body, including the history's pages, and the rota's day,
-  order, names and totals. These are compared with a plain model, at two tanks.
-- That a sitter in their window learns nothing about other days, and that one outside it learns
-  nothing from ids, cursors or the other routes.
+- That an owner's valid change succeeds, and the order of the refusals of a task or a last day.
+- Which tasks count as twins, and which spacing and which `until` are refused.
+- Finding the tank's local day and time, including when the clocks change.
+- Reading a request, and writing a reply's body. That includes the history's pages, each visit's owner,
+  and the rota's day, order, names and totals.
+- Reading the join code from its setting, and that it isn't in any reply, log or file.
+- That a sitter in their window learns nothing of what happens on other days, apart from a `wait_until`.
+  An id does show when its tank or task was added.
+- That a sitter outside their window learns nothing from ids, cursors or the other routes.
 - Requests that overlap, and that answers outlast crashes, power cuts and disk faults.
