@@ -1,13 +1,5 @@
 # Notes
 
-## Open questions
-- **Should a task that has ended be able to start again after a break?** The ticket allows any last
-  day from `first_day` on, but rule 7 outranks it. If a dose's last day was 14 March and its next turn
-  would have been the 16th, lengthening it on the 17th would show the 16th as missed. So that gets 409
-  `day_is_over`, and the owner has to add a new task. So does a last day that would erase a missed turn.
-- **Should a task be able to run on into a twin?** The ticket doesn't mention twins, but the tank would
-  get the same dose twice, against rules 2 and 8. So that gets 409 `already_scheduled`.
-
 ## What must always hold
 1. My tank is never cleared for more of an additive in one local day than my ceiling allows,
    counting everyone's doses.
@@ -52,8 +44,10 @@
 - A cleared log can't be undone, and counts on the day that it was cleared, whether or not the
   sitter goes on to do the task.
 - A task can't start on a day that's over. Canceling one takes it off today's rota unless it's done.
-- A new last day may be in the past, and a task that has ended may be lengthened, so long as no day
-  that's over gains or loses the task. A turn that was done stays on its rota, whatever the last day.
+- A new last day may be in the past, and a task that has ended may be lengthened. But one that would
+  add a missed turn to a day that's over, or erase one, gets 409 `day_is_over`. So a task can't start
+  again after a break. A turn that was done stays on its rota, whatever the last day.
+- A task can't run on into a twin: that last day gets 409 `already_scheduled`.
 - Every other refusal of a task or a last day, including the quota, comes before `already_scheduled`.
   Days end with the year 9999, so twins that would first meet after that are allowed.
 - Twins that are already stored stay on the rota, and each can be cleared, until one is canceled.
