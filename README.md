@@ -125,8 +125,10 @@ then nothing changes:
 
 So **lengthen a task before it skips a turn.** Once that turn's day is over, you have to add a new task.
 
-To change anything else about a task, cancel it and add another. **If it was done today, start the new
-one tomorrow,** since the old one stays on today's rota.
+To change anything else about a task, cancel it and add another. **Start the new one on the old task's
+next turn that isn't done.** If a weekly dose was given on 1 March, start its replacement on 8 March.
+One that starts on 2 March is accepted, and the tank is dosed again six days early. Only spacing or
+the ceiling stops an earlier dose, and the ceiling starts afresh each day.
 
 ## What's proved, and what's only tested
 

@@ -41,6 +41,17 @@ pub fn put_ceiling(owner: TestClient, tank: Str, additive: Str, ceiling: Str) ->
   owner.put("{tank}/additives/{additive}", `{"unit":"ml","daily_ceiling":` + ceiling + "}")
 }
 
+// Ann's tank in UTC may have 5 ml each of iron and copper, and Sam sits for it until 15 March.
+pub data Fortnight { ann: TestClient, sam: TestClient, tank: Text }
+
+pub fn set_up_fortnight() -> Fortnight {
+  (ann, sam) = (sign_up("ann"), sign_up("sam"))
+  tank = add_tank(ann)
+  for additive in ["iron", "copper"] { _ = put_ceiling(ann, tank, additive, "5") }
+  _ = grant(ann, tank, "sam", "2027-03-01T00:00:00Z", "2027-03-15T00:00:00Z")
+  Fortnight { ann, sam, tank }
+}
+
 pub fn gap(one: Str, other: Str, minutes: Str) -> Text {
   `{"between":[` + json.quote(one) + "," + json.quote(other) + `],"minutes":` + minutes + "}"
 }

@@ -1,8 +1,8 @@
 import server/scenarios { TestClient, power_loss, set_disk_fault, start }
 import ./main { with_server }
 import ./scenes {
-  add_sitter, add_tank, add_task, dose, feeding, grant, put_ceiling, put_last_day, send_log,
-  sign_up, statuses, task_json, until, wait_until,
+  Fortnight, add_sitter, add_tank, add_task, dose, feeding, gap, grant, put_ceiling, put_last_day,
+  send_log, set_up_fortnight, sign_up, statuses, task_json, until, wait_until,
 }
 
 with scenarios
@@ -98,6 +98,42 @@ test "a task's closing time is later than its time, is shown with it, and doesn'
 
     twin = ann.post("{tank}/tasks", task_json(feeding(), "13:00", more: until("15:00")))
     expect twin.text_at("error") == "already_scheduled"
+  })
+}
+
+// Sam gives the weekly 5 ml of copper on 1 March, and Ann replaces it with 4 ml from `first_day`.
+fn replace_weekly_copper(fortnight: Fortnight, first_day: Str) -> Text {
+  Fortnight { ann, sam, tank } = fortnight
+  weekly = `,"every_days":7`
+  given = add_task(ann, tank, dose("copper", "5"), "09:00", more: weekly)
+  expect send_log(sam, tank, given).status() == 201
+  expect ann.delete("{tank}/tasks/{given}").status() == 204
+  add_task(ann, tank, dose("copper", "4"), "09:00", first_day, weekly)
+}
+
+test "a weekly dose that's replaced from its next turn, as README.md says, stays a week apart" {
+  with_server(() => {
+    fortnight = set_up_fortnight()
+    Fortnight { sam, tank, .. } = fortnight
+    copper = replace_weekly_copper(fortnight, "2027-03-08")
+    for day in 2..=7 {
+      expect statuses(sam.get("{tank}/rota?day=2027-03-0{day}")).is_empty()
+    }
+
+    wait_until("2027-03-08T09:00:00Z")
+    expect send_log(sam, tank, copper, "2027-03-08").status() == 201
+  })
+}
+
+test "one that's replaced from the next day is cleared again then, unless spacing stops it" {
+  (gaps, outcome) = each(("", "cleared"), (gap("copper", "copper", "10080"), "too_soon"))
+  with_server(() => {
+    fortnight = set_up_fortnight()
+    Fortnight { ann, sam, tank } = fortnight
+    expect ann.put("{tank}/spacing", "\{\"gaps\":[{gaps}]}").status() == 200
+    copper = replace_weekly_copper(fortnight, "2027-03-02")
+    wait_until("2027-03-02T08:00:00Z")
+    expect send_log(sam, tank, copper, "2027-03-02").text_at("outcome") == outcome
   })
 }
 
