@@ -1,6 +1,9 @@
-import server/scenarios { TestClient, anonymous, kill, start }
+import server/scenarios { Reply, TestClient, anonymous, kill, start }
 import ./main { with_server }
-import ./scenes { add_sitter, add_tank, grant, sign_up, wait_until }
+import ./scenes {
+  Fortnight, add_sitter, add_tank, add_task, feeding, grant, send_log, set_up_fortnight, sign_up,
+  wait_until,
+}
 
 with scenarios
 
@@ -38,6 +41,66 @@ test "an owner can move a window, or end it at once" {
     expect grant(ann, tank, "tia", "2027-04-01T00:00:00Z", "2027-04-02T00:00:00Z").status() == 200
     expect open_visits(tia) == 0
     expect ann.get("{tank}/sitters").int_at("sitters.size") == 1
+  })
+}
+
+fn book_april(client: TestClient, tank: Str) -> Reply {
+  grant(client, tank, "sam", "2027-04-01T00:00:00Z", "2027-04-08T00:00:00Z")
+}
+
+fn is_visit_open(reply: Reply) -> Bool {
+  reply.status() == 409 and reply.text_at("error") == "visit_open"
+}
+
+test "a later visit can't be booked while the sitter's window is open" {
+  with_server(() => {
+    Fortnight { ann, sam, tank } = set_up_fortnight()
+    listed = ann.get("{tank}/sitters").body
+    april = book_april(ann, tank)
+    expect is_visit_open(april)
+    expect april.text_at("message").contains("Wait until it closes, or end it first.")
+    expect is_visit_open(grant(ann, tank, "sam", "2027-03-01T10:00:00Z", "2027-04-08T00:00:00Z"))
+    expect ann.get("{tank}/sitters").body == listed
+    expect send_log(sam, tank, add_task(ann, tank, feeding(), "09:00")).status() == 201
+
+    // Every other refusal comes first.
+    eve = sign_up("eve")
+    expect book_april(sam, tank).status() == 403
+    expect book_april(eve, tank).status() == 404
+    expect book_april(eve, tank).body == book_april(eve, "/tanks/nowhere").body
+    expect grant(ann, tank, "sam", "2027-04-08T00:00:00Z", "2027-04-01T00:00:00Z").status() == 400
+  })
+}
+
+test "an open window can be lengthened, and one that hasn't begun is replaced" {
+  with_server(() => {
+    Fortnight { ann, tank, .. } = set_up_fortnight()
+    expect grant(ann, tank, "sam", "2027-03-01T00:00:00Z", "2027-04-08T00:00:00Z").status() == 200
+    expect ann.delete("{tank}/sitters/sam").status() == 204
+    expect book_april(ann, tank).status() == 200
+
+    may = grant(ann, tank, "sam", "2027-05-01T00:00:00Z", "2027-05-08T00:00:00Z")
+    expect may.status() == 200 and may.text_at("starts") == "2027-05-01T00:00:00.000Z"
+    expect ann.get("{tank}/sitters").json_at("sitters") == "[{may.body}]"
+  })
+}
+
+test "a later visit can be booked from the moment that the window closes" {
+  with_server(() => {
+    Fortnight { ann, tank, .. } = set_up_fortnight()
+    with_key = ann.with_header("idempotency-key", "april")
+    wait_until("2027-03-14T23:59:00Z")
+    expect is_visit_open(book_april(with_key, tank))
+    wait_until("2027-03-15T00:00:00Z")
+    expect book_april(with_key, tank).status() == 200
+  })
+}
+
+test "a window that's already over replaces an open one at once" {
+  with_server(() => {
+    Fortnight { ann, sam, tank } = set_up_fortnight()
+    expect grant(ann, tank, "sam", "2027-03-01T00:00:00Z", "2027-03-01T08:00:00Z").status() == 200
+    expect sam.get("{tank}/rota").status() == 404
   })
 }
 
