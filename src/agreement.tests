@@ -149,7 +149,7 @@ fn Pair.act(edit self, clients: [TestClient], person: Person, action: Action) {
         "{@moment(window.starts)}",
         "{@moment(window.ends)}",
       ).status()
-      expect status == @model.owner_only(person, if sitter == person { 400 } else { 200 })
+      expect status == @model.owner_only(person, @model.window_status(sitter, window))
       if status == 200 { @model.windows[sitter] = window }
     }
     :end_window(sitter) => {

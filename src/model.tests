@@ -68,6 +68,11 @@ pub fn Tank.owner_only(self, person: Person, status: Int) -> Int {
   if person == @owner { status } else if @lets_in(person) { 403 } else { 404 }
 }
 
+// The status that the owner gets for giving this person that window.
+pub fn Tank.window_status(self, person: Person, window: Window) -> Int {
+  if person == @owner { 400 } else if @lets_in(person) and window.starts > @now { 409 } else { 200 }
+}
+
 pub fn Tank.rota_status(self, person: Person, day: Int) -> Int {
   if @lets_in(person) and @windows.get(person) is some(window) {
     for time in window.starts..window.ends {

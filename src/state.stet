@@ -123,6 +123,16 @@ pub State is saved_state.Stored {
     )
     proved require owner_sets_visits
 
+    // A sitter has one window at a tank, so a later one would take the place of the open one.
+    visit_goes_on = tx.keeps_rule(
+      "booking a later visit never ends a window that's open",
+      visits.all_changes(before.visits, ((tank_id, sitter), _, new_row) => {
+        is_later = unlocked(new_row else return true).starts > tx.now
+        not (is_later and before.is_sitting(sitter, tank_id, tx.now))
+      }),
+    )
+    proved require visit_goes_on
+
     owner_sets_ceilings = tx.keeps_rule(
       "only its owner can change a tank's ceilings",
       additives.all_changes(before.additives, (key, _, _) => after.is_owner(tx.user_id, key.0)),

@@ -126,6 +126,22 @@ test "only its owner can change a tank's sitters" {
   expect broken_rule("bo", state => state.visits.remove(("reef", "sam"))) == rule
 }
 
+test "booking a later visit never ends a window that's open" {
+  rule = "booking a later visit never ends a window that's open"
+  for (now, starts, broken) in [
+    (noon, noon, ""),
+    (noon, noon + 1us, rule),
+    (noon - 61m, noon + 24h, ""),
+    (noon - 1h, noon + 24h, rule),
+    (noon + 59m, noon + 24h, rule),
+    (noon + 1h, noon + 24h, ""),
+  ] {
+    visit = Private("reef", Visit { sitter_name: "sam", starts, ends: noon + 48h })
+    expect broken_rule("ann", state => state.visits.put(("reef", "sam"), visit), now) == broken
+    expect broken_rule("ann", state => state.visits.put(("reef", "tia"), visit), now) == ""
+  }
+}
+
 test "a row is private to the tank that it's filed under" {
   rule = "a row is private to the tank that it's filed under"
   (lime, task) =
