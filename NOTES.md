@@ -17,13 +17,14 @@
 11. Nobody is cleared for a task while it's closed.
 12. Quotas aside, the rota shows a task as `due` exactly when a new log of it would be cleared.
 13. Changing a task's last day never changes its work or its times, or puts it out of step.
+14. Booking a later visit never ends a window that's open.
 
 ## Other rules
 - A member's name has no @ or slash, and is at most 64 bytes. A token lasts 30 days.
 - A wrong join code gets 403 whether or not the name is taken, and so does one that isn't text. With
   no code set, any `code` is ignored. The server never sends, prints or stores the code.
 - Wrong join codes aren't slowed down.
-- A sitter has one window at each tank, and a new one replaces it. They needn't accept it.
+- A sitter needn't accept a window.
 - A log that's resent after its sitter's window has closed gets 404. It still counts once.
 - Windows and days follow the server's clock, which mustn't be set back.
 - Outside their window, even before it opens, a sitter gets the same 404 as for a tank that doesn't

@@ -82,6 +82,10 @@ the same one again if no answer comes, or a 5xx. The answer is 201 with the `out
 `too_late`, `over_ceiling` and `too_soon`. A refusal stays the answer for its key, so use a new key to
 try again later. Any other failure has an `error` in place of an `outcome`, and isn't stored.
 
+**A sitter has just one window at each tank,** so a second booking replaces one that hasn't begun.
+While their window is open, a new one that starts later than now gets 409 `visit_open`, after every
+other refusal. Wait until it closes, or end it first. Any other window replaces the old one at once.
+
 **Spacing keeps doses and feedings apart.** `feed_minutes` is the least time between any two feedings.
 Each of up to 200 `gaps` is the least time between doses of its two additives, in either order, and
 no pair may come twice. Minutes are whole, from 1 to 10,080. Either field may be left out, and tanks

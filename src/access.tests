@@ -16,7 +16,10 @@ fn shut_out(owner: TestClient, tank: Str, absence: Absence) {
   reply = match absence {
     :closed => grant(owner, tank, "sam", "2027-03-01T00:00:00Z", "2027-03-01T10:00:00Z")
     :ended_by_owner => owner.delete("{tank}/sitters/sam")
-    :moved_to_april => grant(owner, tank, "sam", "2027-04-01T00:00:00Z", "2027-04-08T00:00:00Z")
+    :moved_to_april => {
+      expect owner.delete("{tank}/sitters/sam").status() == 204
+      grant(owner, tank, "sam", "2027-04-01T00:00:00Z", "2027-04-08T00:00:00Z")
+    }
   }
 
   expect reply.status() == if absence is :ended_by_owner { 204 } else { 200 }

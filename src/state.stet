@@ -34,6 +34,8 @@ pub TankIndexes is store.Indexes<Text, Private<Tank>> {
 // A sitter's window. It's open from `starts`, and closed again at `ends`.
 pub data Visit { sitter_name: Text, starts: Moment, ends: Moment }
 
+pub fn Visit.is_open_at(self, now: Moment) -> Bool { @starts <= now < @ends }
+
 pub data VisitIndexes { sitter: store.Index<Text> }
 
 pub VisitIndexes is store.Indexes<(Text, Text), Private<Visit>> {
@@ -82,8 +84,7 @@ pub fn State.is_owner(self, member: Str, tank_id: Str) -> Bool {
 }
 
 pub fn State.is_sitting(self, member: Str, tank_id: Str, now: Moment) -> Bool {
-  visit = unlocked(@visits.get((tank_id, member)) else return false)
-  visit.starts <= now < visit.ends
+  @visits.get((tank_id, member)) is some(visit) and unlocked(visit).is_open_at(now)
 }
 
 pub fn State.spacing(self, tank: Reader) -> Spacing {

@@ -30,7 +30,7 @@ fn member_named(tx: Tx, name: Str) -> Member {
 
 data Window is Json { starts: Moment, ends: Moment }
 
-// This replaces any window that the sitter already has at this tank.
+// A sitter has just one window at a tank, so this replaces any that they already have.
 fn set_window(
   caller: SignedIn<Text>,
   request: Request,
@@ -52,9 +52,17 @@ fn set_window(
         and contents(stored).ends == window.ends
     }
 
-    _ = access.owner(state, access.writer(tx), tank_id)
+    viewer = access.owner(state, access.writer(tx), tank_id)
     sitter = member_named(tx, name)
     error.check(sitter.id != tx.user_id, "An owner doesn't need a window.")
+    if state.visits.get((tank_id, sitter.id)) is some(current)
+        and viewer.open(current).is_open_at(tx.now)
+        and window.starts > tx.now {
+      fail error.conflict(
+        "Their window is open. Wait until it closes, or end it first.",
+        "visit_open",
+      )
+    }
 
     visit = Visit { sitter_name: sitter.name, starts: window.starts, ends: window.ends }
     state.visits.put((tank_id, sitter.id), Private(tank_id, visit))

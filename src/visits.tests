@@ -38,7 +38,7 @@ test "an owner can move a window, or end it at once" {
     expect open_visits(sam) == 0 and open_visits(tia) == 1
     expect ann.delete("{tank}/sitters/sam").status() == 404
 
-    expect grant(ann, tank, "tia", "2027-04-01T00:00:00Z", "2027-04-02T00:00:00Z").status() == 200
+    expect grant(ann, tank, "tia", "2027-02-01T00:00:00Z", "2027-02-02T00:00:00Z").status() == 200
     expect open_visits(tia) == 0
     expect ann.get("{tank}/sitters").int_at("sitters.size") == 1
   })
