@@ -74,6 +74,7 @@ test "no sequence of requests breaks a rule" (seed: request_search.Seed) with sc
 // This runs in two worlds, and Ann adds her tank in only one. Then Bo and a guest try every route,
 // and the test fails if they're sent anything different.
 test "nobody else can tell that Ann has a tank" with scenarios {
+  set_time_limit(5m)
   two_worlds.run(with_server, worlds => {
     (ann, bo) = (set_up_customer("ann").people[0], set_up_customer("bo").people[0])
     _ = worlds.secretly(
