@@ -1,9 +1,12 @@
 import json
 import server/scenarios {
-  Reply, anonymous, checkpoint, count_writes_containing, run_command, start, stored_rows,
+  Reply, TestClient, anonymous, as_user, checkpoint, count_writes_containing, kill, run_command,
+  start, stored_rows,
 }
 import ./main { with_server, with_stopped_server }
-import ./scenes { add_tank, sign_up }
+import ./scenes {
+  Fortnight, add_tank, add_task, feeding, grant, post_password, send_log, set_up_fortnight, sign_up,
+}
 
 with scenarios
 
@@ -107,5 +110,65 @@ test "nothing but the exact code gets an account, and the code never comes out" 
     expect replies[0].status() == 200 and not replies.any(reply => reply.contains(code))
     expect count_writes_containing(code) == 0
     expect not since.was_logged(code) and not since.output().contains(code)
+  })
+}
+
+fn login_json(name: Str, password: Str) -> Text {
+  json.object().put("name", name).put("password", password).finish()
+}
+
+fn log_in_ann(password: Str) -> Reply { anonymous().post("/login", login_json("ann", password)) }
+
+fn tanks_status(member: TestClient) -> Int { member.get("/tanks").status() }
+
+test "a new password shuts out the old one and every earlier token, and the member keeps the rest" {
+  with_server(() => {
+    Fortnight { ann, sam, tank } = set_up_fortnight()
+    spare = scenes.log_in("ann")
+    _ = grant(sam, add_tank(sam, "Pond"), "ann", "2027-03-01T00:00:00Z", "2027-03-08T00:00:00Z")
+    task = add_task(ann, tank, feeding(), "09:00")
+    first = send_log(ann, tank, task, key: "k")
+    start(["JOIN_CODE={code}"])
+
+    expect post_password(anonymous(), "ann password", "a new password").status() == 401
+    expect post_password(ann, "sam password", "a new password").status() == 403
+    expect post_password(ann, "ann password", "short").status() == 400
+    expect tanks_status(ann) == 200 and tanks_status(spare) == 200
+    expect log_in_ann("ann password").status() == 200
+
+    changed = post_password(ann, "ann password", "a new password")
+    expect changed.status() == 200
+    renewed = as_user("ann").with_header("authorization", "Bearer {changed.text_at("token")}")
+    for _ in 0..2 {
+      expect tanks_status(ann) == 401 and tanks_status(spare) == 401
+      expect log_in_ann("ann password").status() == 401
+      expect log_in_ann("a new password").status() == 200
+
+      expect "/tanks/{renewed.get("/tanks").text_at("tanks.0.id")}" == tank
+      expect renewed.get("/visits").text_at("visits.0.tank.name") == "Pond"
+      again = send_log(renewed, tank, task, key: "k")
+      expect again.status() == 201 and again.body == first.body
+      expect sam.get("{tank}/rota").status() == 200
+
+      kill()
+      start([])
+    }
+  })
+}
+
+test "a new password is refused just if joining with it would be" {
+  with_server(() => {
+    for i, (password, status) in [
+      ("", 400),
+      ("kx7-zq!", 400),
+      ("kx7-zq!w", 200),
+      ("password", 400),
+      ("🦐".repeat(7), 400),
+      ("kx7-zq!w".repeat(512), 200),
+      ("kx7-zq!w".repeat(512) + "a", 400),
+    ] {
+      expect anonymous().post("/join", login_json("eve{i}", password)).status() == status
+      expect post_password(sign_up("tom{i}"), "tom{i} password", password).status() == status
+    }
   })
 }

@@ -13,6 +13,11 @@ pub fn log_in(name: Str) -> TestClient {
     .with_login(anonymous().post("/login", "name={name}&password={name}+password", :form))
 }
 
+pub fn post_password(member: TestClient, old_password: Str, new_password: Str) -> Reply {
+  body = json.object().put("old_password", old_password).put("new_password", new_password)
+  member.post("/password", body.finish())
+}
+
 // Returns the new tank's path.
 pub fn add_tank(owner: TestClient, name: Str = "Reef", time_zone: Str = "UTC") -> Text {
   reply = owner.post("/tanks", json.object().put("name", name).put("time_zone", time_zone).finish())
