@@ -18,9 +18,14 @@
 12. Quotas aside, the rota shows a task as `due` exactly when a new log of it would be cleared.
 13. Changing a task's last day never changes its work or its times, or puts it out of step.
 14. Booking a later visit never ends a window that's open.
+15. Once I've changed my password, neither the old one nor any earlier token gets anyone in.
 
 ## Other rules
-- A member's name has no @ or slash, and is at most 64 bytes. A token lasts 30 days.
+- A member's name has no @ or slash, and is at most 64 bytes. A token lasts 30 days, but a member has
+  at most 20, so a further login ends the one that has gone unused for longest.
+- A password has 8 to 4,096 characters, and isn't a well-known one. A new one is checked for that
+  before the old one is, so its 400 comes before a 403. It may be the same as the old one, and then
+  only the tokens end.
 - A wrong join code gets 403 whether or not the name is taken, and so does one that isn't text. With
   no code set, any `code` is ignored. The server never sends, prints or stores the code.
 - Wrong join codes aren't slowed down.

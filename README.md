@@ -57,6 +57,7 @@ curl -s -X PUT $tank/tasks/$task/end -H "$ann" --json '{"last_day": "'$today'"}'
 | `POST /join` | anyone who has the code, if one is set | Takes `name`, `password` and `code`, and returns a bearer `token`. A wrong or missing code gets 403 `bad_code` |
 | `POST /login` | anyone | Takes `name` and `password`, and returns a bearer `token` |
 | `POST /logout` | a member | Ends the token |
+| `POST /password` | a member | Takes `old_password` and `new_password`, and returns a new `token`. It needs no join code |
 | `POST /tanks`, `GET /tanks` | a member | Adds a tank with a `name` and an IANA `time_zone`, or lists their own |
 | `GET /visits` | a member | Lists the tanks where their window is open now, each with its `owner`'s name |
 | `PUT /tanks/ID/sitters/NAME` | the owner | Sets a member's window, from `starts` until just before `ends` |
@@ -81,6 +82,13 @@ the same one again if no answer comes, or a 5xx. The answer is 201 with the `out
 409 with the first that applies of `not_today`, `already_logged`, `not_scheduled`, `too_early`,
 `too_late`, `over_ceiling` and `too_soon`. A refusal stays the answer for its key, so use a new key to
 try again later. Any other failure has an `error` in place of an `outcome`, and isn't stored.
+
+**A new password shuts out everyone else.** From then on, the old password and all of the member's
+earlier tokens get 401. Their tanks, windows and logs' keys stay theirs. A wrong `old_password` gets
+403, and repeated guesses are slowed or refused. A new one that `/join` would refuse gets 400. If no
+answer comes, log in with the new password, and if that gets 401, send the change again. **A forgotten
+password can't be reset.** Whatever an intruder changed stays changed, so look over each tank's
+sitters, ceilings, spacing and tasks.
 
 **A sitter has just one window at each tank,** so a second booking replaces one that hasn't begun.
 While their window is open, a new one that starts later than now gets 409 `visit_open`, after every

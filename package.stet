@@ -13,3 +13,5 @@ limits src/main.stet
   // These would make an account without asking for the join code.
   nobody may use members.sign_up, members.sign_up_and_log_in, members.add_account
   nobody may use members.sign_up_as_guest, members.sign_up_with_identity
+  // This would let a stolen token outlast a change of password.
+  nobody may use members.keep_session_after_new_password

@@ -5,8 +5,8 @@ import server/scenarios { Reply, TestClient }
 import server/two_worlds
 import ./main { with_server }
 import ./scenes {
-  add_sitter, add_tank, add_task, dose, feeding, grant, put_ceiling, put_last_day, send_log,
-  sign_up, task_json, wait_until,
+  add_sitter, add_tank, add_task, dose, feeding, grant, post_password, put_ceiling, put_last_day,
+  send_log, sign_up, task_json, wait_until,
 }
 
 type Absence = closed | ended_by_owner | moved_to_april
@@ -24,6 +24,12 @@ fn shut_out(owner: TestClient, tank: Str, absence: Absence) {
 
   expect reply.status() == if absence is :ended_by_owner { 204 } else { 200 }
   wait_until("2027-03-01T10:00:00Z")
+}
+
+// `two_worlds` can't make up this request. One that worked would end the token that it goes on to
+// use.
+fn try_password(sitter: TestClient) {
+  expect post_password(sitter, "ann password", "a new password").status() == 403
 }
 
 // This runs in two worlds, and life at the reef goes on in only one. Then Sam tries every route,
@@ -69,6 +75,7 @@ test "outside their window, a sitter can't tell that anything has changed" with 
     _ = send_log(sam, reef, added.text_at("id"), key: "3")
     _ = send_log(sam, pond, added.text_at("id"), key: "4")
     expect send_log(sam, pond, pond_dose, key: "1").status() == 201
+    try_password(sam)
 
     cursor = sam.get("/visits?limit=1").text_at("next")
     worlds.also_get([
@@ -100,6 +107,7 @@ test "inside their window, a sitter can't tell what happens on other days" with 
     days = ["2027-03-01", "2027-03-02", "2027-03-03", "2027-03-04"]
     answers = days.map(day => send_log(sam, reef, added.text_at("id"), day).status())
     expect answers == [409, 201, 409, 409]
+    try_password(sam)
     worlds.also_get(days.map(day => "{reef}/rota?day={day}"))
   })
 }
@@ -140,6 +148,7 @@ test "a wait from before a sitter's window tells them when it ends, but not who 
     wait_until("2027-03-02T09:00:00Z")
     expect send_log(sam, reef, meals[0], "2027-03-02").text_at("outcome") == "too_soon"
     expect sam.get("{reef}/rota").text_at("tasks.0.status") == "waiting"
+    try_password(sam)
     worlds.also_get(["{reef}/rota?day=2027-03-01"])
   })
 }

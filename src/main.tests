@@ -4,8 +4,8 @@ import server/request_search
 import server/scenarios { anonymous }
 import server/two_worlds
 import ./scenes {
-  add_sitter, add_tank, add_task, dose, feeding, gap, grant, log_in, put_ceiling, put_last_day,
-  send_log, sign_up,
+  add_sitter, add_tank, add_task, dose, feeding, gap, grant, log_in, post_password, put_ceiling,
+  put_last_day, send_log, sign_up,
 }
 
 pub fn with_server(scene: fn()) { scenarios.run(main, scene) }
@@ -15,7 +15,8 @@ pub fn with_stopped_server(scene: fn()) { scenarios.run(main, autostart: false, 
 // A customer is an owner, their tank and its sitters. If the tests below can't make a request work,
 // send that route one here.
 fn set_up_customer(name: Str) -> Customer {
-  (owner, spare) = (sign_up(name), log_in(name))
+  _ = post_password(sign_up(name), "{name} password", "{name} password")
+  (owner, spare) = (log_in(name), log_in(name))
   tank = add_tank(owner, "{name}'s reef")
   (sitter, dismissed) = (add_sitter(owner, tank, "{name}-a"), add_sitter(owner, tank, "{name}-b"))
 
