@@ -25,7 +25,7 @@
   at most 20, so a further login ends the one that has gone unused for longest.
 - A password has 8 to 4,096 characters, and isn't a well-known one. A new one is checked for that
   before the old one is, so its 400 comes before a 403. It may be the same as the old one, and then
-  only the tokens end.
+  only the tokens end. A write that's still arriving with an earlier token gets 503, and isn't made.
 - A wrong join code gets 403 whether or not the name is taken, and so does one that isn't text. With
   no code set, any `code` is ignored. The server never sends, prints or stores the code.
 - Wrong join codes aren't slowed down.

@@ -1,11 +1,13 @@
 import json
+import tasks
 import server/scenarios {
-  Reply, TestClient, anonymous, as_user, checkpoint, count_writes_containing, kill, run_command,
-  start, stored_rows,
+  Reply, TestClient, anonymous, as_user, checkpoint, count_writes_containing, kill, power_loss,
+  run_command, start, stored_rows, wait,
 }
 import ./main { with_server, with_stopped_server }
 import ./scenes {
-  Fortnight, add_tank, add_task, feeding, grant, post_password, send_log, set_up_fortnight, sign_up,
+  Fortnight, add_tank, add_task, feeding, grant, post_password, put_ceiling, send_log,
+  set_up_fortnight, sign_up,
 }
 
 with scenarios
@@ -138,7 +140,7 @@ test "a new password shuts out the old one and every earlier token, and the memb
 
     changed = post_password(ann, "ann password", "a new password")
     expect changed.status() == 200
-    renewed = as_user("ann").with_header("authorization", "Bearer {changed.text_at("token")}")
+    renewed = as_user("ann").with_login(changed)
     for _ in 0..2 {
       expect tanks_status(ann) == 401 and tanks_status(spare) == 401
       expect log_in_ann("ann password").status() == 401
@@ -169,6 +171,92 @@ test "a new password is refused just if joining with it would be" {
     ] {
       expect anonymous().post("/join", login_json("eve{i}", password)).status() == status
       expect post_password(sign_up("tom{i}"), "tom{i} password", password).status() == status
+    }
+  })
+}
+
+test "resending an earlier request with its key doesn't get past a new password" {
+  with_server(() => {
+    guest = anonymous().with_header("idempotency-key", "in")
+    body = login_json("ann", "ann password")
+    ann = as_user("ann").with_login(guest.post("/join", body))
+    expect guest.post("/login", body).status() == 200
+    with_key = ann.with_header("idempotency-key", "tank")
+    tank = add_tank(with_key)
+    changer = ann.with_header("idempotency-key", "change")
+    renewed = as_user("ann").with_login(post_password(changer, "ann password", "a new password"))
+
+    expect guest.post("/join", body).status() == 409 and guest.post("/login", body).status() == 401
+    expect post_password(changer, "ann password", "a new password").status() == 401
+    expect with_key.post("/tanks", `{"name":"Reef","time_zone":"UTC"}`).status() == 401
+    expect add_tank(renewed.with_header("idempotency-key", "tank")) == tank
+  })
+}
+
+test "a login that races a new password doesn't outlast it" {
+  with_server(() => {
+    ann = sign_up("ann")
+    replies = simulate(only: [], () => tasks.map_index(3, i => {
+      if i == 1 {
+        post_password(ann, "ann password", "a new password")
+      } else {
+        log_in_ann("ann password")
+      }
+    }))
+
+    expect tanks_status(as_user("ann").with_login(replies[1])) == 200
+    for login in [replies[0], replies[2]] {
+      expect login.status() == 401 or tanks_status(as_user("eve").with_login(login)) == 401
+    }
+  })
+}
+
+test "when two new passwords race, only the one that got 200 works" {
+  with_server(() => {
+    clients = [sign_up("ann"), scenes.log_in("ann")]
+    replies = simulate(only: [], () => tasks.map_index(2, i => {
+      post_password(clients[i], "ann password", "new password {i}")
+    }))
+
+    expect replies.count(reply => reply.status() == 200) == 1
+    for i, reply in replies {
+      expect tanks_status(clients[i]) == 401
+      expect log_in_ann("new password {i}").status()
+        == if reply.status() == 200 { 200 } else { 401 }
+    }
+  })
+}
+
+test "a write that's still arriving when the password changes isn't made" {
+  with_server(() => {
+    Fortnight { ann, sam, tank } = set_up_fortnight()
+    (thief, before) = (scenes.log_in("ann"), sam.get("{tank}/additives").body)
+    statuses = tasks.map_index(2, i => {
+      if i == 0 {
+        return put_ceiling(thief.with_slow_body(10s), tank, "iron", "500").status()
+      }
+
+      wait(2s)
+      post_password(ann, "ann password", "a new password").status()
+    })
+
+    // The library cancels a request whose token has ended under it, and says that nothing was done.
+    expect statuses == [503, 200] and put_ceiling(thief, tank, "iron", "500").status() == 401
+    expect sam.get("{tank}/additives").body == before
+  })
+}
+
+test "whatever fails, the password and the tokens change together, and a 200 is kept" {
+  with_server(() => {
+    (ann, spare) = (sign_up("ann"), scenes.log_in("ann"))
+    reply = simulate(() => post_password(ann, "ann password", "a new password"))
+    has_changed = log_in_ann("a new password").status() == 200
+    expect has_changed or reply.end is not :status(200)
+
+    power_loss()
+    start([])
+    for status in [tanks_status(ann), tanks_status(spare), log_in_ann("ann password").status()] {
+      expect status == if has_changed { 401 } else { 200 }
     }
   })
 }
