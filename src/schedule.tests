@@ -47,6 +47,44 @@ test "a dose needs a ceiling and a positive amount" {
   })
 }
 
+fn is_over_ceiling(reply: scenarios.Reply) -> Bool {
+  reply.status() == 409 and reply.text_at("error") == "over_ceiling"
+}
+
+test "a new dose has to fit its ceiling by itself, and those that are stored stay" {
+  with_server(() => {
+    Fortnight { ann, tank, .. } = set_up_fortnight()
+    (path, with_key) = ("{tank}/tasks", ann.with_header("idempotency-key", "iron"))
+    for amount in ["50", "5.001"] {
+      expect is_over_ceiling(with_key.post(path, task_json(dose("iron", amount), "08:00")))
+    }
+
+    expect ann.get(path).int_at("tasks.size") == 0
+    first = with_key.post(path, task_json(dose("iron", "5"), "08:00"))
+    expect first.status() == 201
+    expect ann.post(path, task_json(dose("iron", "5"), "20:00")).status() == 201
+
+    // It comes before `already_scheduled`, and after `day_is_over`.
+    expect is_over_ceiling(ann.post(path, task_json(dose("iron", "50"), "08:00")))
+    expect ann.post(path, task_json(dose("iron", "50"), "08:00", "2027-02-28")).text_at("error")
+      == "day_is_over"
+
+    expect put_ceiling(ann, tank, "iron", "0").status() == 200
+    expect statuses(ann.get("{tank}/rota")) == ["skip", "upcoming"]
+    expect put_last_day(ann, tank, first.text_at("id"), "2027-03-10").status() == 200
+    expect is_over_ceiling(ann.post(path, task_json(dose("iron", "0.001"), "12:00")))
+    expect with_key.post(path, task_json(dose("iron", "5"), "08:00")).body == first.body
+  })
+}
+
+test "a dose is scheduled even if what the tank has had today leaves no room for it" {
+  with_server(() => {
+    Fortnight { ann, sam, tank } = set_up_fortnight()
+    expect send_log(sam, tank, add_task(ann, tank, dose("iron", "5"), "08:00")).status() == 201
+    expect ann.post("{tank}/tasks", task_json(dose("iron", "5"), "09:00")).status() == 201
+  })
+}
+
 test "a task's days are in order, and haven't yet passed at the tank" {
   with_server(() => {
     // It's still 28 February in Honolulu.

@@ -191,5 +191,7 @@ test "a tank that has all its 1,000 tasks says so, even to a twin" {
       expect reply.status() == 409
       expect reply.body == `{"error":"conflict","message":"A tank can have at most 1,000 tasks."}`
     }
+
+    expect reef.schedule(dose("iron", "50"), "08:00").text_at("error") == "over_ceiling"
   })
 }
