@@ -220,11 +220,16 @@ fn Pair.schedule(edit self, client: TestClient, person: Person, plan: Plan) {
     client.post("{@path}/tasks", task_json(work(task), clock(task.at), @date(first_day), more))
 
   lacks_ceiling = task.dose is some((additive, _)) and not @model.ceilings.has(additive)
+  is_too_large = task.dose is some((additive, amount))
+    and @model.ceilings.get(additive) is some(ceiling)
+    and amount > ceiling
   twins = @model.twins_in_the_way(task)
   refusal: Str? = if plan.starts < 0 {
     "day_is_over"
   } else if lacks_ceiling {
     "no_ceiling"
+  } else if is_too_large {
+    "over_ceiling"
   } else if not twins.is_empty() {
     "already_scheduled"
   } else {

@@ -188,15 +188,16 @@ pub State is saved_state.Stored {
     proved require past_is_fixed
 
     // Otherwise nobody could log it.
-    dose_has_ceiling = tx.keeps_rule(
-      "a dose is only scheduled once its additive has a ceiling",
+    dose_fits_ceiling = tx.keeps_rule(
+      "a dose is only scheduled if its additive has a ceiling that it fits",
       tasks.all_changes(before.tasks, ((tank_id, _), old_row, new_row) => {
         if old_row is not none { return true }
         :dose(dose) = unlocked(new_row else return true).work else return true
-        additives.has((tank_id, dose.additive))
+        additives.get((tank_id, dose.additive)) is some(additive)
+          and dose.amount <= unlocked(additive).daily_ceiling
       }),
     )
-    proved require dose_has_ceiling
+    proved require dose_fits_ceiling
 
     history_is_fixed =
       tx.keeps_rule("a log is never changed or removed", logbook.keeps_history(before.logbook))

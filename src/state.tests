@@ -279,10 +279,13 @@ test "a task can't be added for a day that's over at the tank" {
   }
 }
 
-test "a dose is only scheduled once its additive has a ceiling" {
-  task = Task { ..daily_dose, work: :dose(Dose { additive: "lime", amount: 1 }) }
-  expect broken_rule("ann", state => put_task(edit state, "extra", task))
-    == "a dose is only scheduled once its additive has a ceiling"
+test "a dose is only scheduled if its additive has a ceiling that it fits" {
+  rule = "a dose is only scheduled if its additive has a ceiling that it fits"
+  lime = Work.dose(Dose { additive: "lime", amount: 1 })
+  for (work, broken) in [(lime, rule), (iron(5), ""), (iron(5.001), rule)] {
+    task = Task { ..other_dose(1), work }
+    expect broken_rule("ann", state => put_task(edit state, "extra", task)) == broken
+  }
 }
 
 test "a new task never shares a day's rota with a twin" {
