@@ -39,8 +39,8 @@
   can't be deleted. A ceiling of 0 stops an additive.
 - An additive's name is 1 to 40 lower-case letters, digits or hyphens. Amounts are exact, with at
   most three decimal places, and go up to 1,000,000.
-- A dose can only be scheduled once its additive has a ceiling. The schedule may add up to more than
-  the ceiling: the dose that would pass it shows as `skip`, is refused, and ends up missed.
+- A new dose is held to the ceiling alone, whatever the tank has had that day. A scheduled dose that
+  would pass the ceiling shows as `skip` once it opens, is refused, and ends up missed.
 - A new ceiling applies at once, even if it's below what the tank has had that day. The rota shows
   the current ceiling for every day.
 - In spacing, a name that no additive could have gets 400, and every 400 comes before `no_ceiling`. A
@@ -55,6 +55,7 @@
   again after a break. A turn that was done stays on its rota, whatever the last day.
 - A task can't run on into a twin: that last day gets 409 `already_scheduled`.
 - Every other refusal of a task or a last day, including the quota, comes before `already_scheduled`.
+  A new dose's `day_is_over`, `no_ceiling` and `over_ceiling` come in that order, before the quota.
   Days end with the year 9999, so twins that would first meet after that are allowed.
 - Twins that are already stored stay on the rota, and each can be cleared, until one is canceled.
   Either may be given a last day that adds no day to those that they share.

@@ -116,6 +116,11 @@ has to be later than `at`, or else until its day ends. The rota shows it as:
 | `done` | Someone was cleared for it |
 | `missed` | It has closed, and nobody was |
 
+**A new dose has to fit its ceiling by itself.** It gets 409 `no_ceiling` if its additive has none, and
+409 `over_ceiling` if its amount is more than the present one. Several doses may still add up to more,
+and a ceiling may be lowered below a dose that's scheduled. The task then stays, and its last day can
+still change.
+
 **A new task can't share a day's rota with a twin.** Twins have the same `at`, and either the same
 additive, whatever the amounts, or exactly the same food. The answer is 409 `already_scheduled`, and
 its message has the twin's id. A key is optional, and a task that's resent with one gets its first
@@ -152,9 +157,10 @@ it saves a change:
 - No log is cleared sooner after another than the tank's spacing then allows.
 - A log is only stored for the tank's owner or a sitter in their window, and is never changed or removed.
 - Only its owner can change a tank's ceilings, spacing, schedule or sitters.
+- A window that's open is never replaced by one that starts later than now.
 - A task's work, times, `first_day` and `every_days` never change. It can only be canceled, from today
   on, or given another last day.
-- A new task starts today or later, and a dose is only added once its additive has a ceiling.
+- A new task starts today or later, and a dose is only added if its own amount fits its ceiling then.
 - A day that's over keeps the tasks that it had, and the same ones are done. Today's rota can still lose
   a missed task, if the owner cancels or shortens it.
 - Neither a new task nor a new last day puts two twins on the same day's rota, however far off.

@@ -71,8 +71,12 @@ fn add(caller: SignedIn<Text>, request: Request, tank_id: Str, new: NewTask) -> 
       fail error.conflict("first_day is already over at the tank.", "day_is_over")
     }
 
-    if work is :dose(dose) and not state.additives.has((tank_id, dose.additive)) {
-      fail error.conflict("Give that additive a daily ceiling first.", "no_ceiling")
+    if work is :dose(dose) {
+      additive = state.additives.get((tank_id, dose.additive))
+        else fail error.conflict("Give that additive a daily ceiling first.", "no_ceiling")
+      if dose.amount > viewer.open(additive).daily_ceiling {
+        fail error.conflict("That dose is more than its additive's daily ceiling.", "over_ceiling")
+      }
     }
 
     // `State.rules` has this quota too, but its refusal has to come before a twin's.
