@@ -1,7 +1,8 @@
-import server/scenarios
+import server/scenarios { TestClient }
 import ./main { with_server }
 import ./scenes {
-  add_sitter, add_tank, add_task, feeding, send_log, sign_up, statuses, until, wait_until,
+  add_sitter, add_tank, add_task, feeding, grant, moment_of, send_log, sign_up, statuses, until,
+  wait_until,
 }
 
 with scenarios
@@ -108,5 +109,107 @@ test "a task that opens again as the clocks go back can be cleared then, but not
     expect statuses(ann.get("{tank}/rota")) == ["done", "due"]
     expect send_log(ann, tank, flakes, day).text_at("outcome") == "already_logged"
     expect send_log(ann, tank, pellets, day).status() == 201
+  })
+}
+
+// In Santiago on this day, the clocks go from 00:00 to 01:00, at 04:00 UTC.
+const short_day = "2027-09-05"
+
+// Ann's tank there has flakes each day at 00:15, until 01:00. It's 03:00 UTC.
+data Santiago { ann: TestClient, sam: TestClient, tank: Text, flakes: Text }
+
+fn set_up_santiago() -> Santiago {
+  wait_until("{short_day}T03:00:00Z")
+  (ann, sam) = (sign_up("ann"), sign_up("sam"))
+  tank = add_tank(ann, time_zone: "America/Santiago")
+  _ = grant(ann, tank, "sam", "2027-09-01T00:00:00Z", "2027-09-15T00:00:00Z")
+  Santiago {
+    ann,
+    sam,
+    tank,
+    flakes: add_task(ann, tank, feeding(), "00:15", short_day, until("01:00")),
+  }
+}
+
+test "a task whose open time is all skipped is open for an hour from the jump, on that day alone" {
+  with_server(() => {
+    Santiago { sam, tank, flakes, .. } = set_up_santiago()
+    for (clock, status) in [
+      ("03:59", "upcoming"),
+      ("04:00", "due"),
+      ("04:59", "due"),
+      ("05:00", "missed"),
+    ] {
+      wait_until("{short_day}T{clock}:00Z")
+      rota = sam.get("{tank}/rota?day={short_day}")
+      expect statuses(rota) == [status]
+      expect rota.text_at("tasks.0.at") == "00:15:00"
+        and rota.text_at("tasks.0.until") == "01:00:00"
+    }
+
+    expect send_log(sam, tank, flakes, short_day).text_at("outcome") == "too_late"
+    for (clock, status) in [("03:00", "due"), ("04:00", "missed")] {
+      wait_until("2027-09-06T{clock}:00Z")
+      expect statuses(sam.get("{tank}/rota")) == [status]
+    }
+  })
+}
+
+test "a task whose open time is all skipped is cleared once in that hour" {
+  with_server(() => {
+    Santiago { ann, sam, tank, flakes } = set_up_santiago()
+    wait_until("{short_day}T04:30:00Z")
+    expect send_log(sam, tank, flakes, short_day).status() == 201
+    expect send_log(ann, tank, flakes, short_day).text_at("outcome") == "already_logged"
+  })
+}
+
+test "a task whose open time is all skipped is worth waiting for until that hour ends" {
+  minutes = each(60, 120)
+  with_server(() => {
+    Santiago { ann, sam, tank, .. } = set_up_santiago()
+    day_before = "2027-09-04"
+    pellets =
+      add_task(ann, tank, feeding("pellets"), "23:00", day_before, ",\"last_day\":\"{day_before}\"")
+    _ = ann.put("{tank}/spacing", "\{\"feed_minutes\":{minutes}}")
+    wait_until("{short_day}T03:30:00Z")
+    fed = send_log(sam, tank, pellets, day_before)
+    expect fed.status() == 201
+
+    wait_until("{short_day}T04:00:00Z")
+    rota = sam.get("{tank}/rota")
+    if minutes == 60 {
+      expect statuses(rota) == ["waiting"]
+      expect moment_of(rota.text_at("tasks.0.wait_until"))
+        == moment_of(fed.text_at("logged_at")) + 1h
+    } else {
+      expect statuses(rota) == ["skip"] and rota.text_at("tasks.0.reason") == "too_soon"
+    }
+  })
+}
+
+test "a task only gets that hour if the clocks have skipped all of its open time" {
+  (time_zone, day, at, closes, due, missed) = each(
+    ("Africa/Cairo", "2027-04-30", "00:15", "00:45", "2027-04-29T22:00", "2027-04-29T23:00"),
+    ("Antarctica/Troll", "2027-03-28", "02:15", "02:45", "2027-03-28T01:00", "2027-03-28T02:00"),
+    ("Europe/Berlin", "2027-03-28", "02:15", "02:45", "2027-03-28T00:15", "2027-03-28T01:00"),
+    ("America/Santiago", "2027-09-05", "00:15", "01:01", "2027-09-05T04:00", "2027-09-05T04:01"),
+  )
+
+  with_server(() => {
+    (opening, closing) = (moment_of("{due}:00Z"), moment_of("{missed}:00Z"))
+    wait_until("{opening - 1h}")
+    ann = sign_up("ann")
+    tank = add_tank(ann, time_zone: time_zone)
+    _ = add_task(ann, tank, feeding(), at, day, until(closes))
+    for (moment, status) in [
+      (opening - 1s, "upcoming"),
+      (opening, "due"),
+      (closing - 1s, "due"),
+      (closing, "missed"),
+    ] {
+      wait_until("{moment}")
+      expect statuses(ann.get("{tank}/rota?day={day}")) == [status]
+    }
   })
 }

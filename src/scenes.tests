@@ -35,11 +35,13 @@ pub fn add_sitter(owner: TestClient, tank: Str, name: Str) -> TestClient {
   sitter
 }
 
-pub fn wait_until(timestamp: Str) {
-  target = time.parse(timestamp) else panic("that's not a timestamp")
+pub fn moment_of(timestamp: Str) -> Moment {
+  time.parse(timestamp) else panic("that's not a timestamp")
+}
 
+pub fn wait_until(timestamp: Str) {
   // `wait` drops a fraction of a millisecond, which would leave the clock just short of the target.
-  wait(Duration.from_ms(target.ms() - Clock.now().ms()))
+  wait(Duration.from_ms(moment_of(timestamp).ms() - Clock.now().ms()))
 }
 
 pub fn put_ceiling(owner: TestClient, tank: Str, additive: Str, ceiling: Str) -> Reply {
