@@ -46,8 +46,10 @@ pub data Tank {
   logs: List<Log> = [],
 }
 
+const clocks_change = 50  // 01:00 UTC on Sunday
+
 fn Tank.wall_clock(self, time: Int) -> Int {
-  have_clocks_changed = time >= 50  // 01:00 UTC on Sunday
+  have_clocks_changed = time >= clocks_change
   time + match @place {
     :azores_in_march => if have_clocks_changed { 0 } else { -2 }
     :azores_in_october => if have_clocks_changed { -2 } else { 0 }
@@ -135,7 +137,14 @@ pub fn Tank.waits(self, task: Int) -> List<Wait> {
 
 // Whether today's turn of the task is closed at that time.
 fn Tank.is_closed_by(self, task: Int, time: Int) -> Bool {
-  @wall_clock(time) >= @today() * 48 + (@tasks[task].until else 48)
+  until = @tasks[task].until else 48
+
+  // The clocks skip Sunday's first hour, so a task that lies within it gets the next hour instead.
+  if @place is :azores_in_march and @today() == 1 and until <= 2 {
+    return time >= clocks_change + 2
+  }
+
+  @wall_clock(time) >= @today() * 48 + until
 }
 
 // Returns none if the task isn't on that day's rota.
