@@ -19,6 +19,7 @@
 13. Changing a task's last day never changes its work or its times, or puts it out of step.
 14. Booking a later visit never ends a window that's open.
 15. Once I've changed my password, neither the old one nor any earlier token gets anyone in.
+16. A change of clocks never leaves a task with no open time on its day.
 
 ## Other rules
 - A member's name has no @ or slash, and is at most 64 bytes. A token lasts 30 days, but a member has

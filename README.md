@@ -105,7 +105,12 @@ task has been canceled. A log that's `too_soon` has `wait_until`, the moment tha
 waits ends.
 
 **A task is open** from an hour before its `at` until the tank's wall clock reaches its `until`, which
-has to be later than `at`, or else until its day ends. The rota shows it as:
+has to be later than `at`, or else until its day ends. On a day when the clocks skip all of that time,
+it's open for one hour from the moment that they jump. `waiting` and `skip` go by that hour's end, and
+it still shows its own `at` and `until`. **A task that has any open time left gets no more, however
+short that is.** If the clocks go from 00:00 to 01:00, one at 00:15 until 01:01 is open for a minute.
+
+The rota shows a task as:
 
 | Status | When |
 |-|-|
@@ -181,7 +186,7 @@ the history, if the data started out empty. Old data isn't checked again while t
 - A task falls on its first day and every `every_days` after it, until it ends or is canceled, and on
   no other day.
 - A task is open on its own day, while the tank's wall clock is between an hour before its `at` and any
-  `until`. If the clocks skip all of that time, it never opens that day (see REVIEWS.md).
+  `until`. If the clocks skip all of that time, it's open for the hour after they jump.
 - The checks for `already_scheduled`, and for a last day's `day_is_over`, raise no false alarms: the twin
   would really share a rota, or a day that's over would really change.
 - While a join code is set, an account is only made after the code has been checked, and only its exact

@@ -1,8 +1,8 @@
 // Decides whether someone who logs a task may go ahead and do it.
 import json { Json }
 import time { Date }
-import zone { LocalTime }
 import ./timing { Task }
+import ./wall_clock { WallClock }
 
 pub type Outcome =
   | cleared
@@ -22,7 +22,7 @@ pub Outcome is Json
 pub fn decide(
   task: Task,
   day: Date,
-  now: LocalTime,
+  now: WallClock,
   is_logged: Bool,
   is_within_ceiling: Bool,
   must_wait: Bool,

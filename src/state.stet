@@ -1,7 +1,6 @@
 // The stored data, and the rules that every change to it has to pass.
 import time { Date }
 import tzdata
-import zone { LocalTime }
 import server/private_rows { Private, Reader }
 import server/saved_state { Tx }
 import server/store
@@ -12,15 +11,16 @@ import ./past
 import ./timing { Task }
 import ./twins
 import ./waits
+import ./wall_clock { WallClock }
 
 pub type Name = Text where 1 <= it.char_count() <= 80
 
 // `owner` is a member's id, and `time_zone` is an IANA name.
 pub data Tank { owner: Text, name: Name, time_zone: Text }
 
-pub fn Tank.local_time(self, moment: Moment) -> LocalTime {
+pub fn Tank.local_time(self, moment: Moment) -> WallClock {
   time_zone = tzdata.load(@time_zone) else panic("a tank's time zone was checked when it was added")
-  time_zone.to_local(moment)
+  wall_clock.read(time_zone, moment)
 }
 
 pub data TankIndexes { owner: store.Index<Text> }

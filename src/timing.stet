@@ -1,9 +1,9 @@
 // Feedings and doses that repeat. Every date and time here is the tank's local one.
 import json { Json }
 import time { Date, DayNumber, TimeOfDay }
-import zone { LocalTime }
 import ./cycle { Cycle }
 import ./dosing { Dose }
+import ./wall_clock { WallClock }
 
 pub type Food = Text where 1 <= it.char_count() <= 200
 pub data Feeding { food: Food }
@@ -136,27 +136,45 @@ pub type Phase = upcoming | open | closed
 // A sitter who arrives a little early needn't wait.
 const head_start = 1h
 
+// How long a task is open if the clocks skip all of its open time.
+const make_up_time = 1h
+
 // Where a task that falls on `day` stands, whether or not it's done. This goes by the tank's wall
 // clock, so a task still opens and closes on a day when the clocks skip or repeat its times.
-pub fn Task.phase(self, day: Date, now: LocalTime) -> Phase {
+pub fn Task.phase(self, day: Date, now: WallClock) -> Phase {
   spec is_past_until =
     @until is some(until) and until.ms_since_midnight() <= now.time.ms_since_midnight()
-  claim (result is :closed) == (day < now.date or (day == now.date and is_past_until))
+  spec is_over = is_past_until and not @is_being_made_up(now)
+  claim (result is :closed) == (day < now.date or (day == now.date and is_over))
   claim (result is :open)
     == (day == now.date
-      and @at.ms_since_midnight() - now.time.ms_since_midnight() <= 3_600_000
-      and not is_past_until)
+      and not is_over
+      and (is_past_until or @at.ms_since_midnight() - now.time.ms_since_midnight() <= 3_600_000))
 
   if day < now.date { return :closed }
   if day > now.date { return :upcoming }
-  if @until is some(closes) and now.time >= closes { return :closed }
-  opens = @at.ms_since_midnight() - head_start.ms()
-  if now.time.ms_since_midnight() < opens { :upcoming } else { :open }
+  if @until is some(closes) and now.time >= closes {
+    return if @is_being_made_up(now) { :open } else { :closed }
+  }
+
+  if now.time.ms_since_midnight() < @opening_ms() { :upcoming } else { :open }
+}
+
+// It opens no earlier than midnight, which this counts from.
+fn Task.opening_ms(self) -> Int { max(@at.ms_since_midnight() - head_start.ms(), 0) }
+
+// Whether the clocks have just jumped over all of the task's open time.
+fn Task.is_being_made_up(self, now: WallClock) -> Bool {
+  jump = now.jump else return false
+  closes = @until else return false
+  jump.from.ms_since_midnight() <= @opening_ms()
+    and closes <= jump.to
+    and now.time.ms_since_midnight() - jump.to.ms_since_midnight() < make_up_time.ms()
 }
 
 // No feeding is skipped. From its time until it closes, a running task is open on its first day,
 // and on each day that's a whole number of intervals later.
-pub proof fn every_turn_comes_due(task: Task, turn: Size, now: LocalTime) {
+pub proof fn every_turn_comes_due(task: Task, turn: Size, now: WallClock) {
   require task.is_running_on(now.date), task.at.ms_since_midnight() <= now.time.ms_since_midnight()
   require if task.until is some(until) { now.time < until }
   require now.date.day_number() == task.first_day.day_number() + turn * task.every_days

@@ -26,9 +26,10 @@ test "a task repeats from its first day, through its last, until it's canceled" 
 
 // Returns where the task for 1 March stands at this local time.
 fn phase_at(at: Str, today: Str, clock: Str) -> Phase {
-  now = LocalTime {
+  now = WallClock {
     date: date(today),
     time: TimeOfDay.parse(clock) else panic("that's not a time"),
+    jump: none,
   }
 
   task_at(at).phase(date("2028-03-01"), now)
