@@ -181,12 +181,13 @@ the history, if the data started out empty. Old data isn't checked again while t
 - A resent log gets its original answer, and changes nothing. But once its sitter's window has closed,
   it gets 404, even if it was cleared.
 - If an owner's change succeeds, it's stored as they asked: a window, ceiling, spacing, task or last
-  day, or the end of a window or a task. Resending it with the same key only repeats the first answer,
-  and doesn't make the change again.
+  day, or the end of a window or a task. Resending it with the same key within a day only repeats the
+  first answer, and doesn't make the change again.
 - A task falls on its first day and every `every_days` after it, until it ends or is canceled, and on
   no other day.
 - A task is open on its own day, while the tank's wall clock is between an hour before its `at` and any
-  `until`. If the clocks skip all of that time, it's open for the hour after they jump.
+  `until`. If a jump of the clocks that lands on that day skips all of that time, it's open for just the
+  hour after. If the jump leaves any, it's open for just that. So neither leaves it with no open time.
 - The checks for `already_scheduled`, and for a last day's `day_is_over`, raise no false alarms: the twin
   would really share a rota, or a day that's over would really change.
 - While a join code is set, an account is only made after the code has been checked, and only its exact
@@ -204,9 +205,11 @@ clock, which mustn't be set back. They don't rule out a panic or a failed save, 
 quota can refuse a log that would otherwise be cleared, even if the rota shows its task as `due`.
 
 **Only tested:**
-- That an owner's valid change succeeds, and the order of the refusals of a task or a last day.
+- That an owner's valid change succeeds, and the order of the refusals of a window, a task or a last day.
 - Which tasks count as twins, and which spacing and which `until` are refused.
-- Finding the tank's local day and time, including when the clocks change.
+- Finding the tank's local day and time, and which times its clocks skip. Each way in which any zone's
+  clocks change in the next 50 years is tried, including a jump over the end of a day.
+- That a new password shuts out the old one and every earlier token.
 - Reading a request, and writing a reply's body. That includes the history's pages, each visit's owner,
   and the rota's day, order, names and totals.
 - Reading the join code from its setting, and that it isn't in any reply, log or file.

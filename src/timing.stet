@@ -3,7 +3,7 @@ import json { Json }
 import time { Date, DayNumber, TimeOfDay }
 import ./cycle { Cycle }
 import ./dosing { Dose }
-import ./wall_clock { WallClock }
+import ./wall_clock { Jump, WallClock }
 
 pub type Food = Text where 1 <= it.char_count() <= 200
 pub data Feeding { food: Food }
@@ -170,6 +170,56 @@ fn Task.is_being_made_up(self, now: WallClock) -> Bool {
   jump.from.ms_since_midnight() <= @opening_ms()
     and closes <= jump.to
     and now.time.ms_since_midnight() - jump.to.ms_since_midnight() < make_up_time.ms()
+}
+
+// Whether the task is open at this time on a day when the clocks don't change.
+spec fn Task.is_usually_open_at(self, clock: TimeOfDay) -> Bool {
+  @at.ms_since_midnight() - clock.ms_since_midnight() <= 3_600_000
+    and (if @until is some(until) { clock < until })
+}
+
+// Whether the clocks show this time on the day of that jump, and the task is open then.
+spec fn Task.is_open_at(self, day: Date, jump: Jump, clock: TimeOfDay) -> Bool {
+  now = WallClock { date: day, time: clock, jump: if clock >= jump.to { jump } else { none } }
+  not jump.skips(clock) and @phase(day, now) is :open
+}
+
+// Whatever the clocks skip, a task is open at some time that they do show.
+pub proof fn no_jump_leaves_a_task_shut(task: Task, day: Date, jump: Jump) {
+  require if task.until is some(until) { task.at < until }
+
+  claim any clock: TimeOfDay { task.is_open_at(day, jump, clock) }
+
+  prove task.is_open_at(day, jump, TimeOfDay.from_ms_since_midnight(task.opening_ms()))
+    or task.is_open_at(day, jump, jump.to)
+}
+
+// If they skip all of its open time, it's open for just the hour after the jump.
+pub proof fn skipped_task_gets_an_hour(task: Task, day: Date, jump: Jump, clock: TimeOfDay) {
+  require if task.until is some(until) { task.at < until }
+  require every usual: TimeOfDay {
+    if task.is_usually_open_at(usual) { jump.skips(usual) }
+  }
+
+  claim task.is_open_at(day, jump, clock)
+    == (0 <= clock.ms_since_midnight() - jump.to.ms_since_midnight() < 3_600_000)
+
+  prove task.is_usually_open_at(TimeOfDay.from_ms_since_midnight(task.opening_ms()))
+  prove not task.is_usually_open_at(jump.to)
+}
+
+// If they leave any of it, it's open for just what's left.
+pub proof fn what_is_left_stays(
+  task: Task,
+  day: Date,
+  jump: Jump,
+  left: TimeOfDay,
+  clock: TimeOfDay,
+) {
+  require task.is_usually_open_at(left), not jump.skips(left)
+
+  claim task.is_open_at(day, jump, clock)
+    == (task.is_usually_open_at(clock) and not jump.skips(clock))
 }
 
 // No feeding is skipped. From its time until it closes, a running task is open on its first day,

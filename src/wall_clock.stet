@@ -5,6 +5,8 @@ import zone { LocalTime, Zone }
 // The clocks went forward, and skipped the times from `from` until just before `to`.
 pub data Jump { from: TimeOfDay, to: TimeOfDay }
 
+pub spec fn Jump.skips(self, clock: TimeOfDay) -> Bool { @from <= clock < @to }
+
 // It has a `jump` from the moment that the clocks go forward until that day ends.
 pub data WallClock { date: Date, time: TimeOfDay, jump: Jump? }
 
