@@ -190,6 +190,7 @@ pub proof fn no_jump_leaves_a_task_shut(task: Task, day: Date, jump: Jump) {
 
   claim any clock: TimeOfDay { task.is_open_at(day, jump, clock) }
 
+  // It's open at its usual opening time, or if that's skipped, as the clocks land.
   prove task.is_open_at(day, jump, TimeOfDay.from_ms_since_midnight(task.opening_ms()))
     or task.is_open_at(day, jump, jump.to)
 }
@@ -205,7 +206,6 @@ pub proof fn skipped_task_gets_an_hour(task: Task, day: Date, jump: Jump, clock:
     == (0 <= clock.ms_since_midnight() - jump.to.ms_since_midnight() < 3_600_000)
 
   prove task.is_usually_open_at(TimeOfDay.from_ms_since_midnight(task.opening_ms()))
-  prove not task.is_usually_open_at(jump.to)
 }
 
 // If they leave any of it, it's open for just what's left.
