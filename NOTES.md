@@ -1,5 +1,9 @@
 # Notes
 
+## Open questions
+- **Should a new password that's the same as the old one be refused?** `/join` would take it, so it gets
+  200. That ends every earlier token, but whoever knows the password can still log in.
+
 ## What must always hold
 1. My tank is never cleared for more of an additive in one local day than my ceiling allows,
    counting everyone's doses.
@@ -24,9 +28,9 @@
 ## Other rules
 - A member's name has no @ or slash, and is at most 64 bytes. A token lasts 30 days, but a member has
   at most 20, so a further login ends the one that has gone unused for longest.
-- A password has 8 to 4,096 characters, and isn't a well-known one. A new one is checked for that
-  before the old one is, so its 400 comes before a 403. It may be the same as the old one, and then
-  only the tokens end. A write that's still arriving with an earlier token gets 503, and isn't made.
+- A password has at least 8 characters and at most 4,096 bytes, and isn't a well-known one. A new one
+  is checked for that before the old one is, so its 400 comes before a 403.
+- A write that's still arriving when its sender's password changes gets 503, and isn't made.
 - A wrong join code gets 403 whether or not the name is taken, and so does one that isn't text. With
   no code set, any `code` is ignored. The server never sends, prints or stores the code.
 - Wrong join codes aren't slowed down.
