@@ -93,6 +93,7 @@ sitters, ceilings, spacing and tasks.
 **A sitter has just one window at each tank,** so a second booking replaces one that hasn't begun.
 While their window is open, a new one that starts later than now gets 409 `visit_open`, after every
 other refusal. Wait until it closes, or end it first. Any other window replaces the old one at once.
+A sitter needn't accept a window.
 
 **Spacing keeps doses and feedings apart.** `feed_minutes` is the least time between any two feedings.
 Each of up to 200 `gaps` is the least time between doses of its two additives, in either order, and
