@@ -123,6 +123,32 @@ fn log_in_ann(password: Str) -> Reply { anonymous().post("/login", login_json("a
 
 fn tanks_status(member: TestClient) -> Int { member.get("/tanks").status() }
 
+test "a name has at most 64 bytes, and no slash" {
+  with_server(() => {
+    for (name, status) in [("a".repeat(64), 200), ("a".repeat(65), 400), ("a/b", 400)] {
+      expect anonymous().post("/join", login_json(name, "a long password")).status() == status
+    }
+  })
+}
+
+test "a member's 21st token ends the one that has gone unused for longest" {
+  with_server(() => {
+    joined = sign_up("ann")
+    logins = List.filled_by(19, _ => {
+      wait(1h)
+      scenes.log_in("ann")
+    })
+
+    wait(1h)
+    expect tanks_status(joined) == 200
+    wait(1h)
+    newest = scenes.log_in("ann")
+    expect tanks_status(logins[0]) == 401
+    for client in logins[1..] { expect tanks_status(client) == 200 }
+    expect tanks_status(joined) == 200 and tanks_status(newest) == 200
+  })
+}
+
 test "a new password shuts out the old one and every earlier token, and the member keeps the rest" {
   with_server(() => {
     Fortnight { ann, sam, tank } = set_up_fortnight()
@@ -155,6 +181,19 @@ test "a new password shuts out the old one and every earlier token, and the memb
       kill()
       start([])
     }
+  })
+}
+
+test "a new password is checked before the old one, and may be the same as it" {
+  with_server(() => {
+    (ann, spare) = (sign_up("ann"), scenes.log_in("ann"))
+    expect post_password(ann, "a wrong password", "short").status() == 400
+
+    changed = post_password(ann, "ann password", "ann password")
+    expect changed.status() == 200
+    expect tanks_status(ann) == 401 and tanks_status(spare) == 401
+    expect tanks_status(as_user("ann").with_login(changed)) == 200
+    expect log_in_ann("ann password").status() == 200
   })
 }
 

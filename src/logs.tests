@@ -2,8 +2,8 @@ import tasks
 import server/scenarios { TestClient, kill, move_clock, power_loss, set_disk_fault, start }
 import ./main { with_server }
 import ./scenes {
-  add_sitter, add_tank, add_task, dose, feeding, log_in, put_ceiling, send_log, sign_up, statuses,
-  wait_until,
+  Fortnight, set_up_fortnight, add_sitter, add_tank, add_task, dose, feeding, log_in, put_ceiling,
+  send_log, sign_up, statuses, wait_until,
 }
 
 with scenarios
@@ -103,6 +103,23 @@ test "a resent log gets its original answer, even days later, and counts once" {
     }
 
     expect ann.get("{tank}/logs").int_at("logs.size") == 2
+  })
+}
+
+test "a log that's resent the next day gets its 201 for the day before, and clears nothing new" {
+  with_server(() => {
+    Fortnight { ann, sam, tank } = set_up_fortnight()
+    task = add_task(ann, tank, dose("iron", "5"), "08:00")
+    first = send_log(sam, tank, task, key: "k")
+
+    wait_until("2027-03-02T08:00:00Z")
+    again = send_log(sam, tank, task, key: "k")
+    expect again.status() == 201 and again.body == first.body
+    expect again.text_at("day") == "2027-03-01"
+    rota = sam.get("{tank}/rota?day=2027-03-02")
+    expect statuses(rota) == ["due"]
+    expect rota.text_at("additives.1.name") == "iron"
+      and rota.json_at("additives.1.used") == "0.000"
   })
 }
 

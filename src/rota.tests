@@ -1,8 +1,8 @@
 import server/scenarios { TestClient }
 import ./main { with_server }
 import ./scenes {
-  add_sitter, add_tank, add_task, feeding, grant, moment_of, send_log, sign_up, statuses, until,
-  wait_until,
+  add_sitter, add_tank, add_task, dose, put_ceiling, feeding, grant, moment_of, send_log, sign_up,
+  statuses, until, wait_until,
 }
 
 with scenarios
@@ -185,6 +185,27 @@ test "a task whose open time is all skipped is worth waiting for until that hour
     } else {
       expect statuses(rota) == ["skip"] and rota.text_at("tasks.0.reason") == "too_soon"
     }
+  })
+}
+
+test "doses whose open time is all skipped still share the day's ceiling" {
+  with_server(() => {
+    wait_until("{short_day}T03:00:00Z")
+    ann = sign_up("ann")
+    tank = add_tank(ann, time_zone: "America/Santiago")
+    _ = put_ceiling(ann, tank, "iron", "5")
+    first = add_task(ann, tank, dose("iron", "3"), "00:10", short_day, until("00:20"))
+    second = add_task(ann, tank, dose("iron", "3"), "00:40", short_day, until("00:50"))
+
+    wait_until("{short_day}T04:10:00Z")
+    expect send_log(ann, tank, second, short_day).status() == 201
+    rota = ann.get("{tank}/rota")
+    expect statuses(rota) == ["skip", "done"] and rota.text_at("tasks.0.reason") == "over_ceiling"
+    expect send_log(ann, tank, first, short_day).text_at("outcome") == "over_ceiling"
+
+    wait_until("{short_day}T05:00:00Z")
+    expect statuses(ann.get("{tank}/rota")) == ["missed", "done"]
+    expect send_log(ann, tank, first, short_day).text_at("outcome") == "too_late"
   })
 }
 

@@ -1,4 +1,4 @@
-import server/scenarios { Reply, TestClient, anonymous, kill, start }
+import server/scenarios { Reply, TestClient, anonymous, kill, start, wait }
 import ./main { with_server }
 import ./scenes {
   Fortnight, add_sitter, add_tank, add_task, feeding, grant, send_log, set_up_fortnight, sign_up,
@@ -101,6 +101,50 @@ test "a window that's already over replaces an open one at once" {
     Fortnight { ann, sam, tank } = set_up_fortnight()
     expect grant(ann, tank, "sam", "2027-03-01T00:00:00Z", "2027-03-01T08:00:00Z").status() == 200
     expect sam.get("{tank}/rota").status() == 404
+  })
+}
+
+test "a window that's resent with its key isn't given again until the key is a day old" {
+  with_server(() => {
+    Fortnight { ann, sam, tank } = set_up_fortnight()
+    with_key = ann.with_header("idempotency-key", "w")
+    (starts, ends) = ("2027-03-01T00:00:00Z", "2027-03-08T00:00:00Z")
+    expect ann.delete("{tank}/sitters/sam").status() == 204
+    expect grant(with_key, tank, "sam", starts, ends).status() == 200
+    expect ann.delete("{tank}/sitters/sam").status() == 204
+
+    for (delay, rota_status) in [(23h, 404), (2h, 200)] {
+      wait(delay)
+      expect grant(with_key, tank, "sam", starts, ends).status() == 200
+      expect sam.get("{tank}/rota").status() == rota_status
+    }
+  })
+}
+
+test "an open window at one tank doesn't stop a later visit to another" {
+  with_server(() => {
+    Fortnight { ann, sam, tank } = set_up_fortnight()
+    expect book_april(ann, add_tank(ann, "Pond")).status() == 200
+    expect open_visits(sam) == 1
+    expect "/tanks/{sam.get("/visits").text_at("visits.0.tank.id")}" == tank
+  })
+}
+
+fn book_february(owner: TestClient, tank: Str, name: Str) -> Reply {
+  grant(owner, tank, name, "2027-02-01T00:00:00Z", "2027-02-02T00:00:00Z")
+}
+
+test "a closed window counts toward a tank's 100 sitters, until the owner ends it" {
+  with_server(() => {
+    Fortnight { ann, tank, .. } = set_up_fortnight()
+    for i in 1..=100 { _ = sign_up("sitter{i}") }
+    for i in 1..100 { expect book_february(ann, tank, "sitter{i}").status() == 200 }
+
+    refused = book_february(ann, tank, "sitter100")
+    expect refused.status() == 409
+    expect refused.text_at("message") == "A tank can have at most 100 sitters."
+    expect ann.delete("{tank}/sitters/sitter1").status() == 204
+    expect book_february(ann, tank, "sitter100").status() == 200
   })
 }
 
