@@ -1,7 +1,7 @@
 // Aquarium Sitter Rota: owners schedule feedings and doses, and sitters log each before doing it.
 //
-// NOTES.md lists what must always hold. `State.rules` in state.stet enforces that on every change,
-// and access.stet says who may see what.
+// NOTES.md lists what must always hold. rules.stet enforces that on every change, and access.stet
+// says who may see what.
 
 import cores
 import settings
