@@ -7,7 +7,7 @@ import server/private_rows { Private, Reader }
 import server/saved_state { Tx }
 import ./dosing { Usage }
 import ./state { contents, State, Tank }
-import ./timing { Work }
+import ./work { Work }
 
 // A signed-in member, at the time of their request.
 pub check Asker { pub readonly id: Text, pub readonly now: Moment }

@@ -1,7 +1,7 @@
 // How far apart an owner wants a tank's doses and feedings.
 import json { Json }
 import ./dosing { AdditiveName }
-import ./timing { Work }
+import ./work { Work }
 
 pub type Minutes = Int where 1 <= it <= 10_080
 

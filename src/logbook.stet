@@ -6,7 +6,7 @@ import server/private_rows { Reader }
 import server/store
 import ./clearance { Outcome }
 import ./dosing { Amount }
-import ./timing { Work }
+import ./work { Work }
 
 // A log, and the answer that it got. `key` is its idempotency key, and `day` is the local day that
 // it was for.

@@ -10,8 +10,9 @@ import ./clearance { Outcome }
 import ./logbook { Entry }
 import ./paging { Paging }
 import ./state { contents, database, State }
-import ./timing { Task, Work }
+import ./timing { Task }
 import ./waits
+import ./work { Work }
 
 pub fn add_routes(edit router: http.Router<Text>) {
   router.write("POST /tanks/:tank_id/logs", add)

@@ -8,8 +8,9 @@ import ./access { Viewer }
 import ./dosing { Amount, Usage }
 import ./logs
 import ./state { contents, database, State, Tank }
-import ./timing { Task, Work }
+import ./timing { Task }
 import ./waits
+import ./work { Work }
 
 pub fn add_routes(edit router: http.Router<Text>) { router.read("GET /tanks/:tank_id/rota", show) }
 

@@ -134,7 +134,11 @@ inline fn keep_task_rules(before: State, after: State, edit tx: Tx) {
     "a task is only added or canceled from today on, or given another last day",
     tasks.all_changes(before.tasks, ((tank_id, _), old_row, new_row) => {
       today = after.today_at(tank_id, tx.now) else return false
-      timing.may_change(old_row.map(row => unlocked(row)), new_row.map(row => unlocked(row)), today)
+      task_changes.may_change(
+        old_row.map(row => unlocked(row)),
+        new_row.map(row => unlocked(row)),
+        today,
+      )
     }),
   )
   proved require task_is_fixed

@@ -8,8 +8,9 @@ import server/verbs { Verbs }
 import ./access
 import ./past
 import ./state { contents, database, most_tasks, too_many_tasks }
-import ./timing { Interval, Task, Work }
+import ./timing { Interval, Task }
 import ./twins
+import ./work { Work }
 
 pub fn add_routes(edit router: http.Router<Text>) {
   router.write("POST /tanks/:tank_id/tasks", add)

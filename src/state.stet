@@ -11,6 +11,7 @@ import ./dosing { Additive }
 import ./gaps { Spacing }
 import ./logbook { Allowance, Logbook }
 import ./past
+import ./task_changes
 import ./timing { Task }
 import ./twins
 import ./waits

@@ -5,7 +5,8 @@ import time { TimeOfDay }
 import ./dosing { Amount, Dose, DoseAmount, Unit }
 import ./gaps { Gap }
 import ./logbook { Entry }
-import ./timing { Phase, Work }
+import ./timing { Phase }
+import ./work { Work }
 
 const noon = Moment.from_seconds(1_803_902_400)  // 2027-03-01, in UTC
 

@@ -1,3 +1,5 @@
+import ./work { Feeding }
+
 fn date(text: Str) -> Date { Date.parse(text) else panic("that's not a date") }
 
 fn task_at(at: Str) -> Task {

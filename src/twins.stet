@@ -1,8 +1,17 @@
-// Finds the task that a new or lengthened one would repeat. `Task.is_twin_of` says what twins are.
+// Finds the task that a new or lengthened one would repeat.
 import time { Date }
 import server/private_rows { Reader }
 import ./state { contents, State }
 import ./timing { Task }
+
+// Twins are the same dose or feeding, on any day that has both.
+fn are_twins(one: Task, other: Task) -> Bool {
+  one.at == other.at and match (one.work, other.work) {
+    (:feed(a), :feed(b)) => a.food == b.food
+    (:dose(a), :dose(b)) => a.additive == b.additive
+    else => false
+  }
+}
 
 // Whether a stored task is a twin of the new one, and is on the rota of a day that it falls on.
 // The new one can't fall before today, and nothing is done after today.
@@ -10,7 +19,7 @@ pub spec fn is_in_the_way(state: State, tank_id: Str, id: Str, new: Task, today:
   opaque
   stored = state.tasks.row((tank_id, id)) else return false
   task = contents(stored)
-  new.is_twin_of(task)
+  are_twins(new, task)
     and ((new.falls_on(today) and state.logbook.is_taken(tank_id, today, id)) or new.meets(task))
 }
 
@@ -39,7 +48,7 @@ pub fn find(state: State, tank: Reader, new_id: Str, new: Task, today: Date) -> 
 
     // A task that was done today is on today's rota, even if it has since been canceled or
     // shortened.
-    shares_a_rota = new.is_twin_of(task)
+    shares_a_rota = are_twins(new, task)
       and (new.meets(task)
         or (new.falls_on(today) and state.logbook.cleared_for(tank, today, id) is not none))
     if shares_a_rota and id != new_id { return id }
@@ -61,7 +70,7 @@ pub spec fn would_join(
   opaque
   stored = state.tasks.row((tank_id, other_id)) else return false
   other = contents(stored)
-  other_id != id and task.is_twin_of(other) and any day: Date {
+  other_id != id and are_twins(task, other) and any day: Date {
     day >= today
       and Task { ..task, last_day }.falls_on(day)
       and not (task.falls_on(day) or (day == today and state.logbook.is_taken(tank_id, day, id)))

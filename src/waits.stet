@@ -4,7 +4,7 @@ import server/private_rows { Reader }
 import ./gaps { Gap, Minutes }
 import ./logbook { Logbook }
 import ./state { contents, State }
-import ./timing { any_food, Work }
+import ./work { any_food, Work }
 
 // Whether any log in the tank's whole history holds back this kind of work at that moment.
 pub spec fn is_too_soon(state: State, tank_id: Str, kind: Str, moment: Moment) -> Bool {
