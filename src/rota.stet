@@ -1,12 +1,13 @@
 // The route that shows a tank's day: what's due, what's to come, and what was done or missed.
 import error
+import format { Flat }
 import json { Json }
 import time { Date, TimeOfDay }
 import server/http { Request, SignedIn }
 import server/verbs { Verbs }
 import ./access { Viewer }
+import ./answers { deserved }
 import ./dosing { Amount, Usage }
-import ./logs
 import ./state { contents, database, State, Tank }
 import ./timing { Task }
 import ./waits
@@ -21,18 +22,29 @@ type Status = upcoming | due | waiting | skip | missed | done
 type SkipReason = over_ceiling | too_soon
 
 // A task that's waiting says until when, and one to skip says why. One that's done says who was
-// cleared for it, and when.
-data Item is Json {
-  task: Text,
-  at: TimeOfDay,
-  until: TimeOfDay?,
-  work: Work,
+// cleared for it, and when. The claims rule out any other mix. A variant would too, but its JSON
+// would move "status" to the front of each item.
+type Standing is Json {
   status: Status,
   wait_until: Moment? = none,
   reason: SkipReason? = none,
   by: Text? = none,
   logged_at: Moment? = none,
 }
+  claim (@wait_until is not none) == (@status is :waiting)
+  claim (@reason is not none) == (@status is :skip)
+  claim (@by is not none) == (@status is :done)
+  claim (@logged_at is not none) == (@status is :done)
+
+data Item is Json {
+  task: Text,
+  at: TimeOfDay,
+  until: TimeOfDay?,
+  work: Work,
+  standing: Flat<Standing>,
+}
+
+spec fn Item.status(self) -> Status { @standing.value.status }
 
 // `daily_ceiling` is the one in force now, even for another day.
 data Total is Json { name: Text, unit: Text, used: Amount, daily_ceiling: Amount }
@@ -70,16 +82,13 @@ spec fn Item.is_true_to(self, state: State, tank_id: Str, day: Date, now: Moment
     and @at == task.at
     and @until == task.until
     and @work == task.work
-    and (@status is :done
-      or Standing { status: @status, wait_until: @wait_until, reason: @reason }.is_true_to(
-        state, tank_id, @task, day, now,
-      ))
+    and @standing.value.is_true_to(state, tank_id, @task, day, now)
 }
 
 fn items_on(state: State, viewer: Viewer, day: Date, now: Moment) -> List<Item> {
   // What the rota shows as done is just what someone was cleared for.
   claim every item in result {
-    (item.status is :done) == state.logbook.is_taken(viewer.tank_id(), day, item.task)
+    (item.status() is :done) == state.logbook.is_taken(viewer.tank_id(), day, item.task)
   }
 
   // No task is left off.
@@ -94,8 +103,8 @@ fn items_on(state: State, viewer: Viewer, day: Date, now: Moment) -> List<Item> 
 
   // A sitter is shown a task as due exactly when a new log of it would be cleared.
   claim every item in result {
-    (item.status is :due)
-      == (logs.deserved(state, viewer.tank_id(), item.task, day, now) is some(:cleared))
+    (item.status() is :due)
+      == (deserved(state, viewer.tank_id(), item.task, day, now) is some(:cleared))
   }
 
   tank = viewer.tank(state)
@@ -113,11 +122,10 @@ fn items_on(state: State, viewer: Viewer, day: Date, now: Moment) -> List<Item> 
 
     (_, id) = row.key()
     task = viewer.open(row.value())
-    item = Item { task: id, at: task.at, until: task.until, work: task.work, status: :done }
-    if state.logbook.cleared_for(viewer.reader, day, id) is some(entry) {
-      items.push(Item { ..item, by: entry.member_name, logged_at: entry.logged_at })
+    standing = if state.logbook.cleared_for(viewer.reader, day, id) is some(entry) {
+      Standing { status: :done, by: entry.member_name, logged_at: entry.logged_at }
     } else if task.falls_on(day) {
-      Standing { status, wait_until, reason } = match task.phase(day, local_now) {
+      match task.phase(day, local_now) {
         :upcoming => Standing { status: :upcoming }
         :closed => Standing { status: :missed }
         :open => while_open(
@@ -128,17 +136,18 @@ fn items_on(state: State, viewer: Viewer, day: Date, now: Moment) -> List<Item> 
           running.until(task.work, now),
         )
       }
-
-      items.push(Item { ..item, status, wait_until, reason })
+    } else {
+      continue
     }
+
+    Task { at, until, work, .. } = task
+    items.push(Item { task: id, at, until, work, standing: Flat(standing) })
   }
 
   items.sorted_by(item => item.at.ms_since_midnight())
 }
 
-data Standing { status: Status, wait_until: Moment? = none, reason: SkipReason? = none }
-
-// Whether this is how a task that falls on that day, and isn't done, should be shown.
+// Whether this is how a task that's on that day's rota should be shown.
 spec fn Standing.is_true_to(
   self,
   state: State,
@@ -150,20 +159,21 @@ spec fn Standing.is_true_to(
   stored_tank = state.tanks.row(tank_id) else return false
   stored_task = state.tasks.row((tank_id, task_id)) else return false
   (tank, task) = (contents(stored_tank), contents(stored_task))
-  outcome = logs.deserved(state, tank_id, task_id, day, now)
-  match (@status, @reason, @wait_until) {
-    (:upcoming, none, none) => task.phase(day, tank.local_time(now)) is :upcoming
-    (:missed, none, none) => task.phase(day, tank.local_time(now)) is :closed
-    (:due, none, none) => outcome is some(:cleared)
-    (:skip, some(:over_ceiling), none) => outcome is some(:over_ceiling)
-    (:skip, some(:too_soon), none) => outcome is some(:too_soon) and any end: Moment {
+  outcome = deserved(state, tank_id, task_id, day, now)
+  match @status {
+    :upcoming => task.phase(day, tank.local_time(now)) is :upcoming
+    :missed => task.phase(day, tank.local_time(now)) is :closed
+    :due => outcome is some(:cleared)
+    :skip if @reason is some(:over_ceiling) => outcome is some(:over_ceiling)
+    :skip => outcome is some(:too_soon) and any end: Moment {
       waits.ends_at(state, tank_id, task.work.kind(), end)
         and task.phase(day, tank.local_time(end)) is :closed
     }
-    (:waiting, none, some(end)) => outcome is some(:too_soon)
+    :waiting => outcome is some(:too_soon)
+      and @wait_until is some(end)
       and waits.ends_at(state, tank_id, task.work.kind(), end)
       and task.phase(day, tank.local_time(end)) is not :closed
-    else => false
+    :done => state.logbook.is_taken(tank_id, day, task_id)
   }
 }
 
