@@ -120,7 +120,7 @@ fn schedule_and_log(
   first_day: Str,
   last_day: Str,
 ) -> Reply {
-  body = task_json(dose("iron", "5"), "09:00", first_day, more: ",\"last_day\":\"{last_day}\"")
+  body = task_json(dose("iron", "5"), "09:00", first_day, last_day: last_day)
   added = owner.post("{tank}/tasks", body)
   _ = send_log(sitter, tank, added.text_at("id"))
   added

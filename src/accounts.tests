@@ -6,7 +6,7 @@ import server/scenarios {
 }
 import ./main { with_server, with_stopped_server }
 import ./scenes {
-  Fortnight, add_tank, add_task, feeding, grant, post_password, put_ceiling, send_log,
+  Fortnight, add_tank, add_task, feeding, grant, is_error, post_password, put_ceiling, send_log,
   set_up_fortnight, sign_up,
 }
 
@@ -16,12 +16,9 @@ const code = "plenty-of-fish-2027"
 
 // `sent` is the JSON of the code, if there is one.
 fn join_with(name: Str, sent: Str?) -> Reply {
-  more: Text = if sent is some(value) { ",\"code\":{value}" } else { "" }
-  anonymous().post("/join", "\{\"name\":\"{name}\",\"password\":\"{name} password\"{more}}")
-}
-
-fn is_bad_code(reply: Reply) -> Bool {
-  reply.status() == 403 and reply.text_at("error") == "bad_code"
+  var body = json.object().put("name", name).put("password", "{name} password")
+  if sent is some(value) { body = body.raw("code", value) }
+  anonymous().post("/join", body.finish())
 }
 
 test "once there's a join code, joining needs it, and logging in doesn't" {
@@ -30,8 +27,9 @@ test "once there's a join code, joining needs it, and logging in doesn't" {
     _ = add_tank(ann)
     start(["JOIN_CODE={code}"])
 
-    expect is_bad_code(join_with("eve", none)) and is_bad_code(join_with("ann", none))
-    expect is_bad_code(join_with("eve", `"Plenty-of-fish-2027"`))
+    expect is_error(join_with("eve", none), 403, "bad_code")
+      and is_error(join_with("ann", none), 403, "bad_code")
+    expect is_error(join_with("eve", `"Plenty-of-fish-2027"`), 403, "bad_code")
     for name in ["eve", "sam"] { expect join_with(name, json.quote(code)).status() == 200 }
     expect join_with("ann", json.quote(code)).text_at("error") == "taken"
     for client in [ann, scenes.log_in("ann")] {
@@ -40,7 +38,7 @@ test "once there's a join code, joining needs it, and logging in doesn't" {
 
     // A new code shuts out only those who haven't joined yet.
     start(["JOIN_CODE=sixteen-letters!"])
-    expect is_bad_code(join_with("tom", json.quote(code)))
+    expect is_error(join_with("tom", json.quote(code)), 403, "bad_code")
     expect anonymous()
         .post("/join", "name=tom&password=tom+password&code=sixteen-letters!", :form)
         .status()
@@ -98,7 +96,7 @@ test "nothing but the exact code gets an account, and the code never comes out" 
     for attempt in attempts {
       if attempt == :text(code) { continue }
       (free, taken) = (join_with("eve", attempt.json()), join_with("ann", attempt.json()))
-      expect is_bad_code(free) and taken.body == free.body and not free.contains(code)
+      expect is_error(free, 403, "bad_code") and taken.body == free.body and not free.contains(code)
     }
 
     expect stored_rows() == rows

@@ -8,7 +8,8 @@ import ./clearance
 import ./main { with_server }
 import ./model { Additive, Food, Gap, Person, Place, Sent, Task, Window }
 import ./scenes {
-  add_tank, dose, feeding, gap, grant, log_in, put_ceiling, send_log, sign_up, task_json,
+  add_tank, dose, feeding, gap, grant, log_in, moment_of, put_ceiling, send_log, sign_up, task_json,
+  wait_until,
 }
 
 type Month = march | october
@@ -190,7 +191,7 @@ fn Pair.set_spacing(
 fn Pair.wait_until(self, task: Int) -> Text {
   ends = @model.waits(task).map(running => {
     logged_at = json.parse(@answers[running.log]).at("logged_at").text()
-    (time.parse(logged_at) else panic("that's a timestamp")) + 1m * running.minutes
+    moment_of(logged_at) + 1m * running.minutes
   })
 
   last = ends.max() else panic("the task has a wait")
@@ -213,11 +214,15 @@ fn Pair.schedule(edit self, client: TestClient, person: Person, plan: Plan) {
     every_days: plan.every_days,
   }
 
-  var more = ",\"every_days\":{task.every_days}"
-  if task.last_day is some(last) { more.add(",\"last_day\":\"{@date(last)}\"") }
-  if task.until is some(until) { more.add(",\"until\":\"{clock(until)}\"") }
-  reply =
-    client.post("{@path}/tasks", task_json(work(task), clock(task.at), @date(first_day), more))
+  body = task_json(
+    work(task),
+    clock(task.at),
+    @date(first_day),
+    until: task.until.map(until => clock(until)),
+    last_day: task.last_day.map(day => @date(day)),
+    every_days: task.every_days,
+  )
+  reply = client.post("{@path}/tasks", body)
 
   lacks_ceiling = task.dose is some((additive, _)) and not @model.ceilings.has(additive)
   is_too_large = task.dose is some((additive, amount))
@@ -297,8 +302,7 @@ fn Pair.log(edit self, clients: [TestClient], sent: Sent) {
   expect reply.text_at("task") == @task_ids[sent.task] and reply.text_at("day") == @date(sent.day)
   expect reply.text_at("by") == sent.person.name
   expect reply.json_at("work") == work(@model.tasks[sent.task])
-  expect time.parse(reply.text_at("logged_at")) is some(logged_at)
-    and @moment(@model.now) <= logged_at <= Clock.now()
+  expect @moment(@model.now) <= moment_of(reply.text_at("logged_at")) <= Clock.now()
   expect reply.contains("wait_until") == (outcome == "too_soon")
   if outcome == "too_soon" { expect reply.text_at("wait_until") == @wait_until(sent.task) }
   @answers.push(reply.body)
@@ -390,7 +394,7 @@ fn play(month: Month, steps: [Step]) -> List<Pair> {
     :october => ("2027-10-30T00:00:00Z", Place.azores_in_october)
   }
 
-  saturday = time.parse(date) else panic("that's a timestamp")
+  saturday = moment_of(date)
   var now = 28, signed_in_at = now, pairs = List<Pair>()
   skip_to(saturday + 30m * now)
   var clients = Person.all.map(person => sign_up(person.name))

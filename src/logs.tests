@@ -2,8 +2,8 @@ import tasks
 import server/scenarios { TestClient, kill, move_clock, power_loss, set_disk_fault, start }
 import ./main { with_server }
 import ./scenes {
-  Fortnight, set_up_fortnight, add_sitter, add_tank, add_task, dose, feeding, log_in, put_ceiling,
-  send_log, sign_up, statuses, wait_until,
+  Fortnight, add_sitter, add_tank, add_task, dose, feeding, log_in, put_ceiling, send_log,
+  set_up_fortnight, sign_up, statuses, wait_until,
 }
 
 with scenarios
@@ -43,7 +43,7 @@ test "the first to log a task is cleared, and the owner sees every answer" {
 test "a task can be logged only while it's due" {
   with_server(() => {
     Household { ann, sam, tank, .. } = household()
-    task = add_task(ann, tank, feeding(), "18:00", more: `,"every_days":2`)
+    task = add_task(ann, tank, feeding(), "18:00", every_days: 2)
     expect send_log(sam, tank, task).text_at("outcome") == "too_early"
     expect send_log(sam, tank, task, "2027-03-03").text_at("outcome") == "not_today"
     expect send_log(sam, tank, "no-such-task").status() == 404

@@ -29,12 +29,12 @@ fn set_up_customer(name: Str) -> Customer {
   _ = owner.put("{tank}/spacing", `{"feed_minutes":60,"gaps":[` + gap("iron", "iron", "30") + "]}")
 
   // The test copies the first task. Once these are canceled, a copy is no longer a twin.
-  for (work, at, more) in [
-    (dose("iron", "1"), "08:00", ""),
-    (feeding(), "08:00", ""),
-    (feeding(), "07:00", `,"until":"20:00"`),
+  for id in [
+    add_task(owner, tank, dose("iron", "1"), "08:00"),
+    add_task(owner, tank, feeding(), "08:00"),
+    add_task(owner, tank, feeding(), "07:00", until: "20:00"),
   ] {
-    _ = owner.delete("{tank}/tasks/{add_task(owner, tank, work, at, more: more)}")
+    _ = owner.delete("{tank}/tasks/{id}")
   }
 
   task = add_task(owner, tank, dose("iron", "3"), "09:00")

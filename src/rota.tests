@@ -1,8 +1,8 @@
 import server/scenarios { TestClient }
 import ./main { with_server }
 import ./scenes {
-  add_sitter, add_tank, add_task, dose, put_ceiling, feeding, grant, moment_of, send_log, sign_up,
-  statuses, until, wait_until,
+  add_sitter, add_tank, add_task, dose, feeding, grant, moment_of, put_ceiling, send_log, sign_up,
+  statuses, wait_until,
 }
 
 with scenarios
@@ -80,7 +80,7 @@ test "a task closes by the wall clock, when the clocks skip or repeat its closin
     wait_until("{day}T00:00:00Z")
     ann = sign_up("ann")
     tank = add_tank(ann, time_zone: "Europe/Berlin")
-    task = add_task(ann, tank, feeding(), "01:00", day, until("02:30"))
+    task = add_task(ann, tank, feeding(), "01:00", day, until: "02:30")
     for (clock, status) in expected {
       wait_until("{day}T{clock}Z")
       expect statuses(ann.get("{tank}/rota")) == [status]
@@ -98,8 +98,8 @@ test "a task that opens again as the clocks go back can be cleared then, but not
     wait_until("{day}T00:00:00Z")
     ann = sign_up("ann")
     tank = add_tank(ann, time_zone: "Europe/Berlin")
-    flakes = add_task(ann, tank, feeding("flakes"), "01:00", day, until("02:30"))
-    pellets = add_task(ann, tank, feeding("pellets"), "01:01", day, until("02:30"))
+    flakes = add_task(ann, tank, feeding("flakes"), "01:00", day, until: "02:30")
+    pellets = add_task(ann, tank, feeding("pellets"), "01:01", day, until: "02:30")
     expect send_log(ann, tank, flakes, day).status() == 201
 
     wait_until("{day}T00:59:59Z")
@@ -127,7 +127,7 @@ fn set_up_santiago() -> Santiago {
     ann,
     sam,
     tank,
-    flakes: add_task(ann, tank, feeding(), "00:15", short_day, until("01:00")),
+    flakes: add_task(ann, tank, feeding(), "00:15", short_day, until: "01:00"),
   }
 }
 
@@ -169,8 +169,7 @@ test "a task whose open time is all skipped is worth waiting for until that hour
   with_server(() => {
     Santiago { ann, sam, tank, .. } = set_up_santiago()
     day_before = "2027-09-04"
-    pellets =
-      add_task(ann, tank, feeding("pellets"), "23:00", day_before, ",\"last_day\":\"{day_before}\"")
+    pellets = add_task(ann, tank, feeding("pellets"), "23:00", day_before, last_day: day_before)
     _ = ann.put("{tank}/spacing", "\{\"feed_minutes\":{minutes}}")
     wait_until("{short_day}T03:30:00Z")
     fed = send_log(sam, tank, pellets, day_before)
@@ -194,8 +193,8 @@ test "doses whose open time is all skipped still share the day's ceiling" {
     ann = sign_up("ann")
     tank = add_tank(ann, time_zone: "America/Santiago")
     _ = put_ceiling(ann, tank, "iron", "5")
-    first = add_task(ann, tank, dose("iron", "3"), "00:10", short_day, until("00:20"))
-    second = add_task(ann, tank, dose("iron", "3"), "00:40", short_day, until("00:50"))
+    first = add_task(ann, tank, dose("iron", "3"), "00:10", short_day, until: "00:20")
+    second = add_task(ann, tank, dose("iron", "3"), "00:40", short_day, until: "00:50")
 
     wait_until("{short_day}T04:10:00Z")
     expect send_log(ann, tank, second, short_day).status() == 201
@@ -222,7 +221,7 @@ test "a task only gets that hour if the clocks have skipped all of its open time
     wait_until("{opening - 1h}")
     ann = sign_up("ann")
     tank = add_tank(ann, time_zone: time_zone)
-    _ = add_task(ann, tank, feeding(), at, day, until(closes))
+    _ = add_task(ann, tank, feeding(), at, day, until: closes)
     for (moment, status) in [
       (opening - 1s, "upcoming"),
       (opening, "due"),

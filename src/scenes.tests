@@ -75,9 +75,20 @@ pub fn dose(additive: Str, amount: Str) -> Text {
   `{"type":"dose","additive":` + json.quote(additive) + `,"amount":` + amount + "}"
 }
 
-// Returns the body for a daily task. `more` is any further members, each after a comma.
-pub fn task_json(work: Str, at: Str, first_day: Str = "2027-03-01", more: Str = "") -> Text {
-  "\{\"work\":{work},\"at\":\"{at}\",\"first_day\":\"{first_day}\"{more}}"
+// Returns the body for a new task, with only the optional fields that are given.
+pub fn task_json(
+  work: Str,
+  at: Str,
+  first_day: Str = "2027-03-01",
+  until: Str? = none,
+  last_day: Str? = none,
+  every_days: Int? = none,
+) -> Text {
+  var body = json.object().raw("work", work).put("at", at).put("first_day", first_day)
+  if until is some(clock) { body = body.put("until", clock) }
+  if last_day is some(day) { body = body.put("last_day", day) }
+  if every_days is some(days) { body = body.put("every_days", days) }
+  body.finish()
 }
 
 // Returns the new task's id.
@@ -87,17 +98,21 @@ pub fn add_task(
   work: Str,
   at: Str,
   first_day: Str = "2027-03-01",
-  more: Str = "",
+  until: Str? = none,
+  last_day: Str? = none,
+  every_days: Int? = none,
 ) -> Text {
-  owner.post("{tank}/tasks", task_json(work, at, first_day, more)).text_at("id")
+  body = task_json(work, at, first_day, until, last_day, every_days)
+  owner.post("{tank}/tasks", body).text_at("id")
 }
 
 pub fn put_last_day(owner: TestClient, tank: Str, task: Str, last_day: Str) -> Reply {
   owner.put("{tank}/tasks/{task}/end", json.object().put("last_day", last_day).finish())
 }
 
-// For `more`.
-pub fn until(clock: Str) -> Text { `,"until":` + json.quote(clock) }
+pub fn is_error(reply: Reply, status: Int, code: Str) -> Bool {
+  reply.status() == status and reply.text_at("error") == code
+}
 
 pub fn statuses(rota: Reply) -> List<Text> {
   List.filled_by(Size(rota.int_at("tasks.size")), i => rota.text_at("tasks.{i}.status"))

@@ -1,8 +1,8 @@
 import server/scenarios { TestClient, power_loss, set_disk_fault, start }
 import ./main { with_server }
 import ./scenes {
-  Fortnight, add_sitter, add_tank, add_task, dose, feeding, gap, grant, put_ceiling, put_last_day,
-  send_log, set_up_fortnight, sign_up, statuses, task_json, until, wait_until,
+  Fortnight, add_sitter, add_tank, add_task, dose, feeding, gap, grant, is_error, put_ceiling,
+  put_last_day, send_log, set_up_fortnight, sign_up, statuses, task_json, wait_until,
 }
 
 with scenarios
@@ -47,16 +47,13 @@ test "a dose needs a ceiling and a positive amount" {
   })
 }
 
-fn is_over_ceiling(reply: scenarios.Reply) -> Bool {
-  reply.status() == 409 and reply.text_at("error") == "over_ceiling"
-}
-
 test "a new dose has to fit its ceiling by itself, and those that are stored stay" {
   with_server(() => {
     Fortnight { ann, tank, .. } = set_up_fortnight()
     (path, with_key) = ("{tank}/tasks", ann.with_header("idempotency-key", "iron"))
     for amount in ["50", "5.001"] {
-      expect is_over_ceiling(with_key.post(path, task_json(dose("iron", amount), "08:00")))
+      reply = with_key.post(path, task_json(dose("iron", amount), "08:00"))
+      expect is_error(reply, 409, "over_ceiling")
     }
 
     expect ann.get(path).int_at("tasks.size") == 0
@@ -65,14 +62,14 @@ test "a new dose has to fit its ceiling by itself, and those that are stored sta
     expect ann.post(path, task_json(dose("iron", "5"), "20:00")).status() == 201
 
     // It comes before `already_scheduled`, and after `day_is_over`.
-    expect is_over_ceiling(ann.post(path, task_json(dose("iron", "50"), "08:00")))
+    expect is_error(ann.post(path, task_json(dose("iron", "50"), "08:00")), 409, "over_ceiling")
     expect ann.post(path, task_json(dose("iron", "50"), "08:00", "2027-02-28")).text_at("error")
       == "day_is_over"
 
     expect put_ceiling(ann, tank, "iron", "0").status() == 200
     expect statuses(ann.get("{tank}/rota")) == ["skip", "upcoming"]
     expect put_last_day(ann, tank, first.text_at("id"), "2027-03-10").status() == 200
-    expect is_over_ceiling(ann.post(path, task_json(dose("iron", "0.001"), "12:00")))
+    expect is_error(ann.post(path, task_json(dose("iron", "0.001"), "12:00")), 409, "over_ceiling")
     expect with_key.post(path, task_json(dose("iron", "5"), "08:00")).body == first.body
   })
 }
@@ -94,9 +91,9 @@ test "a task's days are in order, and haven't yet passed at the tank" {
     expect ann.post("{in_london}/tasks", from_february).status() == 409
     expect ann.post("{in_honolulu}/tasks", from_february).status() == 201
 
-    backward = task_json(feeding(), "08:00", "2027-03-05", more: `,"last_day":"2027-03-04"`)
+    backward = task_json(feeding(), "08:00", "2027-03-05", last_day: "2027-03-04")
     expect ann.post("{in_london}/tasks", backward).status() == 400
-    never_again = task_json(feeding(), "08:00", more: `,"every_days":0`)
+    never_again = task_json(feeding(), "08:00", every_days: 0)
     expect ann.post("{in_london}/tasks", never_again).status() == 400
     expect ann.post("{in_london}/tasks", task_json(feeding(), "25:00")).status() == 400
   })
@@ -122,19 +119,19 @@ test "a task's closing time is later than its time, is shown with it, and doesn'
     ann = sign_up("ann")
     tank = add_tank(ann)
     for clock in ["13:00", "12:59:59", "00:00", "24:00", "soon"] {
-      expect ann.post("{tank}/tasks", task_json(feeding(), "13:00", more: until(clock))).status()
-        == 400
+      expect ann.post("{tank}/tasks", task_json(feeding(), "13:00", until: clock)).status() == 400
     }
 
-    added = ann.post("{tank}/tasks", task_json(feeding(), "13:00", more: until("14:00")))
+    added = ann.post("{tank}/tasks", task_json(feeding(), "13:00", until: "14:00"))
     expect added.text_at("until") == "14:00:00"
-    _ = add_task(ann, tank, feeding(), "15:00", more: `,"until":null`)
+    with_null = task_json(feeding(), "15:00", until: "16:00").replace(`"16:00"`, "null")
+    expect ann.post("{tank}/tasks", with_null).status() == 201
     for listed in [ann.get("{tank}/tasks"), ann.get("{tank}/rota")] {
       expect listed.text_at("tasks.0.until") == "14:00:00"
       expect not listed.json_at("tasks.1").contains("until")
     }
 
-    twin = ann.post("{tank}/tasks", task_json(feeding(), "13:00", more: until("15:00")))
+    twin = ann.post("{tank}/tasks", task_json(feeding(), "13:00", until: "15:00"))
     expect twin.text_at("error") == "already_scheduled"
   })
 }
@@ -142,11 +139,10 @@ test "a task's closing time is later than its time, is shown with it, and doesn'
 // Sam gives the weekly 5 ml of copper on 1 March, and Ann replaces it with 4 ml from `first_day`.
 fn replace_weekly_copper(fortnight: Fortnight, first_day: Str) -> Text {
   Fortnight { ann, sam, tank } = fortnight
-  weekly = `,"every_days":7`
-  given = add_task(ann, tank, dose("copper", "5"), "09:00", more: weekly)
+  given = add_task(ann, tank, dose("copper", "5"), "09:00", every_days: 7)
   expect send_log(sam, tank, given).status() == 201
   expect ann.delete("{tank}/tasks/{given}").status() == 204
-  add_task(ann, tank, dose("copper", "4"), "09:00", first_day, weekly)
+  add_task(ann, tank, dose("copper", "4"), "09:00", first_day, every_days: 7)
 }
 
 test "a weekly dose that's replaced from its next turn, as README.md says, stays a week apart" {
@@ -184,8 +180,17 @@ fn set_up_trip() -> Trip {
   tank = add_tank(ann)
   _ = grant(ann, tank, "sam", "2027-03-01T00:00:00Z", "2027-04-01T00:00:00Z")
   _ = put_ceiling(ann, tank, "iron", "5")
-  more = until("12:00") + `,"every_days":3,"last_day":"2027-03-14"`
-  Trip { ann, sam, tank, iron: add_task(ann, tank, dose("iron", "2"), "08:00", "2027-03-10", more) }
+  iron = add_task(
+    ann,
+    tank,
+    dose("iron", "2"),
+    "08:00",
+    "2027-03-10",
+    until: "12:00",
+    last_day: "2027-03-14",
+    every_days: 3,
+  )
+  Trip { ann, sam, tank, iron }
 }
 
 fn Trip.listed(self) -> Text { @ann.get("{@tank}/tasks").json_at("tasks") }
@@ -261,7 +266,7 @@ test "a last day is refused if it's malformed, is before the first, or is for a 
     expect ann.delete("{tank}/tasks/{flakes}").status() == 204
     for day in ["2027-03-14", "2027-03-20"] {
       reply = put_last_day(ann, tank, flakes, day)
-      expect reply.status() == 409 and reply.text_at("error") == "canceled"
+      expect is_error(reply, 409, "canceled")
     }
 
     listed = ann.get("{tank}/tasks")
@@ -320,7 +325,7 @@ test "a last day can't add a missed turn to a day that's over, or take one away"
     (listed, rotas) = (trip.listed(), trip.rotas_before(17))
     for day in [`"2027-03-12"`, `"2027-03-16"`, `"9999-12-31"`, "null"] {
       reply = ann.put("{tank}/tasks/{iron}/end", `{"last_day":` + day + "}")
-      expect reply.status() == 409 and reply.text_at("error") == "day_is_over"
+      expect is_error(reply, 409, "day_is_over")
       expect trip.listed() == listed
     }
 
@@ -355,7 +360,7 @@ test "a task that has ended can be lengthened until its next turn's day is over 
   with_server(() => {
     ann = sign_up("ann")
     tank = add_tank(ann, time_zone: "Pacific/Honolulu")
-    task = add_task(ann, tank, feeding(), "08:00", more: `,"last_day":"2027-03-01"`)
+    task = add_task(ann, tank, feeding(), "08:00", last_day: "2027-03-01")
     wait_until("2027-03-03T{clock}Z")
     expect put_last_day(ann, tank, task, "2027-03-20").status() == status
   })

@@ -1,6 +1,8 @@
 import server/scenarios { power_loss, start }
 import ./main { with_server }
-import ./scenes { add_sitter, add_tank, gap, put_ceiling, reef_spacing, sign_up, wait_until }
+import ./scenes {
+  add_sitter, add_tank, gap, is_error, put_ceiling, reef_spacing, sign_up, wait_until,
+}
 
 with scenarios
 
@@ -64,7 +66,7 @@ test "spacing outlasts refused changes, and a new ceiling" {
 
     for (one, other) in [("alk", "iron"), ("iron", "alk")] {
       reply = ann.put("{tank}/spacing", with_gaps([gap(one, other, "30")]))
-      expect reply.status() == 409 and reply.text_at("error") == "no_ceiling"
+      expect is_error(reply, 409, "no_ceiling")
     }
 
     expect put_ceiling(ann, tank, "alk", "20").status() == 200

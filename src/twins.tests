@@ -1,11 +1,11 @@
 // Twins are tasks with the same time, and the same additive or the same food. The tank should get
 // such a dose or feeding once, so no rota may gain a second.
 import tasks
-import time
 import server/scenarios { Reply, TestClient, move_clock }
 import ./main { with_server }
 import ./scenes {
-  add_tank, dose, feeding, grant, put_ceiling, put_last_day, send_log, sign_up, statuses, task_json,
+  add_tank, dose, feeding, grant, is_error, moment_of, put_ceiling, put_last_day, send_log, sign_up,
+  statuses, task_json,
 }
 
 with scenarios
@@ -16,8 +16,7 @@ const today = "2027-01-06"
 data Reef { ann: TestClient, sam: TestClient, tom: TestClient, path: Text }
 
 fn set_up_reef() -> Reef {
-  noon = time.parse("{today}T12:00:00Z") else panic("that's a timestamp")
-  move_clock(noon - Clock.now())
+  move_clock(moment_of("{today}T12:00:00Z") - Clock.now())
   (ann, sam, tom) = (sign_up("ann"), sign_up("sam"), sign_up("tom"))
   path = add_tank(ann)
   for additive in ["iron", "potassium"] { _ = put_ceiling(ann, path, additive, "5") }
@@ -28,16 +27,17 @@ fn set_up_reef() -> Reef {
   Reef { ann, sam, tom, path }
 }
 
-fn Reef.schedule(self, work: Str, at: Str, first_day: Str = today, more: Str = "") -> Reply {
-  @ann.post("{@path}/tasks", task_json(work, at, first_day, more))
+fn Reef.schedule(self, work: Str, at: Str, first_day: Str = today, last_day: Str? = none) -> Reply {
+  @ann.post("{@path}/tasks", task_json(work, at, first_day, last_day: last_day))
 }
 
-fn Reef.feed_every(self, days: Int, first_day: Str, more: Str = "") -> Reply {
-  @schedule(feeding(), "18:00", first_day, ",\"every_days\":{days}{more}")
+fn Reef.feed_every(self, days: Int, first_day: Str, last_day: Str? = none) -> Reply {
+  body = task_json(feeding(), "18:00", first_day, last_day: last_day, every_days: days)
+  @ann.post("{@path}/tasks", body)
 }
 
 fn expect_twin(reply: Reply, twin_id: Str) {
-  expect reply.status() == 409 and reply.text_at("error") == "already_scheduled"
+  expect is_error(reply, 409, "already_scheduled")
   expect reply.text_at("message").contains(twin_id)
 }
 
@@ -101,8 +101,8 @@ test "twins are fine unless they fall on the same day" {
 
     // These would meet the first on 15 January.
     expect_twin(reef.feed_every(6, "2027-01-09"), first)
-    expect_twin(reef.feed_every(6, "2027-01-09", `,"last_day":"2027-01-15"`), first)
-    expect reef.feed_every(6, "2027-01-09", `,"last_day":"2027-01-14"`).status() == 201
+    expect_twin(reef.feed_every(6, "2027-01-09", last_day: "2027-01-15"), first)
+    expect reef.feed_every(6, "2027-01-09", last_day: "2027-01-14").status() == 201
   })
 }
 
@@ -129,7 +129,7 @@ test "a task can be lengthened only up to the day that it would meet a twin" {
   with_server(() => {
     reef = set_up_reef()
     twin = reef.feed_every(4, "2027-01-07").text_at("id")
-    task = reef.feed_every(6, "2027-01-09", `,"last_day":"2027-01-10"`).text_at("id")
+    task = reef.feed_every(6, "2027-01-09", last_day: "2027-01-10").text_at("id")
     expect_twin(put_last_day(reef.ann, reef.path, task, "2027-01-15"), twin)
     expect_twin(reef.ann.put("{reef.path}/tasks/{task}/end", `{}`), twin)
     expect reef.ann.get("{reef.path}/tasks").text_at("tasks.1.last_day") == "2027-01-10"
@@ -144,7 +144,7 @@ test "a task can be lengthened only up to the day that it would meet a twin" {
 test "a task can't be lengthened onto a day on which a canceled twin was done" {
   with_server(() => {
     reef = set_up_reef()
-    task = reef.schedule(feeding(), "08:00", more: `,"last_day":"2027-01-06"`).text_at("id")
+    task = reef.schedule(feeding(), "08:00", last_day: "2027-01-06").text_at("id")
     twin = reef.schedule(feeding(), "08:00", "2027-01-07").text_at("id")
     move_clock(24h)
     expect send_log(reef.sam, reef.path, twin, "2027-01-07").status() == 201
@@ -157,8 +157,8 @@ test "when two twins are lengthened onto a day as a third is added for it, only 
   with_server(() => {
     reef = set_up_reef()
     ids = [
-      reef.feed_every(1, "2027-01-07", `,"last_day":"2027-01-07"`).text_at("id"),
-      reef.feed_every(2, today, `,"last_day":"2027-01-07"`).text_at("id"),
+      reef.feed_every(1, "2027-01-07", last_day: "2027-01-07").text_at("id"),
+      reef.feed_every(2, today, last_day: "2027-01-07").text_at("id"),
     ]
     answers = simulate(only: [], () => tasks.map_index(3, i => {
       id = ids.get(i) else return reef.feed_every(1, "2027-01-08").status()

@@ -1,8 +1,8 @@
 import server/scenarios { Reply, TestClient, anonymous, kill, start, wait }
 import ./main { with_server }
 import ./scenes {
-  Fortnight, add_sitter, add_tank, add_task, feeding, grant, send_log, set_up_fortnight, sign_up,
-  wait_until,
+  Fortnight, add_sitter, add_tank, add_task, feeding, grant, is_error, send_log, set_up_fortnight,
+  sign_up, wait_until,
 }
 
 with scenarios
@@ -48,18 +48,15 @@ fn book_april(client: TestClient, tank: Str) -> Reply {
   grant(client, tank, "sam", "2027-04-01T00:00:00Z", "2027-04-08T00:00:00Z")
 }
 
-fn is_visit_open(reply: Reply) -> Bool {
-  reply.status() == 409 and reply.text_at("error") == "visit_open"
-}
-
 test "a later visit can't be booked while the sitter's window is open" {
   with_server(() => {
     Fortnight { ann, sam, tank } = set_up_fortnight()
     listed = ann.get("{tank}/sitters").body
     april = book_april(ann, tank)
-    expect is_visit_open(april)
+    expect is_error(april, 409, "visit_open")
     expect april.text_at("message").contains("Wait until it closes, or end it first.")
-    expect is_visit_open(grant(ann, tank, "sam", "2027-03-01T10:00:00Z", "2027-04-08T00:00:00Z"))
+    in_an_hour = grant(ann, tank, "sam", "2027-03-01T10:00:00Z", "2027-04-08T00:00:00Z")
+    expect is_error(in_an_hour, 409, "visit_open")
     expect ann.get("{tank}/sitters").body == listed
     expect send_log(sam, tank, add_task(ann, tank, feeding(), "09:00")).status() == 201
 
@@ -90,7 +87,7 @@ test "a later visit can be booked from the moment that the window closes" {
     Fortnight { ann, tank, .. } = set_up_fortnight()
     with_key = ann.with_header("idempotency-key", "april")
     wait_until("2027-03-14T23:59:00Z")
-    expect is_visit_open(book_april(with_key, tank))
+    expect is_error(book_april(with_key, tank), 409, "visit_open")
     wait_until("2027-03-15T00:00:00Z")
     expect book_april(with_key, tank).status() == 200
   })

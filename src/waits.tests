@@ -1,12 +1,11 @@
 import json
 import sim
 import tasks
-import time
 import server/scenarios { Reply, TestClient, kill, move_clock, start }
 import ./main { with_server }
 import ./scenes {
-  add_sitter, add_tank, add_task, dose, feeding, gap, grant, put_ceiling, reef_spacing, send_log,
-  sign_up, statuses, until, wait_until,
+  add_sitter, add_tank, add_task, dose, feeding, gap, grant, moment_of, put_ceiling, reef_spacing,
+  send_log, sign_up, statuses, wait_until,
 }
 
 with scenarios
@@ -38,8 +37,8 @@ fn go_to(clock: Str) { wait_until("{day}T{clock}Z") }
 // A request takes a few milliseconds, so exact times are counted from a log's own.
 fn time_after(log: Reply, elapsed: Duration) -> Text {
   expect log.status() == 201
-  logged_at = time.parse(log.text_at("logged_at")) else panic("that's a timestamp")
-  "{logged_at + elapsed}"
+  end = moment_of(log.text_at("logged_at")) + elapsed
+  "{end}"
 }
 
 fn is_told_to_wait(log: Reply, end: Str) -> Bool {
@@ -66,7 +65,7 @@ test "a sitter who comes late can't catch up on every dose at once" {
   sim.set_max_delay(0ms)  // so that Tom logs at the very moment that his wait ends
   with_server(() => {
     Reef { ann, sam, tom, tank } = reef()
-    first = add_task(ann, tank, alk, "08:00", day, until("12:00"))
+    first = add_task(ann, tank, alk, "08:00", day, until: "12:00")
     second = add_task(ann, tank, alk, "14:00", day)
     third = add_task(ann, tank, alk, "20:00", day)
     fourth = add_task(ann, tank, calcium, "20:30", day)
@@ -225,8 +224,8 @@ test "a task whose wait ends just as it closes isn't worth staying for" {
   with_server(() => {
     Reef { ann, sam, tank, .. } = reef()
     flakes = add_task(ann, tank, feeding("flakes"), "08:00", day)
-    pellets = add_task(ann, tank, feeding("pellets"), "13:00", day, until("14:00"))
-    dosed = add_task(ann, tank, calcium, "13:30", day, until("14:00"))
+    pellets = add_task(ann, tank, feeding("pellets"), "13:00", day, until: "14:00")
+    dosed = add_task(ann, tank, calcium, "13:30", day, until: "14:00")
     go_to("08:00:00")
     expect time_after(send_log(sam, tank, flakes, day), 6h) == "{day}T14:00:00.000Z"
 
