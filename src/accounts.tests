@@ -6,8 +6,8 @@ import server/scenarios {
 }
 import ./main { with_server, with_stopped_server }
 import ./scenes {
-  Fortnight, add_tank, add_task, feeding, grant, is_error, post_password, put_ceiling, send_log,
-  set_up_fortnight, sign_up,
+  Household, add_tank, add_task, feeding, grant, is_error, post_password, put_ceiling, send_log,
+  set_up_household, sign_up,
 }
 
 with scenarios
@@ -149,7 +149,7 @@ test "a member's 21st token ends the one that has gone unused for longest" {
 
 test "a new password shuts out the old one and every earlier token, and the member keeps the rest" {
   with_server(() => {
-    Fortnight { ann, sam, tank } = set_up_fortnight()
+    Household { ann, sam, tank } = set_up_household()
     spare = scenes.log_in("ann")
     _ = grant(sam, add_tank(sam, "Pond"), "ann", "2027-03-01T00:00:00Z", "2027-03-08T00:00:00Z")
     task = add_task(ann, tank, feeding(), "09:00")
@@ -266,7 +266,7 @@ test "when two new passwords race, only the one that got 200 works" {
 
 test "a write that's still arriving when the password changes isn't made" {
   with_server(() => {
-    Fortnight { ann, sam, tank } = set_up_fortnight()
+    Household { ann, sam, tank } = set_up_household()
     (thief, before) = (scenes.log_in("ann"), sam.get("{tank}/additives").body)
     statuses = tasks.map_index(2, i => {
       if i == 0 {

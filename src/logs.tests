@@ -1,25 +1,17 @@
 import tasks
-import server/scenarios { TestClient, kill, move_clock, power_loss, set_disk_fault, start }
+import server/scenarios { kill, move_clock, power_loss, set_disk_fault, start }
 import ./main { with_server }
 import ./scenes {
-  Fortnight, add_sitter, add_tank, add_task, dose, feeding, log_in, put_ceiling, send_log,
-  set_up_fortnight, sign_up, statuses, wait_until,
+  Household, add_sitter, add_tank, add_task, dose, feeding, log_in, put_ceiling, send_log,
+  set_up_household, sign_up, statuses, wait_until,
 }
 
 with scenarios
 
-// Ann's tank, which Sam and Tia both sit for.
-data Household { ann: TestClient, sam: TestClient, tia: TestClient, tank: Text }
-
-fn household(time_zone: Str = "UTC") -> Household {
-  ann = sign_up("ann")
-  tank = add_tank(ann, "Reef", time_zone)
-  Household { ann, sam: add_sitter(ann, tank, "sam"), tia: add_sitter(ann, tank, "tia"), tank }
-}
-
 test "the first to log a task is cleared, and the owner sees every answer" {
   with_server(() => {
-    Household { ann, sam, tia, tank } = household()
+    Household { ann, sam, tank } = set_up_household()
+    tia = add_sitter(ann, tank, "tia")
     task = add_task(ann, tank, feeding(), "09:00")
     (first, second) = (send_log(sam, tank, task), send_log(tia, tank, task))
     expect first.status() == 201 and first.text_at("outcome") == "cleared"
@@ -42,7 +34,7 @@ test "the first to log a task is cleared, and the owner sees every answer" {
 
 test "a task can be logged only while it's due" {
   with_server(() => {
-    Household { ann, sam, tank, .. } = household()
+    Household { ann, sam, tank } = set_up_household()
     task = add_task(ann, tank, feeding(), "18:00", every_days: 2)
     expect send_log(sam, tank, task).text_at("outcome") == "too_early"
     expect send_log(sam, tank, task, "2027-03-03").text_at("outcome") == "not_today"
@@ -63,7 +55,7 @@ test "a task can be logged only while it's due" {
 
 test "a window at one tank doesn't let a sitter log another's task" {
   with_server(() => {
-    Household { ann, sam, tank, .. } = household()
+    Household { ann, sam, tank } = set_up_household()
     pond = add_tank(ann, "Pond")
     task = add_task(ann, pond, feeding(), "09:00")
     expect send_log(sam, pond, task).status() == 404
@@ -74,7 +66,8 @@ test "a window at one tank doesn't let a sitter log another's task" {
 // With `only: []` there are no faults, and just the order of the server's tasks changes.
 test "when three people log a task at once, exactly one is cleared" {
   with_server(() => {
-    Household { ann, sam, tia, tank } = household()
+    Household { ann, sam, tank } = set_up_household()
+    tia = add_sitter(ann, tank, "tia")
     task = add_task(ann, tank, feeding(), "09:00")
     people = [ann, sam, tia]
     answers =
@@ -85,7 +78,7 @@ test "when three people log a task at once, exactly one is cleared" {
 
 test "a resent log gets its original answer, even days later, and counts once" {
   with_server(() => {
-    Household { ann, sam, tank, .. } = household()
+    Household { ann, sam, tank } = set_up_household()
     task = add_task(ann, tank, feeding(), "12:00")
     refused = send_log(sam, tank, task, key: "early")
 
@@ -108,7 +101,7 @@ test "a resent log gets its original answer, even days later, and counts once" {
 
 test "a log that's resent the next day gets its 201 for the day before, and clears nothing new" {
   with_server(() => {
-    Fortnight { ann, sam, tank } = set_up_fortnight()
+    Household { ann, sam, tank } = set_up_household()
     task = add_task(ann, tank, dose("iron", "5"), "08:00")
     first = send_log(sam, tank, task, key: "k")
 
@@ -118,14 +111,14 @@ test "a log that's resent the next day gets its 201 for the day before, and clea
     expect again.text_at("day") == "2027-03-01"
     rota = sam.get("{tank}/rota?day=2027-03-02")
     expect statuses(rota) == ["due"]
-    expect rota.text_at("additives.1.name") == "iron"
-      and rota.json_at("additives.1.used") == "0.000"
+    expect rota.json_at("additives.0.used") == "0.000"
   })
 }
 
 test "a log needs a key, which is its sender's own and is for that log alone" {
   with_server(() => {
-    Household { ann, sam, tia, tank } = household()
+    Household { ann, sam, tank } = set_up_household()
+    tia = add_sitter(ann, tank, "tia")
     (task, other) =
       (add_task(ann, tank, feeding(), "09:00"), add_task(ann, tank, feeding(), "08:00"))
     expect sam.post("{tank}/logs", `{"task":"` + task + `","day":"2027-03-01"}`).status() == 400
@@ -138,7 +131,8 @@ test "a log needs a key, which is its sender's own and is for that log alone" {
 
 test "once a window has closed, even a resent log shows nothing" {
   with_server(() => {
-    Household { ann, sam, tia, tank } = household()
+    Household { ann, sam, tank } = set_up_household()
+    tia = add_sitter(ann, tank, "tia")
     task = add_task(ann, tank, feeding(), "09:00")
     for sitter in [sam, tia] { _ = send_log(sitter, tank, task, key: "1") }
     no_such_tank = send_log(sam, "/tanks/nowhere", task).body
@@ -146,9 +140,9 @@ test "once a window has closed, even a resent log shows nothing" {
     _ = ann.delete("{tank}/sitters/tia")
     expect send_log(tia, tank, task, key: "1").body == no_such_tank
 
-    wait_until("2027-03-08T00:00:00Z")
+    wait_until("2027-03-15T00:00:00Z")
     expect send_log(sam, tank, task, key: "1").body == no_such_tank
-    expect send_log(sam, tank, task, "2027-03-08").body == no_such_tank
+    expect send_log(sam, tank, task, "2027-03-15").body == no_such_tank
     for path in ["rota", "additives", "logs", "tasks", "sitters"] {
       expect sam.get("{tank}/{path}").status() == 404
     }
@@ -161,7 +155,8 @@ test "once a window has closed, even a resent log shows nothing" {
 // sync, at each write and sync in turn. Sam's log is sent twice at once.
 test "whatever fails, an answer stands and only one sitter is cleared" {
   with_server(() => {
-    Household { ann, sam, tia, tank } = household()
+    Household { ann, sam, tank } = set_up_household()
+    tia = add_sitter(ann, tank, "tia")
     task = add_task(ann, tank, feeding(), "09:00")
     senders = [sam, tia, sam]
     replies = simulate(() => tasks.map_index(3, i => send_log(senders[i], tank, task, key: "1")))
@@ -178,7 +173,8 @@ test "whatever fails, an answer stands and only one sitter is cleared" {
 
 test "everyone's doses count toward one ceiling, which may be reached exactly" {
   with_server(() => {
-    Household { ann, sam, tia, tank } = household()
+    Household { ann, sam, tank } = set_up_household()
+    tia = add_sitter(ann, tank, "tia")
     for additive in ["iron", "lime"] { _ = put_ceiling(ann, tank, additive, "0.3") }
     for minute, (sender, work, outcome) in [
       (ann, dose("iron", "0.1"), "cleared"),
@@ -200,7 +196,7 @@ test "everyone's doses count toward one ceiling, which may be reached exactly" {
 
 test "a new ceiling applies at once, but not to a resent log" {
   with_server(() => {
-    Household { ann, sam, tank, .. } = household()
+    Household { ann, sam, tank } = set_up_household()
     _ = put_ceiling(ann, tank, "iron", "10")
     first = add_task(ann, tank, dose("iron", "3"), "08:00")
     second = add_task(ann, tank, dose("iron", "3"), "09:00")
@@ -242,8 +238,8 @@ test "a total starts again at the tank's midnight, even on a day of 25 hours" {
 
 test "when three doses are logged at once and two fit, exactly two are cleared" {
   with_server(() => {
-    Household { ann, sam, tia, tank } = household()
-    _ = put_ceiling(ann, tank, "iron", "5")
+    Household { ann, sam, tank } = set_up_household()
+    tia = add_sitter(ann, tank, "tia")
     people = [ann, sam, tia]
     doses = ["07:00", "08:00", "09:00"].map(at => add_task(ann, tank, dose("iron", "2"), at))
     answers = simulate(
@@ -257,8 +253,7 @@ test "when three doses are logged at once and two fit, exactly two are cleared" 
 test "a log that races the owner's change falls wholly before it or wholly after" {
   refusal = each("not_found", "not_scheduled", "over_ceiling")
   with_server(() => {
-    Household { ann, sam, tank, .. } = household()
-    _ = put_ceiling(ann, tank, "iron", "5")
+    Household { ann, sam, tank } = set_up_household()
     task = add_task(ann, tank, dose("iron", "3"), "09:00")
     replies = simulate(only: [], () => tasks.map_index(2, i => {
       if i == 0 { return send_log(sam, tank, task) }
@@ -282,8 +277,8 @@ test "a log that races the owner's change falls wholly before it or wholly after
 
 test "whatever fails, the day's total is just the doses that were cleared" {
   with_server(() => {
-    Household { ann, sam, tia, tank } = household()
-    _ = put_ceiling(ann, tank, "iron", "5")
+    Household { ann, sam, tank } = set_up_household()
+    tia = add_sitter(ann, tank, "tia")
     people = [ann, sam, tia]
     doses = ["07:00", "08:00", "09:00"].map(at => add_task(ann, tank, dose("iron", "2"), at))
     replies = simulate(() => tasks.map_index(3, i => send_log(people[i], tank, doses[i], key: "1")))
@@ -301,7 +296,7 @@ test "whatever fails, the day's total is just the doses that were cleared" {
 
 test "a key of up to 200 bytes outlasts its sender's token" {
   with_server(() => {
-    Household { ann, tank, .. } = household()
+    Household { ann, tank, .. } = set_up_household()
     task = add_task(ann, tank, feeding(), "09:00")
     key = "k".repeat(200)
     expect send_log(ann, tank, task, key: key + "k").status() == 400
@@ -318,17 +313,17 @@ test "a key of up to 200 bytes outlasts its sender's token" {
 
 test "a log that begins inside the window and ends after it is refused" {
   with_server(() => {
-    Household { ann, sam, tank, .. } = household()
+    Household { ann, sam, tank } = set_up_household()
     task = add_task(ann, tank, feeding(), "09:00")
-    wait_until("2027-03-07T23:59:55Z")
-    expect send_log(sam.with_slow_body(10s), tank, task, "2027-03-07").status() == 404
+    wait_until("2027-03-14T23:59:55Z")
+    expect send_log(sam.with_slow_body(10s), tank, task, "2027-03-14").status() == 404
     expect ann.get("{tank}/logs").int_at("logs.size") == 0
   })
 }
 
 test "a full disk clears nobody, and a resent log still gets its answer" {
   with_server(() => {
-    Household { ann, sam, tank, .. } = household()
+    Household { ann, sam, tank } = set_up_household()
     (done, next) =
       (add_task(ann, tank, feeding(), "08:00"), add_task(ann, tank, feeding(), "09:00"))
     first = send_log(sam, tank, done, key: "1")
@@ -343,8 +338,8 @@ test "a full disk clears nobody, and a resent log still gets its answer" {
 
 test "setting the clock back into yesterday clears no dose twice, and none past the ceiling" {
   with_server(() => {
-    Household { ann, sam, tia, tank } = household()
-    _ = put_ceiling(ann, tank, "iron", "5")
+    Household { ann, sam, tank } = set_up_household()
+    tia = add_sitter(ann, tank, "tia")
     first = add_task(ann, tank, dose("iron", "3"), "00:00")
     second = add_task(ann, tank, dose("iron", "3"), "00:01")
     expect send_log(sam, tank, first).status() == 201

@@ -1,7 +1,7 @@
 import server/scenarios { TestClient }
 import ./main { with_server }
 import ./scenes {
-  add_sitter, add_tank, add_task, dose, feeding, grant, moment_of, put_ceiling, send_log, sign_up,
+  Household, add_tank, add_task, dose, feeding, moment_of, send_log, set_up_household, sign_up,
   statuses, wait_until,
 }
 
@@ -10,9 +10,7 @@ with scenarios
 test "the rota shows what's due by the tank's clock, in order of time" {
   with_server(() => {
     // It's 18:00 in Tokyo.
-    ann = sign_up("ann")
-    tank = add_tank(ann, time_zone: "Asia/Tokyo")
-    sam = add_sitter(ann, tank, "sam")
+    Household { ann, sam, tank } = set_up_household("Asia/Tokyo")
     (late, early) =
       (add_task(ann, tank, feeding(), "21:00"), add_task(ann, tank, feeding(), "08:00"))
 
@@ -33,19 +31,17 @@ test "the rota shows what's due by the tank's clock, in order of time" {
 
 test "a sitter sees only the days of their window, and none once it has closed" {
   with_server(() => {
-    ann = sign_up("ann")
-    tank = add_tank(ann)
-    sam = add_sitter(ann, tank, "sam")
-    for day in ["2027-03-01", "2027-03-07"] {
+    Household { ann, sam, tank } = set_up_household()
+    for day in ["2027-03-01", "2027-03-14"] {
       expect sam.get("{tank}/rota?day={day}").status() == 200
     }
 
-    for day in ["0000-01-01", "2027-02-28", "2027-03-08", "9999-12-31"] {
+    for day in ["0000-01-01", "2027-02-28", "2027-03-15", "9999-12-31"] {
       expect sam.get("{tank}/rota?day={day}").status() == 403
       expect ann.get("{tank}/rota?day={day}").status() == 200
     }
 
-    wait_until("2027-03-08T00:00:00Z")
+    wait_until("2027-03-15T00:00:00Z")
     expect sam.get("{tank}/rota?day=2027-03-01").status() == 404
   })
 }
@@ -115,25 +111,20 @@ test "a task that opens again as the clocks go back can be cleared then, but not
 // In Santiago on this day, the clocks go from 00:00 to 01:00, at 04:00 UTC.
 const short_day = "2027-09-05"
 
-// Ann's tank there has flakes each day at 00:15, until 01:00. It's 03:00 UTC.
-data Santiago { ann: TestClient, sam: TestClient, tank: Text, flakes: Text }
-
-fn set_up_santiago() -> Santiago {
+// It's an hour before that.
+fn set_up_santiago() -> Household {
   wait_until("{short_day}T03:00:00Z")
-  (ann, sam) = (sign_up("ann"), sign_up("sam"))
-  tank = add_tank(ann, time_zone: "America/Santiago")
-  _ = grant(ann, tank, "sam", "2027-09-01T00:00:00Z", "2027-09-15T00:00:00Z")
-  Santiago {
-    ann,
-    sam,
-    tank,
-    flakes: add_task(ann, tank, feeding(), "00:15", short_day, until: "01:00"),
-  }
+  set_up_household("America/Santiago")
+}
+
+fn add_skipped_feeding(owner: TestClient, tank: Str) -> Text {
+  add_task(owner, tank, feeding(), "00:15", short_day, until: "01:00")
 }
 
 test "a task whose open time is all skipped is open for an hour from the jump, on that day alone" {
   with_server(() => {
-    Santiago { sam, tank, flakes, .. } = set_up_santiago()
+    Household { ann, sam, tank } = set_up_santiago()
+    flakes = add_skipped_feeding(ann, tank)
     for (clock, status) in [
       ("03:59", "upcoming"),
       ("04:00", "due"),
@@ -157,7 +148,8 @@ test "a task whose open time is all skipped is open for an hour from the jump, o
 
 test "a task whose open time is all skipped is cleared once in that hour" {
   with_server(() => {
-    Santiago { ann, sam, tank, flakes } = set_up_santiago()
+    Household { ann, sam, tank } = set_up_santiago()
+    flakes = add_skipped_feeding(ann, tank)
     wait_until("{short_day}T04:30:00Z")
     expect send_log(sam, tank, flakes, short_day).status() == 201
     expect send_log(ann, tank, flakes, short_day).text_at("outcome") == "already_logged"
@@ -167,7 +159,8 @@ test "a task whose open time is all skipped is cleared once in that hour" {
 test "a task whose open time is all skipped is worth waiting for until that hour ends" {
   minutes = each(60, 120)
   with_server(() => {
-    Santiago { ann, sam, tank, .. } = set_up_santiago()
+    Household { ann, sam, tank } = set_up_santiago()
+    _ = add_skipped_feeding(ann, tank)
     day_before = "2027-09-04"
     pellets = add_task(ann, tank, feeding("pellets"), "23:00", day_before, last_day: day_before)
     _ = ann.put("{tank}/spacing", "\{\"feed_minutes\":{minutes}}")
@@ -189,10 +182,7 @@ test "a task whose open time is all skipped is worth waiting for until that hour
 
 test "doses whose open time is all skipped still share the day's ceiling" {
   with_server(() => {
-    wait_until("{short_day}T03:00:00Z")
-    ann = sign_up("ann")
-    tank = add_tank(ann, time_zone: "America/Santiago")
-    _ = put_ceiling(ann, tank, "iron", "5")
+    Household { ann, tank, .. } = set_up_santiago()
     first = add_task(ann, tank, dose("iron", "3"), "00:10", short_day, until: "00:20")
     second = add_task(ann, tank, dose("iron", "3"), "00:40", short_day, until: "00:50")
 

@@ -28,10 +28,12 @@ pub fn grant(owner: TestClient, tank: Str, name: Str, starts: Str, ends: Str) ->
   owner.put("{tank}/sitters/{name}", json.object().put("starts", starts).put("ends", ends).finish())
 }
 
-// Signs up a sitter, whose window is the first week of March.
+// Signs up a sitter, whose window is two weeks from the start of today in UTC. So unless the scene
+// has moved on, it's from 1 March until 00:00 on 15 March.
 pub fn add_sitter(owner: TestClient, tank: Str, name: Str) -> TestClient {
   sitter = sign_up(name)
-  expect grant(owner, tank, name, "2027-03-01T00:00:00Z", "2027-03-08T00:00:00Z").status() == 200
+  starts = moment_of("{time.date(Clock.now())}T00:00:00Z")
+  expect grant(owner, tank, name, "{starts}", "{starts + 24h * 14}").status() == 200
   sitter
 }
 
@@ -48,15 +50,15 @@ pub fn put_ceiling(owner: TestClient, tank: Str, additive: Str, ceiling: Str) ->
   owner.put("{tank}/additives/{additive}", `{"unit":"ml","daily_ceiling":` + ceiling + "}")
 }
 
-// Ann's tank in UTC may have 5 ml each of iron and copper, and Sam sits for it until 15 March.
-pub data Fortnight { ann: TestClient, sam: TestClient, tank: Text }
+// Ann's tank may have 5 ml of iron a day, and Sam sits for it. A scene that needs a second sitter
+// adds Tia.
+pub data Household { ann: TestClient, sam: TestClient, tank: Text }
 
-pub fn set_up_fortnight() -> Fortnight {
-  (ann, sam) = (sign_up("ann"), sign_up("sam"))
-  tank = add_tank(ann)
-  for additive in ["iron", "copper"] { _ = put_ceiling(ann, tank, additive, "5") }
-  _ = grant(ann, tank, "sam", "2027-03-01T00:00:00Z", "2027-03-15T00:00:00Z")
-  Fortnight { ann, sam, tank }
+pub fn set_up_household(time_zone: Str = "UTC") -> Household {
+  ann = sign_up("ann")
+  tank = add_tank(ann, time_zone: time_zone)
+  expect put_ceiling(ann, tank, "iron", "5").status() == 200
+  Household { ann, sam: add_sitter(ann, tank, "sam"), tank }
 }
 
 pub fn gap(one: Str, other: Str, minutes: Str) -> Text {

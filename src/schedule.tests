@@ -1,18 +1,15 @@
 import server/scenarios { TestClient, power_loss, set_disk_fault, start }
 import ./main { with_server }
 import ./scenes {
-  Fortnight, add_sitter, add_tank, add_task, dose, feeding, gap, grant, is_error, put_ceiling,
-  put_last_day, send_log, set_up_fortnight, sign_up, statuses, task_json, wait_until,
+  Household, add_tank, add_task, dose, feeding, gap, is_error, put_ceiling, put_last_day, send_log,
+  set_up_household, sign_up, statuses, task_json, wait_until,
 }
 
 with scenarios
 
 test "an owner schedules and cancels tasks, and a sitter can't" {
   with_server(() => {
-    ann = sign_up("ann")
-    tank = add_tank(ann)
-    sam = add_sitter(ann, tank, "sam")
-    _ = put_ceiling(ann, tank, "iron", "5")
+    Household { ann, sam, tank } = set_up_household()
     _ = add_task(ann, tank, feeding(), "08:00")
     iron = add_task(ann, tank, dose("iron", "1.5"), "18:30")
 
@@ -49,7 +46,7 @@ test "a dose needs a ceiling and a positive amount" {
 
 test "a new dose has to fit its ceiling by itself, and those that are stored stay" {
   with_server(() => {
-    Fortnight { ann, tank, .. } = set_up_fortnight()
+    Household { ann, tank, .. } = set_up_household()
     (path, with_key) = ("{tank}/tasks", ann.with_header("idempotency-key", "iron"))
     for amount in ["50", "5.001"] {
       reply = with_key.post(path, task_json(dose("iron", amount), "08:00"))
@@ -76,7 +73,7 @@ test "a new dose has to fit its ceiling by itself, and those that are stored sta
 
 test "a dose is scheduled even if what the tank has had today leaves no room for it" {
   with_server(() => {
-    Fortnight { ann, sam, tank } = set_up_fortnight()
+    Household { ann, sam, tank } = set_up_household()
     expect send_log(sam, tank, add_task(ann, tank, dose("iron", "5"), "08:00")).status() == 201
     expect ann.post("{tank}/tasks", task_json(dose("iron", "5"), "09:00")).status() == 201
   })
@@ -137,8 +134,10 @@ test "a task's closing time is later than its time, is shown with it, and doesn'
 }
 
 // Sam gives the weekly 5 ml of copper on 1 March, and Ann replaces it with 4 ml from `first_day`.
-fn replace_weekly_copper(fortnight: Fortnight, first_day: Str) -> Text {
-  Fortnight { ann, sam, tank } = fortnight
+fn replace_weekly_copper(household: Household, first_day: Str, gaps: Str = "") -> Text {
+  Household { ann, sam, tank } = household
+  _ = put_ceiling(ann, tank, "copper", "5")
+  expect ann.put("{tank}/spacing", "\{\"gaps\":[{gaps}]}").status() == 200
   given = add_task(ann, tank, dose("copper", "5"), "09:00", every_days: 7)
   expect send_log(sam, tank, given).status() == 201
   expect ann.delete("{tank}/tasks/{given}").status() == 204
@@ -147,9 +146,9 @@ fn replace_weekly_copper(fortnight: Fortnight, first_day: Str) -> Text {
 
 test "a weekly dose that's replaced from its next turn, as README.md says, stays a week apart" {
   with_server(() => {
-    fortnight = set_up_fortnight()
-    Fortnight { sam, tank, .. } = fortnight
-    copper = replace_weekly_copper(fortnight, "2027-03-08")
+    household = set_up_household()
+    Household { sam, tank, .. } = household
+    copper = replace_weekly_copper(household, "2027-03-08")
     for day in 2..=7 {
       expect statuses(sam.get("{tank}/rota?day=2027-03-0{day}")).is_empty()
     }
@@ -162,27 +161,22 @@ test "a weekly dose that's replaced from its next turn, as README.md says, stays
 test "one that's replaced from the next day is cleared again then, unless spacing stops it" {
   (gaps, outcome) = each(("", "cleared"), (gap("copper", "copper", "10080"), "too_soon"))
   with_server(() => {
-    fortnight = set_up_fortnight()
-    Fortnight { ann, sam, tank } = fortnight
-    expect ann.put("{tank}/spacing", "\{\"gaps\":[{gaps}]}").status() == 200
-    copper = replace_weekly_copper(fortnight, "2027-03-02")
+    household = set_up_household()
+    Household { sam, tank, .. } = household
+    copper = replace_weekly_copper(household, "2027-03-02", gaps)
     wait_until("2027-03-02T08:00:00Z")
     expect send_log(sam, tank, copper, "2027-03-02").text_at("outcome") == outcome
   })
 }
 
-// It's 09:00 on 10 March. Ann's tank gets iron every third day until the 14th, and Sam sits for it.
-data Trip { ann: TestClient, sam: TestClient, tank: Text, iron: Text }
-
-fn set_up_trip() -> Trip {
+// It's 09:00 on 10 March, and the tank gets iron every third day until the 14th. Also returns that
+// task's id.
+fn set_up_trip() -> (Household, Text) {
   wait_until("2027-03-10T09:00:00Z")
-  (ann, sam) = (sign_up("ann"), sign_up("sam"))
-  tank = add_tank(ann)
-  _ = grant(ann, tank, "sam", "2027-03-01T00:00:00Z", "2027-04-01T00:00:00Z")
-  _ = put_ceiling(ann, tank, "iron", "5")
+  household = set_up_household()
   iron = add_task(
-    ann,
-    tank,
+    household.ann,
+    household.tank,
     dose("iron", "2"),
     "08:00",
     "2027-03-10",
@@ -190,28 +184,29 @@ fn set_up_trip() -> Trip {
     last_day: "2027-03-14",
     every_days: 3,
   )
-  Trip { ann, sam, tank, iron }
+  (household, iron)
 }
 
-fn Trip.listed(self) -> Text { @ann.get("{@tank}/tasks").json_at("tasks") }
+fn tasks_of(owner: TestClient, tank: Str) -> Text { owner.get("{tank}/tasks").json_at("tasks") }
 
-fn Trip.statuses_on(self, day: Str) -> List<Text> { statuses(@ann.get("{@tank}/rota?day={day}")) }
+fn statuses_on(owner: TestClient, tank: Str, day: Str) -> List<Text> {
+  statuses(owner.get("{tank}/rota?day={day}"))
+}
 
 test "a task with a later last day keeps its id and stays in step" {
   with_server(() => {
-    trip = set_up_trip()
-    Trip { ann, sam, tank, iron } = trip
-    expected = trip.listed().replace("2027-03-14", "2027-03-20")
+    (Household { ann, sam, tank }, iron) = set_up_trip()
+    expected = tasks_of(ann, tank).replace("2027-03-14", "2027-03-20")
     reply = put_last_day(ann, tank, iron, "2027-03-20")
     expect reply.status() == 200 and "[{reply.body}]" == expected
     expect put_last_day(ann, tank, iron, "2027-03-20").body == reply.body
     for day in 10..=22 {
-      expect trip.statuses_on("2027-03-{day}").size == [10, 13, 16, 19].count(it => it == day)
+      expect statuses_on(ann, tank, "2027-03-{day}").size == [10, 13, 16, 19].count(it => it == day)
     }
 
     power_loss()
     start([])
-    expect trip.listed() == expected
+    expect tasks_of(ann, tank) == expected
     wait_until("2027-03-16T08:00:00Z")
     expect send_log(sam, tank, iron, "2027-03-16").status() == 201
   })
@@ -219,10 +214,10 @@ test "a task with a later last day keeps its id and stays in step" {
 
 test "a task with an earlier last day stops there" {
   with_server(() => {
-    trip = set_up_trip()
-    Trip { ann, sam, tank, iron } = trip
+    (Household { ann, sam, tank }, iron) = set_up_trip()
     expect put_last_day(ann, tank, iron, "2027-03-12").status() == 200
-    expect trip.statuses_on("2027-03-10") == ["due"] and trip.statuses_on("2027-03-13").is_empty()
+    expect statuses_on(ann, tank, "2027-03-10") == ["due"]
+      and statuses_on(ann, tank, "2027-03-13").is_empty()
 
     wait_until("2027-03-13T08:00:00Z")
     expect send_log(sam, tank, iron, "2027-03-13").text_at("outcome") == "not_scheduled"
@@ -232,24 +227,25 @@ test "a task with an earlier last day stops there" {
 test "a task has no end if its new last day is null or left out" {
   body = each(`{}`, `{"last_day":null}`)
   with_server(() => {
-    trip = set_up_trip()
-    Trip { ann, tank, iron, .. } = trip
-    expected = trip.listed().replace(`"last_day":"2027-03-14",`, "")
+    (Household { ann, tank, .. }, iron) = set_up_trip()
+    expected = tasks_of(ann, tank).replace(`"last_day":"2027-03-14",`, "")
     reply = ann.put("{tank}/tasks/{iron}/end", body)
-    expect reply.status() == 200 and "[{reply.body}]" == expected and trip.listed() == expected
-    expect trip.statuses_on("2028-03-10") == ["upcoming"]
-    expect trip.statuses_on("2028-03-11").is_empty()
+    expect reply.status() == 200
+      and "[{reply.body}]" == expected
+      and tasks_of(ann, tank) == expected
+    expect statuses_on(ann, tank, "2028-03-10") == ["upcoming"]
+    expect statuses_on(ann, tank, "2028-03-11").is_empty()
     expect ann.put("{tank}/tasks/{iron}/end", `{"last_day":null}`).body == reply.body
 
     expect put_last_day(ann, tank, iron, "2027-03-13").status() == 200
-    expect trip.statuses_on("2027-03-13") == ["upcoming"]
-    expect trip.statuses_on("2027-03-16").is_empty()
+    expect statuses_on(ann, tank, "2027-03-13") == ["upcoming"]
+    expect statuses_on(ann, tank, "2027-03-16").is_empty()
   })
 }
 
 test "a last day is refused if it's malformed, is before the first, or is for a canceled task" {
   with_server(() => {
-    Trip { ann, sam, tank, iron } = set_up_trip()
+    (Household { ann, sam, tank }, iron) = set_up_trip()
     for client in [ann, sam, sign_up("eve")] {
       for body in [
         `{"last_day":"2027-04-31"}`,
@@ -277,7 +273,7 @@ test "a last day is refused if it's malformed, is before the first, or is for a 
 
 test "only its tank's owner can change a task's last day" {
   with_server(() => {
-    Trip { ann, sam, tank, iron } = set_up_trip()
+    (Household { ann, sam, tank }, iron) = set_up_trip()
     eve = sign_up("eve")
     no_such_tank = put_last_day(eve, "/tanks/nowhere", iron, "2027-03-20")
     for (task, day) in [(iron, "2027-03-20"), (iron, "2027-03-09"), ("unknown", "2027-03-20")] {
@@ -294,7 +290,7 @@ test "only its tank's owner can change a task's last day" {
 test "a last day can change at a tank with all its tasks, and one that's resent changes nothing" {
   set_time_limit(120s)
   with_server(() => {
-    Trip { ann, tank, iron, .. } = set_up_trip()
+    (Household { ann, tank, .. }, iron) = set_up_trip()
     for i in 1..1_000 {
       _ = add_task(ann, tank, feeding("food {i}"), "08:00", "2027-03-10")
     }
@@ -311,44 +307,43 @@ test "a last day can change at a tank with all its tasks, and one that's resent 
   })
 }
 
-fn Trip.rotas_before(self, today: Int) -> List<Text> {
-  List.filled_by(Size(today - 10), i => @ann.get("{@tank}/rota?day=2027-03-{10 + i}").body)
+// Returns the trip's rotas, up to that day of March.
+fn rotas_before(owner: TestClient, tank: Str, today: Int) -> List<Text> {
+  List.filled_by(Size(today - 10), i => owner.get("{tank}/rota?day=2027-03-{10 + i}").body)
 }
 
 test "a last day can't add a missed turn to a day that's over, or take one away" {
   with_server(() => {
     // The 10th is done, the 13th is missed, and the 16th isn't scheduled.
-    trip = set_up_trip()
-    Trip { ann, sam, tank, iron } = trip
+    (Household { ann, sam, tank }, iron) = set_up_trip()
     expect send_log(sam, tank, iron, "2027-03-10").status() == 201
     wait_until("2027-03-17T00:00:00Z")
-    (listed, rotas) = (trip.listed(), trip.rotas_before(17))
+    (listed, rotas) = (tasks_of(ann, tank), rotas_before(ann, tank, 17))
     for day in [`"2027-03-12"`, `"2027-03-16"`, `"9999-12-31"`, "null"] {
       reply = ann.put("{tank}/tasks/{iron}/end", `{"last_day":` + day + "}")
       expect is_error(reply, 409, "day_is_over")
-      expect trip.listed() == listed
+      expect tasks_of(ann, tank) == listed
     }
 
     expect put_last_day(ann, tank, iron, "2027-03-09").status() == 400
     for day in ["2027-03-14", "2027-03-13", "2027-03-15"] {
       expect put_last_day(ann, tank, iron, day).status() == 200
-      expect trip.rotas_before(17) == rotas
+      expect rotas_before(ann, tank, 17) == rotas
     }
   })
 }
 
 test "a turn that was done stays done, and isn't cleared again, whatever the last day" {
   with_server(() => {
-    trip = set_up_trip()
-    Trip { ann, sam, tank, iron } = trip
+    (Household { ann, sam, tank }, iron) = set_up_trip()
     for today in [13, 16] {
       day = "2027-03-{today}"
       wait_until("{day}T08:00:00Z")
       expect send_log(sam, tank, iron, day).status() == 201
-      rotas = trip.rotas_before(today + 1)
+      rotas = rotas_before(ann, tank, today + 1)
       for last_day in ["2027-03-10", "9999-12-31", "2027-03-20"] {
         expect put_last_day(ann, tank, iron, last_day).status() == 200
-        expect trip.rotas_before(today + 1) == rotas
+        expect rotas_before(ann, tank, today + 1) == rotas
         expect send_log(ann, tank, iron, day).text_at("outcome") == "already_logged"
       }
     }
@@ -368,10 +363,9 @@ test "a task that has ended can be lengthened until its next turn's day is over 
 
 test "a last day that's refused changes nothing, and doesn't use up its key" {
   with_server(() => {
-    trip = set_up_trip()
-    Trip { ann, tank, iron, .. } = trip
+    (Household { ann, tank, .. }, iron) = set_up_trip()
     _ = add_task(ann, tank, dose("iron", "1"), "08:00", "2027-03-22")
-    before = trip.listed()
+    before = tasks_of(ann, tank)
     with_key = ann.with_header("idempotency-key", "longer")
     expect put_last_day(with_key, tank, iron, "2027-03-09").status() == 400
 
@@ -380,26 +374,26 @@ test "a last day that's refused changes nothing, and doesn't use up its key" {
     set_disk_fault(:full)
     expect put_last_day(with_key, tank, iron, "2027-03-20").status() == 507
     set_disk_fault(:ok)
-    expect trip.listed() == before
+    expect tasks_of(ann, tank) == before
 
     power_loss()
     start([])
-    expect trip.listed() == before
+    expect tasks_of(ann, tank) == before
     expect put_last_day(with_key, tank, iron, "2027-03-19").status() == 200
     expect put_last_day(with_key, tank, iron, "2027-03-21").text_at("error") == "key_reused"
-    expect trip.listed() == before.replace("2027-03-14", "2027-03-19")
+    expect tasks_of(ann, tank) == before.replace("2027-03-14", "2027-03-19")
   })
 }
 
 test "whatever fails, a last day that got 200 is kept, and one that was refused isn't" {
   with_server(() => {
-    trip = set_up_trip()
-    before = trip.listed()
-    reply = simulate(() => put_last_day(trip.ann, trip.tank, trip.iron, "2027-03-20"))
-    expect trip.listed() == before.replace("2027-03-14", "2027-03-20")
-      or (reply.end is not :status(200) and trip.listed() == before)
+    (Household { ann, tank, .. }, iron) = set_up_trip()
+    before = tasks_of(ann, tank)
+    reply = simulate(() => put_last_day(ann, tank, iron, "2027-03-20"))
+    expect tasks_of(ann, tank) == before.replace("2027-03-14", "2027-03-20")
+      or (reply.end is not :status(200) and tasks_of(ann, tank) == before)
 
     // After any other 5xx, or no answer, the owner can't know.
-    if reply.end is :status(400..=499) | :status(507) { expect trip.listed() == before }
+    if reply.end is :status(400..=499) | :status(507) { expect tasks_of(ann, tank) == before }
   })
 }

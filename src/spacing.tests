@@ -1,7 +1,8 @@
 import server/scenarios { power_loss, start }
 import ./main { with_server }
 import ./scenes {
-  add_sitter, add_tank, gap, is_error, put_ceiling, reef_spacing, sign_up, wait_until,
+  Household, add_tank, gap, is_error, put_ceiling, reef_spacing, set_up_household, sign_up,
+  wait_until,
 }
 
 with scenarios
@@ -10,9 +11,7 @@ fn with_gaps(listed: [Text]) -> Text { `{"gaps":[` + listed.join(",") + "]}" }
 
 test "an owner replaces all of a tank's spacing, and a sitter in their window can read it" {
   with_server(() => {
-    ann = sign_up("ann")
-    tank = add_tank(ann)
-    sam = add_sitter(ann, tank, "sam")
+    Household { ann, sam, tank } = set_up_household()
     for additive in ["alk", "calcium"] { _ = put_ceiling(ann, tank, additive, "0") }
     expect sam.get("{tank}/spacing").body == `{"gaps":[]}`
 
@@ -30,7 +29,7 @@ test "an owner replaces all of a tank's spacing, and a sitter in their window ca
     }
 
     expect sam.put("{tank}/spacing", `{}`).status() == 403
-    wait_until("2027-03-08T00:00:00Z")
+    wait_until("2027-03-15T00:00:00Z")
     expect sam.get("{tank}/spacing").status() == 404
     expect sam.put("{tank}/spacing", `{}`).status() == 404
 

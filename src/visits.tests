@@ -1,7 +1,7 @@
 import server/scenarios { Reply, TestClient, anonymous, kill, start, wait }
 import ./main { with_server }
 import ./scenes {
-  Fortnight, add_sitter, add_tank, add_task, feeding, grant, is_error, send_log, set_up_fortnight,
+  Household, add_sitter, add_tank, add_task, feeding, grant, is_error, send_log, set_up_household,
   sign_up, wait_until,
 }
 
@@ -30,9 +30,8 @@ test "a sitter sees a tank only while their window is open" {
 
 test "an owner can move a window, or end it at once" {
   with_server(() => {
-    ann = sign_up("ann")
-    tank = add_tank(ann)
-    (sam, tia) = (add_sitter(ann, tank, "sam"), add_sitter(ann, tank, "tia"))
+    Household { ann, sam, tank } = set_up_household()
+    tia = add_sitter(ann, tank, "tia")
 
     expect ann.delete("{tank}/sitters/SAM").status() == 204
     expect open_visits(sam) == 0 and open_visits(tia) == 1
@@ -50,7 +49,7 @@ fn book_april(client: TestClient, tank: Str) -> Reply {
 
 test "a later visit can't be booked while the sitter's window is open" {
   with_server(() => {
-    Fortnight { ann, sam, tank } = set_up_fortnight()
+    Household { ann, sam, tank } = set_up_household()
     listed = ann.get("{tank}/sitters").body
     april = book_april(ann, tank)
     expect is_error(april, 409, "visit_open")
@@ -71,7 +70,7 @@ test "a later visit can't be booked while the sitter's window is open" {
 
 test "an open window can be lengthened, and one that hasn't begun is replaced" {
   with_server(() => {
-    Fortnight { ann, tank, .. } = set_up_fortnight()
+    Household { ann, tank, .. } = set_up_household()
     expect grant(ann, tank, "sam", "2027-03-01T00:00:00Z", "2027-04-08T00:00:00Z").status() == 200
     expect ann.delete("{tank}/sitters/sam").status() == 204
     expect book_april(ann, tank).status() == 200
@@ -84,7 +83,7 @@ test "an open window can be lengthened, and one that hasn't begun is replaced" {
 
 test "a later visit can be booked from the moment that the window closes" {
   with_server(() => {
-    Fortnight { ann, tank, .. } = set_up_fortnight()
+    Household { ann, tank, .. } = set_up_household()
     with_key = ann.with_header("idempotency-key", "april")
     wait_until("2027-03-14T23:59:00Z")
     expect is_error(book_april(with_key, tank), 409, "visit_open")
@@ -95,7 +94,7 @@ test "a later visit can be booked from the moment that the window closes" {
 
 test "a window that's already over replaces an open one at once" {
   with_server(() => {
-    Fortnight { ann, sam, tank } = set_up_fortnight()
+    Household { ann, sam, tank } = set_up_household()
     expect grant(ann, tank, "sam", "2027-03-01T00:00:00Z", "2027-03-01T08:00:00Z").status() == 200
     expect sam.get("{tank}/rota").status() == 404
   })
@@ -103,7 +102,7 @@ test "a window that's already over replaces an open one at once" {
 
 test "a window that's resent with its key isn't given again until the key is a day old" {
   with_server(() => {
-    Fortnight { ann, sam, tank } = set_up_fortnight()
+    Household { ann, sam, tank } = set_up_household()
     with_key = ann.with_header("idempotency-key", "w")
     (starts, ends) = ("2027-03-01T00:00:00Z", "2027-03-08T00:00:00Z")
     expect ann.delete("{tank}/sitters/sam").status() == 204
@@ -120,7 +119,7 @@ test "a window that's resent with its key isn't given again until the key is a d
 
 test "an open window at one tank doesn't stop a later visit to another" {
   with_server(() => {
-    Fortnight { ann, sam, tank } = set_up_fortnight()
+    Household { ann, sam, tank } = set_up_household()
     expect book_april(ann, add_tank(ann, "Pond")).status() == 200
     expect open_visits(sam) == 1
     expect "/tanks/{sam.get("/visits").text_at("visits.0.tank.id")}" == tank
@@ -133,7 +132,7 @@ fn book_february(owner: TestClient, tank: Str, name: Str) -> Reply {
 
 test "a closed window counts toward a tank's 100 sitters, until the owner ends it" {
   with_server(() => {
-    Fortnight { ann, tank, .. } = set_up_fortnight()
+    Household { ann, tank, .. } = set_up_household()
     for i in 1..=100 { _ = sign_up("sitter{i}") }
     for i in 1..100 { expect book_february(ann, tank, "sitter{i}").status() == 200 }
 
@@ -147,9 +146,8 @@ test "a closed window counts toward a tank's 100 sitters, until the owner ends i
 
 test "only the owner grants windows, to another member, and each ends after it starts" {
   with_server(() => {
-    (ann, bo) = (sign_up("ann"), sign_up("bo"))
-    tank = add_tank(ann)
-    sam = add_sitter(ann, tank, "sam")
+    Household { ann, sam, tank } = set_up_household()
+    bo = sign_up("bo")
     (march, may) = ("2027-03-01T00:00:00Z", "2027-05-01T00:00:00Z")
 
     expect grant(sam, tank, "sam", march, may).status() == 403

@@ -1,29 +1,26 @@
 import json
 import sim
 import tasks
+import time
 import server/scenarios { Reply, TestClient, kill, move_clock, start }
 import ./main { with_server }
 import ./scenes {
-  add_sitter, add_tank, add_task, dose, feeding, gap, grant, moment_of, put_ceiling, reef_spacing,
-  send_log, sign_up, statuses, wait_until,
+  Household, add_sitter, add_tank, add_task, dose, feeding, gap, grant, moment_of, put_ceiling,
+  reef_spacing, send_log, set_up_household, sign_up, statuses, wait_until,
 }
 
 with scenarios
 
-// Ann's tank, which has `reef_spacing`, and may have 30 ml each of alk and calcium.
-data Reef { ann: TestClient, sam: TestClient, tom: TestClient, tank: Text }
-
-fn add_spaced_tank(owner: TestClient, time_zone: Str = "UTC") -> Text {
-  tank = add_tank(owner, time_zone: time_zone)
+// Gives a tank `reef_spacing`, and lets it have 30 ml each of alk and calcium.
+fn add_spacing(owner: TestClient, tank: Str) {
   for additive in ["alk", "calcium"] { _ = put_ceiling(owner, tank, additive, "30") }
   expect owner.put("{tank}/spacing", reef_spacing).status() == 200
-  tank
 }
 
-fn reef() -> Reef {
-  ann = sign_up("ann")
-  tank = add_spaced_tank(ann)
-  Reef { ann, sam: add_sitter(ann, tank, "sam"), tom: add_sitter(ann, tank, "tom"), tank }
+fn set_up_with_spacing() -> Household {
+  household = set_up_household()
+  add_spacing(household.ann, household.tank)
+  household
 }
 
 const alk: Text = dose("alk", "10")
@@ -62,9 +59,10 @@ fn shown(client: TestClient, tank: Str) -> List<Text> {
 }
 
 test "a sitter who comes late can't catch up on every dose at once" {
-  sim.set_max_delay(0ms)  // so that Tom logs at the very moment that his wait ends
+  sim.set_max_delay(0ms)  // so that Tia logs at the very moment that her wait ends
   with_server(() => {
-    Reef { ann, sam, tom, tank } = reef()
+    Household { ann, sam, tank } = set_up_with_spacing()
+    tia = add_sitter(ann, tank, "tia")
     first = add_task(ann, tank, alk, "08:00", day, until: "12:00")
     second = add_task(ann, tank, alk, "14:00", day)
     third = add_task(ann, tank, alk, "20:00", day)
@@ -77,14 +75,14 @@ test "a sitter who comes late can't catch up on every dose at once" {
     cleared = send_log(sam, tank, third, day)
     expect shown(sam, tank)
       == ["missed", "skip too_soon", "done", "waiting {time_after(cleared, 30m)}"]
-    expect is_told_to_wait(send_log(tom, tank, second, day), time_after(cleared, 4h))
+    expect is_told_to_wait(send_log(tia, tank, second, day), time_after(cleared, 4h))
 
     go_to("21:29:59")
-    refused = send_log(tom, tank, fourth, day, key: "1")
+    refused = send_log(tia, tank, fourth, day, key: "1")
     expect is_told_to_wait(refused, time_after(cleared, 30m))
     wait_until(time_after(cleared, 30m))
-    expect send_log(tom, tank, fourth, day, key: "1").body == refused.body
-    expect send_log(tom, tank, fourth, day).status() == 201
+    expect send_log(tia, tank, fourth, day, key: "1").body == refused.body
+    expect send_log(tia, tank, fourth, day).status() == 201
 
     history = ann.get("{tank}/logs")
     expect history.int_at("logs.size") == 5 and history.json_at("logs.1") == refused.body
@@ -93,14 +91,15 @@ test "a sitter who comes late can't catch up on every dose at once" {
 
 test "a log waits for the last of its waits, and only for the gaps that are listed" {
   with_server(() => {
-    Reef { ann, sam, tom, tank } = reef()
+    Household { ann, sam, tank } = set_up_with_spacing()
+    tia = add_sitter(ann, tank, "tia")
     alks = ["08:00", "12:00"].map(at => add_task(ann, tank, alk, at, day))
     calciums = ["11:00", "11:30"].map(at => add_task(ann, tank, calcium, at, day))
     go_to("08:00:00")
     expect send_log(sam, tank, alks[0], day).status() == 201
     go_to("11:45:00")
-    expect send_log(tom, tank, calciums[0], day).status() == 201
-    end = time_after(send_log(tom, tank, calciums[1], day), 30m)
+    expect send_log(tia, tank, calciums[0], day).status() == 201
+    end = time_after(send_log(tia, tank, calciums[1], day), 30m)
 
     go_to("11:50:00")
     expect is_told_to_wait(send_log(ann, tank, alks[1], day), end)
@@ -113,7 +112,8 @@ test "a wait runs in real time, through a change of clocks and from before a sit
   with_server(() => {
     wait_until("2027-03-27T22:00:00Z")
     (ann, sam) = (sign_up("ann"), sign_up("sam"))
-    tank = add_spaced_tank(ann, "Europe/Berlin")
+    tank = add_tank(ann, time_zone: "Europe/Berlin")
+    add_spacing(ann, tank)
     _ = grant(ann, tank, "sam", "2027-03-28T02:00:00Z", "2027-03-30T00:00:00Z")
     flakes = add_task(ann, tank, feeding("flakes"), "23:00", "2027-03-27")
     pellets = add_task(ann, tank, feeding("pellets"), "05:00", "2027-03-27")
@@ -131,9 +131,8 @@ test "a wait runs in real time, through a change of clocks and from before a sit
 
 test "new spacing applies to earlier logs, even of a canceled task, but not to a resent one" {
   with_server(() => {
-    ann = sign_up("ann")
-    tank = add_tank(ann)
-    (sam, tom) = (add_sitter(ann, tank, "sam"), add_sitter(ann, tank, "tom"))
+    Household { ann, sam, tank } = set_up_household()
+    tia = add_sitter(ann, tank, "tia")
     for additive in ["alk", "calcium"] { _ = put_ceiling(ann, tank, additive, "30") }
     alks = ["08:00", "09:00"].map(at => add_task(ann, tank, alk, at))
     end = time_after(send_log(sam, tank, alks[0]), 4h)
@@ -142,30 +141,32 @@ test "new spacing applies to earlier logs, even of a canceled task, but not to a
     kill()
     start([])
     _ = ann.put("{tank}/spacing", reef_spacing)
-    refused = send_log(tom, tank, alks[1], key: "1")
+    refused = send_log(tia, tank, alks[1], key: "1")
     expect is_told_to_wait(refused, end)
 
     _ = ann.put("{tank}/spacing", `{}`)
-    expect send_log(tom, tank, alks[1], key: "1").body == refused.body
-    expect send_log(tom, tank, alks[1]).status() == 201
+    expect send_log(tia, tank, alks[1], key: "1").body == refused.body
+    expect send_log(tia, tank, alks[1]).status() == 201
   })
 }
 
 test "resending a cleared log doesn't start its wait again, and setting the clock back doesn't end it" {
   with_server(() => {
-    Reef { ann, sam, tom, tank } = reef()
+    Household { ann, sam, tank } = set_up_with_spacing()
+    tia = add_sitter(ann, tank, "tia")
     alks = ["08:00", "09:00"].map(at => add_task(ann, tank, alk, at))
     end = time_after(send_log(sam, tank, alks[0], key: "1"), 4h)
     move_clock(each(-30m, 30m))
     expect send_log(sam, tank, alks[0], key: "1").status() == 201
-    expect is_told_to_wait(send_log(tom, tank, alks[1]), end)
+    expect is_told_to_wait(send_log(tia, tank, alks[1]), end)
   })
 }
 
 test "when two doses that have a gap are logged at once, one is cleared, and no other tank waits" {
   with_server(() => {
-    Reef { ann, sam, tom, tank } = reef()
-    people = [sam, tom]
+    Household { ann, sam, tank } = set_up_with_spacing()
+    tia = add_sitter(ann, tank, "tia")
+    people = [sam, tia]
     doses = [alk, calcium].map(work => add_task(ann, tank, work, "09:00"))
     outcomes = simulate(
       only: [],
@@ -173,15 +174,17 @@ test "when two doses that have a gap are logged at once, one is cleared, and no 
     )
     expect outcomes.sorted() == ["cleared", "too_soon"]
 
-    pond = add_spaced_tank(ann)
+    pond = add_tank(ann, "Pond")
+    add_spacing(ann, pond)
     expect send_log(ann, pond, add_task(ann, pond, alk, "09:00")).status() == 201
   })
 }
 
 test "whatever fails, only one of two doses that have a gap is cleared" {
   with_server(() => {
-    Reef { ann, sam, tom, tank } = reef()
-    people = [sam, tom]
+    Household { ann, sam, tank } = set_up_with_spacing()
+    tia = add_sitter(ann, tank, "tia")
+    people = [sam, tia]
     doses = [alk, calcium].map(work => add_task(ann, tank, work, "09:00"))
     replies = simulate(() => tasks.map_index(2, i => send_log(people[i], tank, doses[i], key: "1")))
 
@@ -196,7 +199,7 @@ test "whatever fails, only one of two doses that have a gap is cleared" {
 
 test "the rota follows the current ceiling and spacing, and a wait can last a week" {
   with_server(() => {
-    Reef { ann, sam, tank, .. } = reef()
+    Household { ann, sam, tank } = set_up_with_spacing()
     _ = put_ceiling(ann, tank, "alk", "15")
     alks = ["08:00", "09:00"].map(at => add_task(ann, tank, alk, at, day))
     go_to("09:00:00")
@@ -220,14 +223,20 @@ test "the rota follows the current ceiling and spacing, and a wait can last a we
 }
 
 test "a task whose wait ends just as it closes isn't worth staying for" {
-  sim.set_max_delay(0ms)  // so that the two are at the very same moment
+  sim.set_max_delay(0ms)  // so that Sam looks at the very moment that they close
   with_server(() => {
-    Reef { ann, sam, tank, .. } = reef()
+    Household { ann, sam, tank } = set_up_with_spacing()
     flakes = add_task(ann, tank, feeding("flakes"), "08:00", day)
-    pellets = add_task(ann, tank, feeding("pellets"), "13:00", day, until: "14:00")
-    dosed = add_task(ann, tank, calcium, "13:30", day, until: "14:00")
     go_to("08:00:00")
-    expect time_after(send_log(sam, tank, flakes, day), 6h) == "{day}T14:00:00.000Z"
+    end = time_after(send_log(sam, tank, flakes, day), 6h)
+    expect end.starts_with("{day}T14:00:00")
+
+    // These close at the very millisecond that the wait ends.
+    closes = "{time.time_of_day(moment_of(end))}"
+    pellets = add_task(ann, tank, feeding("pellets"), "13:00", day, until: closes)
+    dosed = add_task(ann, tank, calcium, "13:30", day, until: closes)
+    shown_until = sam.get("{tank}/rota").text_at("tasks.1.until")
+    expect moment_of("{day}T{shown_until}Z") == moment_of(end)
 
     go_to("11:59:00")
     expect shown(sam, tank) == ["done", "upcoming", "upcoming"]
@@ -236,7 +245,7 @@ test "a task whose wait ends just as it closes isn't worth staying for" {
     go_to("13:59:59")
     expect send_log(sam, tank, dosed, day).status() == 201
 
-    go_to("14:00:00")
+    wait_until(end)
     expect shown(sam, tank) == ["done", "missed", "done"]
     expect send_log(sam, tank, pellets, day).text_at("outcome") == "too_late"
     expect send_log(sam, tank, dosed, day).text_at("outcome") == "already_logged"
