@@ -6,7 +6,7 @@ import time
 import server/scenarios { Reply, TestClient, kill, power_loss, start, wait }
 import ./clearance
 import ./main { with_server }
-import ./model { Additive, Food, Gap, Person, Place, Sent, Task, Window }
+import ./model { Additive, Food, Gap, Person, Place, Sent, Task, Verdict, Window }
 import ./scenes {
   add_tank, dose, feeding, gap, grant, log_in, moment_of, put_ceiling, send_log, sign_up, task_json,
   wait_until,
@@ -28,7 +28,7 @@ const amounts = [1, 100, 200, 201, 1_000]
 const ceilings = [0, 200, 300, 301, 1_300]
 
 // Requests take a few milliseconds, which the model doesn't count, so these end a minute to either
-// side of a half hour. waits.tests has the waits that end at the very moment of a log.
+// side of a half hour. state.tests has a wait that ends at the very moment of a log.
 const spacing_minutes = [29, 31, 179, 721, 10_079]
 type Level = Int where 0 <= it <= 4
 
@@ -91,6 +91,9 @@ fn work(task: Task) -> Text {
   }
 }
 
+// Returns the position of the task that's this far back from the newest, going round.
+fn Pair.recent_task(self, back: u8) -> Int { @task_ids.size - 1 - Int(back) % @task_ids.size }
+
 fn Pair.act(edit self, clients: [TestClient], person: Person, action: Action) {
   client = clients[Int(person)]
   match action {
@@ -102,7 +105,7 @@ fn Pair.act(edit self, clients: [TestClient], person: Person, action: Action) {
     })
     :log_recent(n) => @log(clients, Sent {
       person,
-      task: @task_ids.size - 1 - Int(n) % @task_ids.size,
+      task: @recent_task(n),
       key: 100 + @sent.size,
       day: @model.today(),
     })
@@ -110,7 +113,7 @@ fn Pair.act(edit self, clients: [TestClient], person: Person, action: Action) {
     :read_rota(day) => @compare_rota(clients, person, @model.today() + day)
     :schedule(plan) => @schedule(client, person, plan)
     :schedule_twin(n, level, plan) => {
-      twin = @model.tasks[@task_ids.size - 1 - Int(n) % @task_ids.size]
+      twin = @model.tasks[@recent_task(n)]
       @schedule(client, person, Plan {
         ..plan,
         dose: twin.dose.map(it => (it.0, level)),
@@ -119,21 +122,15 @@ fn Pair.act(edit self, clients: [TestClient], person: Person, action: Action) {
       })
     }
     :cancel(n) => {
-      task = @task_ids.size - 1 - Int(n) % @task_ids.size
-      status = client.delete("{@path}/tasks/{@task_ids[task]}").status()
-      expect status == @model.owner_only(person, 204)
-      if status == 204 and @model.tasks[task].canceled_on is none {
-        @model.tasks[task].canceled_on = @model.today()
-      }
+      task = @recent_task(n)
+      reply = client.delete("{@path}/tasks/{@task_ids[task]}")
+      @compare_write(reply, @model.cancel(person, task))
     }
-    :set_last_day(n, days_left) => {
-      task = @task_ids.size - 1 - Int(n) % @task_ids.size
-      @set_last_day(client, person, task, days_left.map(days => @model.today() + days))
-    }
+    :set_last_day(n, days_left) =>
+      @set_last_day(client, person, @recent_task(n), days_left.map(days => @model.today() + days))
     :set_ceiling(additive, level) => {
-      status = put_ceiling(client, @path, additive.name, decimal(ceilings[level])).status()
-      expect status == @model.owner_only(person, 200)
-      if status == 200 { @model.ceilings[additive] = ceilings[level] }
+      reply = put_ceiling(client, @path, additive.name, decimal(ceilings[level]))
+      @compare_write(reply, @model.set_ceiling(person, additive, ceilings[level]))
     }
     :set_spacing(feeds, pairs) => @set_spacing(
       client,
@@ -143,20 +140,13 @@ fn Pair.act(edit self, clients: [TestClient], person: Person, action: Action) {
     )
     :give_window(sitter, starts, length) => {
       window = Window { starts: @model.now + starts, ends: @model.now + starts + length }
-      status = grant(
-        client,
-        @path,
-        sitter.name,
-        "{@moment(window.starts)}",
-        "{@moment(window.ends)}",
-      ).status()
-      expect status == @model.owner_only(person, @model.window_status(sitter, window))
-      if status == 200 { @model.windows[sitter] = window }
+      reply =
+        grant(client, @path, sitter.name, "{@moment(window.starts)}", "{@moment(window.ends)}")
+      @compare_write(reply, @model.give_window(person, sitter, window))
     }
     :end_window(sitter) => {
-      status = client.delete("{@path}/sitters/{sitter.name}").status()
-      expect status == @model.owner_only(person, if @model.windows.has(sitter) { 204 } else { 404 })
-      if status == 204 { _ = @model.windows.swap_remove(sitter) }
+      reply = client.delete("{@path}/sitters/{sitter.name}")
+      @compare_write(reply, @model.end_window(person, sitter))
     }
   }
 }
@@ -171,20 +161,8 @@ fn Pair.set_spacing(
   listed = gaps.map(it => gap(it.one.name, it.other.name, "{it.minutes}"))
   var fields = "\"gaps\":[{listed.join(",")}]"
   if feed_minutes is some(minutes) { fields.add(",\"feed_minutes\":{minutes}") }
-  status = client.put("{@path}/spacing", "\{{fields}}").status()
-
-  has_repeat = gaps.any(a => gaps.count(b => b.is_between(a.one, a.other)) > 1)
-  has_ceilings = gaps.all(it => @model.ceilings.has(it.one) and @model.ceilings.has(it.other))
-  expect status
-    == if has_repeat {
-      400
-    } else {
-      @model.owner_only(person, if has_ceilings { 200 } else { 409 })
-    }
-
-  if status != 200 { return }
-  @model.feed_minutes = feed_minutes
-  @model.gaps = copy gaps
+  reply = client.put("{@path}/spacing", "\{{fields}}")
+  @compare_write(reply, @model.set_spacing(person, feed_minutes, gaps))
 }
 
 // Returns when the last of a task's waits ends, counting from the times that the server gave.
@@ -223,60 +201,23 @@ fn Pair.schedule(edit self, client: TestClient, person: Person, plan: Plan) {
     every_days: task.every_days,
   )
   reply = client.post("{@path}/tasks", body)
-
-  lacks_ceiling = task.dose is some((additive, _)) and not @model.ceilings.has(additive)
-  is_too_large = task.dose is some((additive, amount))
-    and @model.ceilings.get(additive) is some(ceiling)
-    and amount > ceiling
-  twins = @model.twins_in_the_way(task)
-  refusal: Str? = if plan.starts < 0 {
-    "day_is_over"
-  } else if lacks_ceiling {
-    "no_ceiling"
-  } else if is_too_large {
-    "over_ceiling"
-  } else if not twins.is_empty() {
-    "already_scheduled"
-  } else {
-    none
-  }
-
-  expect reply.status() == @model.owner_only(person, if refusal is none { 201 } else { 409 })
-  if reply.status() == 409 { @compare_conflict(reply, refusal, twins) }
-  if reply.status() != 201 { return }
-  @model.tasks.push(task)
-  @task_ids.push(reply.text_at("id"))
+  @compare_write(reply, @model.schedule(person, task))
+  if reply.status() == 201 { @task_ids.push(reply.text_at("id")) }
 }
 
 fn Pair.set_last_day(edit self, client: TestClient, person: Person, task: Int, last_day: Int?) {
   body: Text = if last_day is some(last) { "\{\"last_day\":\"{@date(last)}\"}" } else { `{}` }
   reply = client.put("{@path}/tasks/{@task_ids[task]}/end", body)
-
-  twins = @model.twins_gained(task, last_day)
-  expected: (Int, Str?) = if @model.tasks[task].canceled_on is not none {
-    (409, "canceled")
-  } else if last_day is some(last) and last < @model.tasks[task].first_day {
-    (400, none)
-  } else if @model.days_changed_by(task, last_day).any(day => day < @model.today()) {
-    (409, "day_is_over")
-  } else if not twins.is_empty() {
-    (409, "already_scheduled")
-  } else {
-    (200, none)
-  }
-
-  (status, refusal) = expected
-  expect reply.status() == @model.owner_only(person, status)
-  if reply.status() == 200 { @model.tasks[task].last_day = last_day }
-  if reply.status() != 409 { return }
-  @compare_conflict(reply, refusal, twins)
-  @last_day_conflicts.add(reply.text_at("error"))
+  @compare_write(reply, @model.set_last_day(person, task, last_day))
+  if reply.status() == 409 { @last_day_conflicts.add(reply.text_at("error")) }
 }
 
-fn Pair.compare_conflict(self, reply: Reply, refusal: Str?, twins: [Int]) {
-  expect reply.text_at("error") == refusal
-  expect twins.any(twin => reply.text_at("message").contains(@task_ids[twin]))
-    == (refusal == "already_scheduled")
+fn Pair.compare_write(self, reply: Reply, expected: Verdict) {
+  expect reply.status() == expected.status
+  if expected.status != 409 { return }
+  expect reply.text_at("error") == expected.error
+  expect expected.twins.any(twin => reply.text_at("message").contains(@task_ids[twin]))
+    == (expected.error == "already_scheduled")
 }
 
 fn Pair.log(edit self, clients: [TestClient], sent: Sent) {

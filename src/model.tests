@@ -65,15 +65,8 @@ pub fn Tank.lets_in(self, person: Person) -> Bool {
   person == @owner or (@windows.get(person) is some(window) and window.starts <= @now < window.ends)
 }
 
-// The status that this person gets from a route that gives the owner `status`.
-pub fn Tank.owner_only(self, person: Person, status: Int) -> Int {
-  if person == @owner { status } else if @lets_in(person) { 403 } else { 404 }
-}
-
-// The status that the owner gets for giving this person that window.
-pub fn Tank.window_status(self, person: Person, window: Window) -> Int {
-  if person == @owner { 400 } else if @lets_in(person) and window.starts > @now { 409 } else { 200 }
-}
+// The status that anyone but the owner gets from a route that's only for the owner.
+fn Tank.refusal_of(self, person: Person) -> Int { if @lets_in(person) { 403 } else { 404 } }
 
 pub fn Tank.rota_status(self, person: Person, day: Int) -> Int {
   if @lets_in(person) and @windows.get(person) is some(window) {
@@ -82,7 +75,7 @@ pub fn Tank.rota_status(self, person: Person, day: Int) -> Int {
     }
   }
 
-  @owner_only(person, 200)
+  if person == @owner { 200 } else { @refusal_of(person) }
 }
 
 fn Task.falls_on(self, day: Int) -> Bool {
@@ -110,7 +103,7 @@ pub fn Tank.is_over_ceiling(self, task: Int) -> Bool {
   @used(additive, @today()) + amount > ceiling
 }
 
-pub fn Gap.is_between(self, a: Additive, b: Additive) -> Bool {
+fn Gap.is_between(self, a: Additive, b: Additive) -> Bool {
   (@one, @other) == (a, b) or (@one, @other) == (b, a)
 }
 
@@ -167,7 +160,7 @@ fn Task.substance(self) -> Str {
 
 // Returns the positions of the twins with which a new task would share a rota. The steps' tasks
 // start within two days and repeat within three, so any two that ever meet do so within a month.
-pub fn Tank.twins_in_the_way(self, new: Task) -> List<Int> {
+fn Tank.twins_in_the_way(self, new: Task) -> List<Int> {
   days = List.filled_by(30, i => new.first_day + i).filter(day => new.falls_on(day))
   List.filled_by(@tasks.size, i => i).filter(i => {
     @tasks[i].at == new.at
@@ -178,7 +171,7 @@ pub fn Tank.twins_in_the_way(self, new: Task) -> List<Int> {
 
 // Returns the days whose rota would gain or lose the task with this last day. As above, a month
 // ahead is far enough.
-pub fn Tank.days_changed_by(self, task: Int, last_day: Int?) -> List<Int> {
+fn Tank.days_changed_by(self, task: Int, last_day: Int?) -> List<Int> {
   var changed = copy self
   changed.tasks[task].last_day = last_day
   List
@@ -187,10 +180,79 @@ pub fn Tank.days_changed_by(self, task: Int, last_day: Int?) -> List<Int> {
 }
 
 // Returns the positions of the twins on the rotas that it would gain.
-pub fn Tank.twins_gained(self, task: Int, last_day: Int?) -> List<Int> {
+fn Tank.twins_gained(self, task: Int, last_day: Int?) -> List<Int> {
   @days_changed_by(task, last_day)
     .filter(day => @task_status(task, day) is none)
     .flat_map(day => @twins_in_the_way(Task { ..@tasks[task], first_day: day, last_day: day }))
+}
+
+// The answer to one of the owner's writes. A 409 has an `error`, and if that's `already_scheduled`,
+// its message names one of `twins`.
+pub data Verdict { status: Int, error: Text? = none, twins: List<Int> = [] }
+
+fn conflict(error: Str, twins: List<Int> = []) -> Verdict { Verdict { status: 409, error, twins } }
+
+// Each of these writes returns the first refusal that applies, or else makes its change.
+
+pub fn Tank.give_window(edit self, person: Person, sitter: Person, window: Window) -> Verdict {
+  if person != @owner { return Verdict { status: @refusal_of(person) } }
+  if sitter == @owner { return Verdict { status: 400 } }
+  if @lets_in(sitter) and window.starts > @now { return conflict("visit_open") }
+  @windows[sitter] = window
+  Verdict { status: 200 }
+}
+
+pub fn Tank.end_window(edit self, person: Person, sitter: Person) -> Verdict {
+  if person != @owner { return Verdict { status: @refusal_of(person) } }
+  Verdict { status: if @windows.swap_remove(sitter) is none { 404 } else { 204 } }
+}
+
+pub fn Tank.set_ceiling(edit self, person: Person, additive: Additive, ceiling: Int) -> Verdict {
+  if person != @owner { return Verdict { status: @refusal_of(person) } }
+  @ceilings[additive] = ceiling
+  Verdict { status: 200 }
+}
+
+pub fn Tank.set_spacing(edit self, person: Person, feed_minutes: Int?, gaps: [Gap]) -> Verdict {
+  has_repeat = gaps.any(a => gaps.count(b => b.is_between(a.one, a.other)) > 1)
+  if has_repeat { return Verdict { status: 400 } }
+  if person != @owner { return Verdict { status: @refusal_of(person) } }
+  has_ceilings = gaps.all(gap => @ceilings.has(gap.one) and @ceilings.has(gap.other))
+  if not has_ceilings { return conflict("no_ceiling") }
+  @feed_minutes = feed_minutes
+  @gaps = copy gaps
+  Verdict { status: 200 }
+}
+
+pub fn Tank.schedule(edit self, person: Person, task: Task) -> Verdict {
+  if person != @owner { return Verdict { status: @refusal_of(person) } }
+  if task.first_day < @today() { return conflict("day_is_over") }
+  if task.dose is some((additive, amount)) {
+    ceiling = @ceilings.get(additive) else return conflict("no_ceiling")
+    if amount > ceiling { return conflict("over_ceiling") }
+  }
+
+  twins = @twins_in_the_way(task)
+  if not twins.is_empty() { return conflict("already_scheduled", twins) }
+  @tasks.push(task)
+  Verdict { status: 201 }
+}
+
+pub fn Tank.set_last_day(edit self, person: Person, task: Int, last_day: Int?) -> Verdict {
+  if person != @owner { return Verdict { status: @refusal_of(person) } }
+  if @tasks[task].canceled_on is not none { return conflict("canceled") }
+  if last_day is some(last) and last < @tasks[task].first_day { return Verdict { status: 400 } }
+  if @days_changed_by(task, last_day).any(day => day < @today()) { return conflict("day_is_over") }
+  twins = @twins_gained(task, last_day)
+  if not twins.is_empty() { return conflict("already_scheduled", twins) }
+  @tasks[task].last_day = last_day
+  Verdict { status: 200 }
+}
+
+pub fn Tank.cancel(edit self, person: Person, task: Int) -> Verdict {
+  if person != @owner { return Verdict { status: @refusal_of(person) } }
+  if @tasks[task].canceled_on is none { @tasks[task].canceled_on = @today() }
+  Verdict { status: 204 }
 }
 
 fn Tank.outcome(self, sent: Sent) -> Text {

@@ -59,7 +59,7 @@ fn shown(client: TestClient, tank: Str) -> List<Text> {
 }
 
 test "a sitter who comes late can't catch up on every dose at once" {
-  sim.set_max_delay(0ms)  // so that Tia logs at the very moment that her wait ends
+  sim.set_max_delay(0ms)  // so that Tia logs within milliseconds of her wait's end
   with_server(() => {
     Household { ann, sam, tank } = set_up_with_spacing()
     tia = add_sitter(ann, tank, "tia")
