@@ -66,7 +66,9 @@ pub fn Tank.lets_in(self, person: Person) -> Bool {
 }
 
 // The status that anyone but the owner gets from a route that's only for the owner.
-fn Tank.refusal_of(self, person: Person) -> Int { if @lets_in(person) { 403 } else { 404 } }
+fn Tank.refusal_of(self, person: Person) -> Int {
+  if @lets_in(person) { 403 } else { 404 }
+}
 
 pub fn Tank.rota_status(self, person: Person, day: Int) -> Int {
   if @lets_in(person) and @windows.get(person) is some(window) {
