@@ -121,6 +121,13 @@ fn log_in_ann(password: Str) -> Reply { anonymous().post("/login", login_json("a
 
 fn tanks_status(member: TestClient) -> Int { member.get("/tanks").status() }
 
+test "nobody can join under an email address, by which no owner could find them" {
+  with_server(() => {
+    reply = anonymous().post("/join", `{"name":"sam@example.com","password":"a long password"}`)
+    expect reply.status() == 400
+  })
+}
+
 test "a name has at most 64 bytes, and no slash" {
   with_server(() => {
     for (name, status) in [("a".repeat(64), 200), ("a".repeat(65), 400), ("a/b", 400)] {

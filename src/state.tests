@@ -1,11 +1,9 @@
 // These tests break each rule in `State.rules` on purpose. The routes never do, so nothing else
 // would notice if a rule were weakened or removed.
 
-import time { TimeOfDay }
 import ./dosing { Amount, Dose, DoseAmount, Unit }
 import ./gaps { Gap }
 import ./logbook { Entry }
-import ./timing { Phase }
 import ./work { Work }
 
 const noon = Moment.from_seconds(1_803_902_400)  // 2027-03-01, in UTC
@@ -83,96 +81,6 @@ test "a tank keeps its owner and its time zone" {
   expect broken_rule("bo", state => put_tank(edit state, "reef", "bo")) == rule
   expect broken_rule("ann", state => put_tank(edit state, "reef", "ann", "Asia/Tokyo")) == rule
   expect broken_rule("ann", state => state.tanks.remove("reef")) == rule
-}
-
-// A day that came round again could have its missed tasks cleared, and one that was skipped would
-// lose them all. This tries each new release of the time zone database.
-test "no change of clocks in the next 50 years reopens a day or skips one" {
-  var changes = 0
-  for time_zone in tzdata.names() {
-    tank = Tank { owner: "ann", name: "Reef", time_zone }
-    clocks = tzdata.load(time_zone) else panic("that name came from the database")
-    var after = noon
-    while clocks.next_change(after) is some(change) and change < noon + 24h * 366 * 50 {
-      (earlier, later) = (tank.local_time(change - 1ms).date, tank.local_time(change).date)
-      expect 0 <= time.days_between(earlier, later) <= 1
-      after = change
-      changes += 1
-    }
-  }
-
-  expect changes > 10_000
-}
-
-// Returns a tank and a moment for each way in which any zone's clocks change in the next 50 years.
-fn kinds_of_clock_change() -> List<(Tank, Moment)> {
-  var kinds = Map<(Int, Int), (Tank, Moment)>()
-  for time_zone in tzdata.names() {
-    clocks = tzdata.load(time_zone) else panic("that name came from the database")
-    var after = noon
-    while clocks.next_change(after) is some(change) and change < noon + 24h * 366 * 50 {
-      expect after == noon or change - after > 72h  // So each can be tried by itself.
-      lands_on = clocks.to_local(change).time.ms_since_midnight()
-      shift = Int(clocks.offset_at(change).seconds) - clocks.offset_at(change - 1ms).seconds
-      kinds[(lands_on, shift)] = (Tank { owner: "ann", name: "Reef", time_zone }, change)
-      after = change
-    }
-  }
-
-  kinds.values()
-}
-
-// Each task whose times are on a quarter hour, and within four hours of this time.
-fn tasks_around(middle: TimeOfDay) -> List<Task> {
-  clocks = List.filled_by(33, i => middle.plus(15m * (i - 16)))
-  clocks.flat_map(at => {
-    later = clocks.filter(until => at < until).map(until => Task { ..daily_dose, at, until })
-    later + [Task { ..daily_dose, at }]
-  })
-}
-
-test "a change of clocks never leaves a task with no open time on its day" {
-  var made_up = 0
-  for (tank, change) in kinds_of_clock_change() {
-    // These are the quarter hours from 25 hours before the change to 25 hours after it.
-    moments = List.filled_by(201, i => change + 15m * (i - 100))
-    readings = moments.map(moment => tank.local_time(moment))
-    for day in Set.of([readings[99].date, readings[100].date]) {
-      for task in tasks_around(readings[100].time) {
-        usual = readings.map(now => {
-          opens = task.at.ms_since_midnight() - 3_600_000
-          is_past_until = task.until is some(until) and until <= now.time
-          if now.date > day or (now.date == day and is_past_until) {
-            Phase.closed
-          } else if now.date == day and opens <= now.time.ms_since_midnight() {
-            Phase.open
-          } else {
-            Phase.upcoming
-          }
-        })
-
-        phases = readings.map(now => task.phase(day, now))
-        expect phases.has(:open)
-        if usual.has(:open) {
-          expect phases == usual
-        } else {
-          expect phases == moments.map(moment => {
-            if moment < change {
-              Phase.upcoming
-            } else if moment < change + 1h {
-              :open
-            } else {
-              :closed
-            }
-          })
-
-          made_up += 1
-        }
-      }
-    }
-  }
-
-  expect made_up > 0
 }
 
 test "a tank belongs to the member who added it" {

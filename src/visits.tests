@@ -1,4 +1,4 @@
-import server/scenarios { Reply, TestClient, anonymous, kill, start, wait }
+import server/scenarios { Reply, TestClient, kill, start, wait }
 import ./main { with_server }
 import ./scenes {
   Household, add_sitter, add_tank, add_task, feeding, grant, is_error, send_log, set_up_household,
@@ -170,13 +170,6 @@ test "a sitter's visits come in pages" {
     second = sam.get("/visits?limit=1&from={first.text_at("next")}")
     expect first.text_at("visits.0.tank.name") == "Reef"
     expect second.text_at("visits.0.tank.name") == "Pond" and second.json_at("next") == "null"
-  })
-}
-
-test "nobody can join under an email address, by which no owner could find them" {
-  with_server(() => {
-    reply = anonymous().post("/join", `{"name":"sam@example.com","password":"a long password"}`)
-    expect reply.status() == 400
   })
 }
 

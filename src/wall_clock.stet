@@ -15,7 +15,7 @@ pub fn read(time_zone: Zone, moment: Moment) -> WallClock {
   WallClock { date, time, jump: jump_between(time_zone, time_zone.start_of_day(date), moment) }
 }
 
-// No zone's clocks change twice in a day, which state.tests checks.
+// No zone's clocks change twice in a day, which wall_clock.tests checks.
 fn jump_between(time_zone: Zone, start_of_day: Moment, now: Moment) -> Jump? {
   change = try time_zone.next_change(start_of_day - 1ms)  // The day may begin with it.
   if change > now { return none }
