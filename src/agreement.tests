@@ -80,7 +80,8 @@ test "the server agrees with the model" (month: Month, steps: List<Step>) with s
   with_server(() => { _ = play(month, steps) })
 }
 
-test "they agree at each half hour of the day that the clocks change" with scenarios {
+test "the server and the model agree at each half hour of the day that the clocks change"
+    with scenarios {
   // Sam keeps trying two doses that don't both fit, and the feeding at 23:30.
   var steps = List<Step>()
   for key in 0..80 {
@@ -92,12 +93,13 @@ test "they agree at each half hour of the day that the clocks change" with scena
   with_server(() => { _ = play(month, steps) })
 }
 
-test "they agree through several busy days" (month: Month, seed: Int) with scenarios {
+test "the server and the model agree through several busy days" (month: Month, seed: Int)
+    with scenarios {
   set_time_limit(5m)
   with_server(() => { _ = play(month, busy_days(seed)) })
 }
 
-test "those days go past the change of clocks, and reach every outcome" with scenarios {
+test "the busy days go past the change of clocks, and reach every outcome" with scenarios {
   month = each(Month.all)
   with_server(() => {
     for pair in play(month, busy_days(1)) {
@@ -108,12 +110,13 @@ test "those days go past the change of clocks, and reach every outcome" with sce
   })
 }
 
-test "they agree while last days keep changing" (month: Month, seed: Int) with scenarios {
+test "the server and the model agree while last days keep changing" (month: Month, seed: Int)
+    with scenarios {
   set_time_limit(5m)
   with_server(() => { _ = play(month, changing_plans(seed)) })
 }
 
-test "those changes reach every conflict" with scenarios {
+test "the changing plans reach every conflict of a last day" with scenarios {
   with_server(() => {
     reef = play(:march, changing_plans(1))[Int(Which.reef)]
     expect reef.last_day_conflicts.keys().sorted()

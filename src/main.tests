@@ -15,6 +15,8 @@ pub fn with_stopped_server(scene: fn()) { scenarios.run(main, autostart: false, 
 // A customer is an owner, their tank and its sitters. If the tests below can't make a request work,
 // send that route one here.
 fn set_up_customer(name: Str) -> Customer {
+  // The tests can't make up a request to /password, so they need this one to copy. It keeps the
+  // password that `log_in` knows, and comes first because it ends the member's tokens.
   _ = post_password(sign_up(name), "{name} password", "{name} password")
   (owner, spare) = (log_in(name), log_in(name))
   tank = add_tank(owner, "{name}'s reef")

@@ -86,8 +86,11 @@ fn add(caller: SignedIn<Text>, request: Request, tank_id: Str, new: NewTask) -> 
     id = tx.new_id()
     task = Task { work, at, until, first_day, last_day, every_days }
     state.tasks.insert((tank_id, id), Private(tank_id, task))
+
+    // The store's rule searches the tasks as they are after the change. Making that same search
+    // here, after the insert, is what proves the rule. Failing undoes the insert.
     if twins.find(state, viewer.reader, id, task, today) is some(twin) {
-      fail already_scheduled(twin)  // Failing undoes the insert.
+      fail already_scheduled(twin)
     }
 
     Created(view(id, task)).respond()
@@ -141,9 +144,12 @@ fn set_last_day(
 
     changed = Task { ..task, last_day }
     state.tasks.put((tank_id, task_id), Private(tank_id, changed))
+
+    // As in `add`, the search comes after the edit so that the store's rule can be proved, and
+    // failing undoes the edit.
     if twins.find_on_gained_days(state, viewer.reader, task_id, task, last_day, today)
         is some(twin) {
-      fail already_scheduled(twin)  // Failing undoes the change.
+      fail already_scheduled(twin)
     }
 
     Reply.respond(view(task_id, changed))

@@ -158,7 +158,7 @@ test "a weekly dose that's replaced from its next turn, as README.md says, stays
   })
 }
 
-test "one that's replaced from the next day is cleared again then, unless spacing stops it" {
+test "a weekly dose that's replaced from the next day comes early, unless spacing stops it" {
   (gaps, outcome) = each(("", "cleared"), (gap("copper", "copper", "10080"), "too_soon"))
   with_server(() => {
     household = set_up_household()

@@ -13,6 +13,8 @@ pub fn add_routes(edit router: http.Router<Text>) {
   router.read("GET /tanks/:tank_id/spacing", show)
 }
 
+// This repeats `Spacing` because that type is stored. If a request were read straight into it, the
+// sender could set any field that it gains later.
 data NewSpacing is Json { feed_minutes: Minutes?, gaps: Gaps = [] }
 
 fn set(caller: SignedIn<Text>, request: Request, tank_id: Str, new: NewSpacing) -> Response {
