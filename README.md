@@ -1,11 +1,14 @@
 # Aquarium Sitter Rota
 
-An HTTP service where aquarium owners schedule feeding and dosing for sitters. An owner gives each
-tank a daily ceiling for each additive, says how far apart doses and feedings must be, and grants
-each sitter a visit window. A sitter checks what's due, logs a task, and does it **only if the answer
-is 201**.
+This is an HTTP service for aquarium owners who are going away, and for the sitters who look after
+their tanks. An owner schedules feedings and doses, gives each additive a daily ceiling, says how far
+apart doses and feedings must be, and grants each sitter a visit window. A sitter checks what's due,
+logs a task, and does it **only if the answer is 201**. The service never clears a task twice in a
+day, or a dose that would take the tank past its ceiling.
 
 ## Running it
+
+Build the server, and start it:
 
     stet build
     tmp/main
@@ -19,7 +22,11 @@ An invited member can still do that, so only invite people whom you trust. The c
 the server, which affects no account or token. **Choose a random code,** such as the output of
 `openssl rand -hex 16`, since wrong guesses aren't slowed down.
 
-With no code set, try this in another shell:
+**Behind a proxy, set `STET_BEHIND_PROXY`,** as in `STET_BEHIND_PROXY=https`. Wrong passwords are limited
+by the sender's address. Without that setting everyone shares the proxy's, so a stranger's guesses can
+keep a sitter from logging in.
+
+With no code set, run this in another shell. It needs curl and Python.
 
 ```sh
 url=127.0.0.1:8080
@@ -74,53 +81,26 @@ curl -s -X PUT $tank/tasks/$task/end -H "$ann" --json '{"last_day": "'$today'"}'
 | `GET /tanks/ID/logs` | the owner | Lists the history, newest first, with the refusals |
 | `GET /healthz` | anyone | Says that the server is up |
 
-`work` is a dose, as above, or `{"type": "feed", "food": "a pinch of flakes"}`. The history and
-`/visits` come in pages: pass a page's `next` as `?from=`, and up to 200 as `?limit=`.
+The history and `/visits` come in pages. Pass a page's `next` as `?from=`, and 1 to 200 as `?limit=`.
+NOTES.md has the other limits, and the finer rules.
 
-**A log needs an `Idempotency-Key` header.** Make up a new one for each attempt at a task, and send
-the same one again if no answer comes, or a 5xx. The answer is 201 with the `outcome` `cleared`, or
-409 with the first that applies of `not_today`, `already_logged`, `not_scheduled`, `too_early`,
-`too_late`, `over_ceiling` and `too_soon`. A refusal stays the answer for its key, so use a new key to
-try again later. Any other failure has an `error` in place of an `outcome`, and isn't stored.
+## Before an owner leaves
 
-**A new password shuts out everyone else.** From then on, the old password and all of the member's
-earlier tokens get 401. Their tanks, windows and logs' keys stay theirs. A wrong `old_password` gets
-403, and repeated guesses are slowed or refused. A new one that `/join` would refuse gets 400. If no
-answer comes, log in with the new password, and if that gets 401, send the change again. **A forgotten
-password can't be reset.** Whatever an intruder changed stays changed, so look over each tank's
-sitters, ceilings, spacing and tasks.
+An owner joins, adds a tank, and gives each of its additives a daily ceiling. The tank's time zone says
+when its days begin and end.
 
-**A sitter has just one window at each tank,** so a second booking replaces one that hasn't begun.
-While their window is open, a new one that starts later than now gets 409 `visit_open`, after every
-other refusal. Wait until it closes, or end it first. Any other window replaces the old one at once.
-A sitter needn't accept a window.
+### Scheduling tasks
 
-**Spacing keeps doses and feedings apart.** `feed_minutes` is the least time between any two feedings.
-Each of up to 200 `gaps` is the least time between doses of its two additives, in either order, and
-no pair may come twice. Minutes are whole, from 1 to 10,080. Either field may be left out, and tanks
-start with neither. An additive with no ceiling gets 409 `no_ceiling`. Spacing never stops a task
-from being scheduled.
-
-A wait runs in real time from a cleared log's `logged_at`, even if the spacing was set later or the
-task has been canceled. A log that's `too_soon` has `wait_until`, the moment that the last of its
-waits ends.
+A task's `work` is a dose, such as `{"type": "dose", "additive": "iron", "amount": 2.5}`, or a feeding,
+such as `{"type": "feed", "food": "a pinch of flakes"}`. It falls on its `first_day`, and then daily or
+once in `every_days`, through any `last_day`. A `first_day` that's already over gets 409 `day_is_over`.
 
 **A task is open** from an hour before its `at` until the tank's wall clock reaches its `until`, which
 has to be later than `at`, or else until its day ends. On a day when the clocks skip all of that time,
-it's open for one hour from the moment that they jump. `waiting` and `skip` go by that hour's end, and
-it still shows its own `at` and `until`. **A task that has any open time left gets no more, however
-short that is.** If the clocks go from 00:00 to 01:00, one at 00:15 until 01:01 is open for a minute.
-
-The rota shows a task as:
-
-| Status | When |
-|-|-|
-| `upcoming` | It hasn't opened |
-| `due` | A log would be cleared now |
-| `waiting`, with `wait_until` | A log would be too soon, and the wait ends before the task closes today |
-| `skip`, with the `reason` `over_ceiling` or `too_soon` | It's open, but doesn't fit the ceiling, or its wait doesn't end in time |
-| `done` | Someone was cleared for it |
-| `missed` | It has closed, and nobody was |
+it's open for one hour from the moment that they jump. The rota's `waiting` and `skip` go by that
+hour's end, and it still shows the task's own `at` and `until`. **A task that has any open time left gets
+no more, however short that is.** If the clocks go from 00:00 to 01:00, one at 00:15 until 01:01 is open
+for a minute.
 
 **A new dose has to fit its ceiling by itself.** It gets 409 `no_ceiling` if its additive has none, and
 409 `over_ceiling` if its amount is more than the present one. Several doses may still add up to more,
@@ -132,6 +112,59 @@ additive, whatever the amounts, or exactly the same food. The answer is 409 `alr
 its message has the twin's id. A key is optional, and a task that's resent with one gets its first
 answer. A task at another time, or with its food written differently, is another task, so "flakes"
 at 08:00 doesn't stop "flakes" at 08:01 or "Flakes" at 08:00.
+
+### Spacing
+
+**Spacing keeps doses and feedings apart.** `feed_minutes` is the least time between any two feedings.
+Each of up to 200 `gaps` is the least time between doses of its two additives, in either order, and
+no pair may come twice. Minutes are whole, from 1 to 10,080. Either field may be left out, and tanks
+start with neither. An additive with no ceiling gets 409 `no_ceiling`. Spacing never stops a task
+from being scheduled.
+
+A wait runs in real time from a cleared log's `logged_at`, even if the spacing was set later or the
+task has been canceled.
+
+### Giving a sitter a window
+
+A sitter joins first, and the owner then gives them a window by their name. They needn't accept it.
+Outside their window, even before it opens, they get the same 404 as for a tank that doesn't exist.
+
+**A sitter has just one window at each tank,** so a second booking replaces one that hasn't begun.
+While their window is open, a new one that starts later than now gets 409 `visit_open`, after every
+other refusal. Wait until it closes, or end it first. Any other window replaces the old one at once.
+
+## While a sitter looks after the tank
+
+### Seeing what's due
+
+A sitter finds the tank at `/visits`, and reads its rota. The rota gives each task one of these statuses:
+
+| Status | When |
+|-|-|
+| `upcoming` | It hasn't opened |
+| `due` | A log would be cleared now |
+| `waiting`, with `wait_until` | A log would be too soon, and the wait ends before the task closes today |
+| `skip`, with the `reason` `over_ceiling` or `too_soon` | It's open, but doesn't fit the ceiling, or its wait doesn't end in time |
+| `done` | Someone was cleared for it |
+| `missed` | It has closed, and nobody was |
+
+### Logging a task
+
+**A log needs an `Idempotency-Key` header.** Make up a new one for each attempt at a task, and send
+the same one again if no answer comes, or a 5xx. The answer is 201 with the `outcome` `cleared`, or
+409 with the first that applies of `not_today`, `already_logged`, `not_scheduled`, `too_early`,
+`too_late`, `over_ceiling` and `too_soon`. A refusal stays the answer for its key, so use a new key to
+try again later. Any other failure has an `error` in place of an `outcome`, and isn't stored.
+
+A log that's `too_soon` has `wait_until`, the moment that the last of its waits ends.
+
+**A 201 is only a go-ahead on the log's own `day`, so check that.** A log that's resent on a later day
+gets its first answer, which was for the earlier day. It clears nothing today, and today's task needs a
+log of its own. Once a sitter's window has closed, even a resent log gets 404.
+
+The owner can read every log in the tank's history, with the answer that it got.
+
+## When plans change
 
 **A task's last day can move either way.** It keeps its id and stays in step, and a turn that was done
 stays on its rota. A key is optional. The owner gets the first of these refusals that applies, and
@@ -153,10 +186,21 @@ next turn that isn't done.** If a weekly dose was given on 1 March, start its re
 One that starts on 2 March is accepted, and the tank is dosed again six days early. Only spacing or
 the ceiling stops an earlier dose, and the ceiling starts afresh each day.
 
+## Changing a password
+
+**A new password shuts out everyone else.** From then on, all of the member's earlier tokens get 401,
+and so does the old password, if it's different. Their tanks, windows and logs' keys stay theirs.
+Whatever an intruder changed stays changed, so look over each tank's sitters, ceilings, spacing and
+tasks.
+
+A wrong `old_password` gets 403, and repeated guesses are slowed or refused. A new one that `/join` would
+refuse gets 400. If no answer comes, log in with the new password, and if that gets 401, send the change
+again. **A forgotten password can't be reset.**
+
 ## What's proved, and what's only tested
 
-**Proved for every route,** including any that's added later. The store also checks these whenever
-it saves a change:
+**These are proved for every route,** including any that's added later. The store also checks them
+whenever it saves a change:
 - No cleared dose takes the sum of everyone's doses for that day past the tank's ceiling.
 - At most one log is cleared for a task on a day, and at most one is stored for a sender's key.
 - A log is only cleared while its task is open, and for that task's work.
@@ -174,7 +218,7 @@ it saves a change:
 It's also proved that each day's totals, the tasks marked as done and the used keys always agree with
 the history, if the data started out empty. Old data isn't checked again while the server runs.
 
-**Proved of today's routes,** or of the functions that they call:
+**These are proved of today's routes,** or of the functions that they call:
 - A new log from the owner or a sitter in their window is cleared if its task is open, hasn't been done,
   fits the ceiling and has no wait. Otherwise it's refused, with the true reason. Its `wait_until` is the
   first moment at which it's no longer too soon.
@@ -201,11 +245,11 @@ the history, if the data started out empty. Old data isn't checked again while t
   only tanks that the caller may see now.
 - Only the owner can list a tank's history, schedule or sitters.
 
-**Where the proofs stop.** They trust the library's store, sign-in and time zones, and the server's
+**The proofs have limits.** They trust the library's store, sign-in and time zones, and the server's
 clock, which mustn't be set back. They don't rule out a panic or a failed save, which gets a 5xx. And a
 quota can refuse a log that would otherwise be cleared, even if the rota shows its task as `due`.
 
-**Only tested:**
+**These are only tested:**
 - That an owner's valid change succeeds, and the order of the refusals of a window, a task or a last day.
 - Which tasks count as twins, and which spacing and which `until` are refused.
 - Finding the tank's local day and time, and which times its clocks skip. Each way in which any zone's
